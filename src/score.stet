@@ -1,0 +1,100 @@
+// An arrangement's music: its sections, how long each lasts, and which may follow which.
+import json { Json }
+import sql { Row }
+
+pub const max_sections = 64
+
+// A rehearsal letter, or a short word such as Coda.
+pub type Letter = Text
+  where 1 <= it.size <= 12 and it.bytes.all(byte => byte.is_letter() or byte.is_digit()),
+    "must be 1 to 12 letters or digits"
+
+pub type Bars = Int where 1 <= it <= 1_000
+pub type BeatsPerBar = Int where 1 <= it <= 32
+pub type Tempo = Int where 10 <= it <= 400  // beats a minute
+pub type MaxPlays = Int where 1 <= it <= 16
+pub type Letters = List<Letter> where it.size <= max_sections
+
+pub data Section is Json, Row {
+  letter: Letter,
+  bars: Bars,
+  beats_per_bar: BeatsPerBar = 4,
+  tempo: Tempo,
+  // The repeat limit, which counts the first time through.
+  max_plays: MaxPlays = 1,
+  // The approved joins. A section that may be repeated at once lists itself.
+  followed_by: Letters = [],
+  is_ending: Bool = false,
+}
+
+// Lengths of music are in nanoseconds. Each section's is rounded, and at this precision the errors
+// of the longest route add up to less than a microsecond.
+pub const millisecond = 1_000_000
+pub const second = 1_000_000_000
+
+pub fn Section.length(self) -> Int {
+  // It's within half a nanosecond of the exact length.
+  claim 2 * (result * @tempo - @bars * @beats_per_bar * 60 * second).abs() <= @tempo
+  claim 0 < result <= 200_000 * second
+
+  (@bars * @beats_per_bar * 60 * second + @tempo / 2) / @tempo
+}
+
+pub fn to_milliseconds(length: Int) -> Int { (length + millisecond / 2) / millisecond }
+
+// Sections whose letters and joins make sense together. Other modules refer to a section by its
+// index, and every route begins with section 0.
+pub type Score { pub readonly sections: List<Section>, pub readonly successors: List<List<Size>> }
+  claim 1 <= @sections.size <= max_sections and @successors.size == @sections.size
+  // A letter names one section.
+  claim every i in 0..@sections.size {
+    every j in 0..i { @sections[i].letter != @sections[j].letter }
+  }
+  // `successors` has the arranger's joins and no others.
+  claim every i in 0..@sections.size {
+    every j in @successors[i] {
+      j < @sections.size and @sections[i].followed_by.has(@sections[j].letter)
+    }
+  }
+  claim every i in 0..@sections.size {
+    every j in 0..@sections.size {
+      if @sections[i].followed_by.has(@sections[j].letter) { @successors[i].has(j) }
+    }
+  }
+
+pub type ScoreError = section_count | duplicate_letter(Text) | unknown_letter(Text)
+
+pub fn Score.new(sections: [Section]) -> Score {
+  claim if succeeds { result.sections == sections }
+
+  if not (1 <= sections.size <= max_sections) { fail ScoreError.section_count }
+  for i, section in sections {
+    if sections[..i].any(earlier => earlier.letter == section.letter) {
+      fail ScoreError.duplicate_letter(section.letter)
+    }
+  }
+
+  var successors = List<List<Size>>()
+  for section in sections { successors.push(indexes_of(sections, section.followed_by)) }
+  Score { sections, successors }
+}
+
+// Returns the index of the section that each letter names.
+pub fn indexes_of(sections: [Section], letters: [Letter]) -> List<Size> {
+  claim fails == letters.any(letter => sections.all(section => section.letter != letter))
+  claim if succeeds {
+    result.size == letters.size and every at in 0..letters.size {
+      result[at] < sections.size and sections[result[at]].letter == letters[at]
+    }
+  }
+
+  var indexes = List<Size>()
+  for letter in letters {
+    indexes.push(
+      sections.find_where(section => section.letter == letter)
+        else fail ScoreError.unknown_letter(letter)
+    )
+  }
+
+  indexes
+}

@@ -1,0 +1,21 @@
+import ./samples { canon, section }
+
+expect Section { letter: "A", bars: 8, tempo: 60 }.length() == 32 * second
+expect Section { letter: "A", bars: 16, beats_per_bar: 3, tempo: 90 }.length() == 32 * second
+expect to_milliseconds(Section { letter: "A", bars: 2, tempo: 72 }.length()) == 6_667
+
+test "rounding doesn't build up over repeats" {
+  expect to_milliseconds(900 * Section { letter: "A", bars: 2, tempo: 72 }.length()) == 6_000_000
+}
+
+test "joins keep the arranger's order" {
+  expect canon().successors == [[1, 0, 3], [2, 1, 3], [3, 0], []]
+}
+
+test "a score needs sections, each with its own letter, and joins between them" {
+  expect Score([]) fails :section_count
+  expect Score(List.filled_by(65, i => section("S{i}", 4))) fails :section_count
+  expect Score(List.filled_by(64, i => section("S{i}", 4))).sections.size == 64
+  expect Score([section("A", 4), section("A", 8)]) fails :duplicate_letter("A")
+  expect Score([section("A", 4, "B")]) fails :unknown_letter("B")
+}
