@@ -19,14 +19,18 @@ pub fn TimeAllowed.longest(self) -> Int {
 
 // ## The rules
 
-// The order begins at the top, uses only approved joins, stops at a marked ending, and plays no
-// section more often than its limit.
+// A whole performance, which stops at a marked ending.
 pub spec fn playable(score: Score, order: [Size]) -> Bool {
+  under_way(score, order) and score.sections[order[order.size - 1]].is_ending
+}
+
+// The order begins at the top, uses only approved joins, and plays no section more often than its
+// limit.
+pub spec fn under_way(score: Score, order: [Size]) -> Bool {
   order.size > 0
     and (every index in order { index < score.sections.size })
     and order[0] == 0
     and (every at in 1..order.size { approved(score, order[at - 1], order[at]) })
-    and score.sections[order[order.size - 1]].is_ending
     and every index, section in score.sections {
       order.count(played => played == index) <= section.max_plays
     }
