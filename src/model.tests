@@ -34,7 +34,10 @@ pub fn random_sections(edit rng: random.Rng) -> List<Section> {
   var sections = List<Section>(), repeats_left = 5
   for letter in letters {
     var followed_by = List<score.Letter>()
-    for next in letters { if rng.below(5) < 2 { followed_by.push(next) } }
+    for next in letters {
+      if rng.below(5) < 2 { followed_by.push(next) }
+    }
+
     rng.shuffle(edit followed_by)
     repeats = min(rng.below(3), repeats_left)
     repeats_left -= repeats

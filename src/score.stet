@@ -27,17 +27,20 @@ pub data Section is Json, Row {
   is_ending: Bool = false,
 }
 
-// Lengths of music are in nanoseconds. Each section's is rounded, and at this precision the errors
-// of the longest route add up to less than a microsecond.
+// Lengths of music are in nanoseconds.
 pub const millisecond = 1_000_000
 pub const second = 1_000_000_000
 
+// The beat is rounded, and not the section, so that lengths at one tempo are in exact proportion.
+// That's an error of at most 12 microseconds in an hour.
 pub fn Section.length(self) -> Int {
-  // It's within half a nanosecond of the exact length.
-  claim 2 * (result * @tempo - @bars * @beats_per_bar * 60 * second).abs() <= @tempo
+  // It's within half a nanosecond a beat of the exact length.
+  claim 2 * (result * @tempo - @bars * @beats_per_bar * 60 * second).abs()
+    <= @tempo * @bars * @beats_per_bar
   claim 0 < result <= 200_000 * second
 
-  (@bars * @beats_per_bar * 60 * second + @tempo / 2) / @tempo
+  beat = (60 * second + @tempo / 2) / @tempo
+  @bars * @beats_per_bar * beat
 }
 
 pub fn to_milliseconds(length: Int) -> Int { (length + millisecond / 2) / millisecond }

@@ -1,7 +1,7 @@
 import ./samples { canon, section }
 
 expect Section { letter: "A", bars: 8, tempo: 60 }.length() == 32 * second
-expect Section { letter: "A", bars: 16, beats_per_bar: 3, tempo: 90 }.length() == 32 * second
+expect Section { letter: "A", bars: 16, beats_per_bar: 3, tempo: 90 }.length() == 48 * 666_666_667
 expect to_milliseconds(Section { letter: "A", bars: 2, tempo: 72 }.length()) == 6_667
 
 test "rounding doesn't build up over repeats" {

@@ -1,4 +1,5 @@
 // Finds the route whose length is closest to a target, by a depth-first search.
+import ./outlook { Outlook, forget_unreachable, may_end_within }
 import ./positions { Piece, Position }
 
 // The lengths that a route may have, and the one that it should have.
@@ -62,10 +63,20 @@ fn Search.explore(edit self, piece: Piece, take position: Position, edit order: 
   }
 
   @work_left -= work_per_position(piece)
+  forget_unreachable(piece, edit position)
   if @explored.has(position) { return }
+  if not may_end_within(piece, position, @goal.shortest, @goal.longest) { return }
+  ahead = Outlook(piece, position)
+  if not (ahead.earliest_end(position) is some(end) and end <= @goal.longest) { return }
+
+  // Moves that are sure to overrun the target come last, with the worst of them at the end.
+  var moves = piece.moves(position)
+  moves.sort_by_int(move => {
+    max(ahead.earliest_end(piece.after(position, move)) else Int.max_value(), @goal.target)
+  })
 
   size = order.size
-  for move in piece.moves(position) {
+  for move in moves {
     match move {
       :section(next) => order.push(next)
       :passage => order.extend(piece.passage)

@@ -1,7 +1,7 @@
 import random
 import ./model
 import ./rules
-import ./samples { canon }
+import ./samples { canon, section }
 import ./score { Score, second }
 
 fn around(seconds: Int, under: Int, over: Int) -> Goal {
@@ -27,6 +27,23 @@ test "a route takes cuts and repeats to come closest to the time" {
 test "no route fits a time that's too short, too long or between two routes" {
   for seconds in [10, 28, 200] {
     expect find(canon(), [], around(seconds, 3, 3)) == Found { order: none, is_complete: true }
+  }
+}
+
+// Thirty variations of 16 s, which may each be repeated or skipped, with a da capo from the last.
+fn variations() -> Score {
+  Score(List.filled_by(30, i => {
+    joins = "V{i} V{(i + 1) % 30} V{(i + 2) % 30}"
+    section("V{i}", 4, joins, max_plays: 3, is_ending: i % 10 == 9)
+  }))
+}
+
+test "a score with far too many routes to list is still searched in full" {
+  expect find(variations(), [], around(808, 5, 5)) == Found { order: none, is_complete: true }
+  expect find(variations(), [], around(1_500, 5, 5)) == Found { order: none, is_complete: true }
+  for (seconds, sections) in [(805, 50), (1_440, 90), (1, 16)] {
+    found = find(variations(), [28], around(seconds, 9, 300))
+    expect found.is_complete and found.order?.size == sections
   }
 }
 
