@@ -95,14 +95,12 @@ pub fn has_passage(order: [Size], passage: [Size]) -> Bool {
 }
 
 pub fn count_bars(score: Score, order: [Size]) -> Int {
-  proved require every index in order { index < score.sections.size }
   claim result == total_bars(score, order)
 
   order.sum(index => score.sections[index].bars)
 }
 
 pub fn length_of(score: Score, order: [Size]) -> Int {
-  proved require every index in order { index < score.sections.size }
   claim result == total_length(score, order)
 
   order.sum(index => score.sections[index].length())

@@ -1,0 +1,123 @@
+// What the players are given: a route in rehearsal letters, with a way out of every section. A
+// CueSheet can only be made here, from an order that keeps every rule.
+import json { Json }
+import ./endings
+import ./positions { Piece }
+import ./rules {
+  TimeAllowed, fitting, includes, playable, total_bars, total_length, total_milliseconds, under_way,
+}
+import ./score { Score, to_milliseconds }
+
+pub type CueSheet {
+  pub readonly order: List<Text>,
+  pub readonly bars: Int,
+  pub readonly milliseconds: Int,
+  pub readonly cues: List<Cue>,
+}
+
+pub CueSheet is Json
+
+// One playing of a section. A repeat has a cue of its own, since it may have fewer ways out.
+pub data Cue {
+  letter: Text,
+  // These count from the start of the route, whose first bar is 1.
+  first_bar: Int,
+  starts_at_milliseconds: Int,
+  quickest_ending: Ending,
+}
+
+// What to play after finishing a section. If `order` is empty, that section is itself an ending.
+pub data Ending { order: List<Text>, bars: Int, milliseconds: Int, includes_passage: Bool }
+
+// Returns none unless the order is a route that fits.
+pub fn CueSheet.of(piece: Piece, order: [Size], time: TimeAllowed) -> CueSheet? {
+  claim (result is not none) == fitting(piece.score, order, piece.passage, time)
+  claim if result is some(sheet) {
+    spells(piece.score, order, sheet.order)
+      and sheet.bars == total_bars(piece.score, order)
+      and sheet.milliseconds == total_milliseconds(piece.score, order)
+      and sheet.cues.size == order.size
+      and every at, cue in sheet.cues { is_right_cue(piece, order[..at + 1], cue) }
+  }
+
+  if not rules.fits(piece.score, order, piece.passage, time) { return none }
+  var cues = List<Cue>()
+  for at in 0..order.size {
+    invariant cues.size == at
+      and every done, cue in cues { is_right_cue(piece, order[..done + 1], cue) }
+
+    cues.push(cue_at(piece, order, at))
+  }
+
+  CueSheet {
+    order: letters_of(piece.score, order),
+    bars: rules.count_bars(piece.score, order),
+    milliseconds: to_milliseconds(rules.length_of(piece.score, order)),
+    cues,
+  }
+}
+
+spec fn spells(score: Score, order: [Size], letters: [Text]) -> Bool {
+  letters.size == order.size and every at, index in order {
+    index < score.sections.size and letters[at] == score.sections[index].letter
+  }
+}
+
+// The cue is for the last section of `played`.
+spec fn is_right_cue(piece: Piece, played: [Size], cue: Cue) -> Bool {
+  under_way(piece.score, played)
+    and cue.letter == piece.score.sections[played[played.size - 1]].letter
+    and cue.first_bar == 1 + total_bars(piece.score, played[..played.size - 1])
+    and cue.starts_at_milliseconds == total_milliseconds(piece.score, played[..played.size - 1])
+    and any rest: List<Size> {
+      describes(piece, played, rest, cue.quickest_ending) and is_quickest(piece.score, played, rest)
+    }
+}
+
+// Playing `rest` after `played` keeps the rules, and the ending says truly what that is.
+spec fn describes(piece: Piece, played: [Size], rest: [Size], ending: Ending) -> Bool {
+  playable(piece.score, played + rest)
+    and spells(piece.score, rest, ending.order)
+    and ending.bars == total_bars(piece.score, rest)
+    and ending.milliseconds == total_milliseconds(piece.score, rest)
+    and ending.includes_passage == includes(played + rest, piece.passage)
+}
+
+spec fn is_quickest(score: Score, played: [Size], rest: [Size]) -> Bool {
+  every other: List<Size> {
+    if playable(score, played + other) { total_length(score, rest) <= total_length(score, other) }
+  }
+}
+
+fn cue_at(piece: Piece, order: [Size], at: Size) -> Cue {
+  proved require playable(piece.score, order) and at < order.size
+  claim is_right_cue(piece, order[..at + 1], result)
+
+  played = order[..at + 1]
+  rest = endings.quickest(piece.score, played) else panic("the rest of the route is one way to end")
+  Cue {
+    letter: piece.score.sections[order[at]].letter,
+    first_bar: 1 + rules.count_bars(piece.score, order[..at]),
+    starts_at_milliseconds: to_milliseconds(rules.length_of(piece.score, order[..at])),
+    quickest_ending: describe(piece, played, rest),
+  }
+}
+
+fn describe(piece: Piece, played: [Size], rest: [Size]) -> Ending {
+  proved require playable(piece.score, played + rest)
+  claim describes(piece, played, rest, result)
+
+  Ending {
+    order: letters_of(piece.score, rest),
+    bars: rules.count_bars(piece.score, rest),
+    milliseconds: to_milliseconds(rules.length_of(piece.score, rest)),
+    includes_passage: rules.has_passage(played + rest, piece.passage),
+  }
+}
+
+fn letters_of(score: Score, order: [Size]) -> List<Text> {
+  proved require every index in order { index < score.sections.size }
+  claim spells(score, order, result)
+
+  order.map(index => score.sections[index].letter)
+}
