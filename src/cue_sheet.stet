@@ -7,12 +7,16 @@ import ./rules {
   TimeAllowed, fitting, includes, playable, total_bars, total_length, total_milliseconds, under_way,
 }
 import ./score { Score, to_milliseconds }
+import ./search { Budget, Goal }
 
 pub type CueSheet {
   pub readonly order: List<Text>,
   pub readonly bars: Int,
   pub readonly milliseconds: Int,
   pub readonly cues: List<Cue>,
+  // False if the search ran out of budget, so that some `ending_with_passage` may not be the
+  // quickest.
+  pub readonly passage_endings_are_quickest: Bool,
 }
 
 pub CueSheet is Json
@@ -24,6 +28,8 @@ pub data Cue {
   first_bar: Int,
   starts_at_milliseconds: Int,
   quickest_ending: Ending,
+  // Given only where the quickest ending would leave out the couple's passage.
+  ending_with_passage: Ending?,
 }
 
 // What to play after finishing a section. If `order` is empty, that section is itself an ending.
@@ -41,12 +47,12 @@ pub fn CueSheet.of(piece: Piece, order: [Size], time: TimeAllowed) -> CueSheet? 
   }
 
   if not rules.fits(piece.score, order, piece.passage, time) { return none }
-  var cues = List<Cue>()
+  var cues = List<Cue>(), budget = Budget {}
   for at in 0..order.size {
     invariant cues.size == at
       and every done, cue in cues { is_right_cue(piece, order[..done + 1], cue) }
 
-    cues.push(cue_at(piece, order, at))
+    cues.push(cue_at(piece, order, at, edit budget))
   }
 
   CueSheet {
@@ -54,6 +60,7 @@ pub fn CueSheet.of(piece: Piece, order: [Size], time: TimeAllowed) -> CueSheet? 
     bars: rules.count_bars(piece.score, order),
     milliseconds: to_milliseconds(rules.length_of(piece.score, order)),
     cues,
+    passage_endings_are_quickest: budget.work > 0,
   }
 }
 
@@ -69,8 +76,13 @@ spec fn is_right_cue(piece: Piece, played: [Size], cue: Cue) -> Bool {
     and cue.letter == piece.score.sections[played[played.size - 1]].letter
     and cue.first_bar == 1 + total_bars(piece.score, played[..played.size - 1])
     and cue.starts_at_milliseconds == total_milliseconds(piece.score, played[..played.size - 1])
-    and any rest: List<Size> {
+    and (any rest: List<Size> {
       describes(piece, played, rest, cue.quickest_ending) and is_quickest(piece.score, played, rest)
+    })
+    and match cue.ending_with_passage {
+      some(ending) => ending.includes_passage
+        and any rest: List<Size> { describes(piece, played, rest, ending) }
+      none => cue.quickest_ending.includes_passage
     }
 }
 
@@ -89,18 +101,45 @@ spec fn is_quickest(score: Score, played: [Size], rest: [Size]) -> Bool {
   }
 }
 
-fn cue_at(piece: Piece, order: [Size], at: Size) -> Cue {
-  proved require playable(piece.score, order) and at < order.size
+fn cue_at(piece: Piece, order: [Size], at: Size, edit budget: Budget) -> Cue {
+  proved require playable(piece.score, order) and includes(order, piece.passage) and at < order.size
   claim is_right_cue(piece, order[..at + 1], result)
 
   played = order[..at + 1]
   rest = endings.quickest(piece.score, played) else panic("the rest of the route is one way to end")
+  quickest_ending = describe(piece, played, rest)
+  ending_with_passage = if quickest_ending.includes_passage {
+    none
+  } else {
+    some(describe(piece, played, rest_with_passage(piece, order, at, edit budget)))
+  }
+
   Cue {
     letter: piece.score.sections[order[at]].letter,
     first_bar: 1 + rules.count_bars(piece.score, order[..at]),
     starts_at_milliseconds: to_milliseconds(rules.length_of(piece.score, order[..at])),
-    quickest_ending: describe(piece, played, rest),
+    quickest_ending,
+    ending_with_passage,
   }
+}
+
+// Returns the quickest way on from `order[at]` that still includes the passage. At worst, that's
+// the rest of the route.
+fn rest_with_passage(piece: Piece, order: [Size], at: Size, edit budget: Budget) -> List<Size> {
+  proved require playable(piece.score, order) and includes(order, piece.passage) and at < order.size
+  claim playable(piece.score, order[..at + 1] + result)
+  claim includes(order[..at + 1] + result, piece.passage)
+
+  played = order[..at + 1]
+  goal = Goal { target: 0, shortest: 0, longest: rules.length_of(piece.score, order) - 1 }
+  found = search.closest(piece, played, goal, edit budget).order else return copy order[at + 1..]
+  rest = copy found[at + 1..]
+  if not (rules.is_playable(piece.score, played + rest)
+      and rules.has_passage(played + rest, piece.passage)) {
+    panic("the search keeps the rules")
+  }
+
+  rest
 }
 
 fn describe(piece: Piece, played: [Size], rest: [Size]) -> Ending {

@@ -1,3 +1,5 @@
+import random
+import ./model
 import ./samples { canon }
 
 const any_time = TimeAllowed { seconds: 1, seconds_under: 0, seconds_over: 3_600 }
@@ -20,4 +22,50 @@ test "a sheet has the order, the bar numbers and a way out of each section" {
 test "there's no sheet for an order that breaks a rule" {
   expect CueSheet.of(Piece { score: canon(), passage: [] }, [0, 2, 3], any_time) is none
   expect CueSheet.of(Piece { score: canon(), passage: [2] }, [0, 3], any_time) is none
+}
+
+test "where the quickest ending skips the passage, there's another that plays it" {
+  sheet = sheet_for(canon(), [1, 2], [0, 0, 1, 1, 1, 2, 3])
+  expect sheet.cues.map(
+    cue => cue.ending_with_passage.map(ending => ending.order.join(" ")) else "-"
+  ) == ["B C D", "B C D", "C D", "C D", "C D", "-", "-"]
+  expect sheet.passage_endings_are_quickest
+}
+
+test "with no budget left, the ending with the passage is the rest of the route" {
+  var budget = Budget { work: 0 }
+  piece = Piece { score: canon(), passage: [2] }
+  expect rest_with_passage(piece, [0, 0, 1, 1, 2, 3], 0, edit budget) == [0, 1, 1, 2, 3]
+}
+
+// The ending leads to one of the routes, and none of them is shorter.
+fn expect_quickest(routes: [model.Route], played: [Text], cue: Cue, bars: Int, ending: Ending) {
+  chosen = routes.first_where(route => route.letters == played + ending.order)
+    else panic("the ending breaks a rule")
+  expect chosen.bars == cue.first_bar - 1 + bars + ending.bars
+  expect routes.all(route => chosen.seconds <= route.seconds + 1e-6)
+}
+
+test "each sheet agrees with a list of every route" (seed: u32) {
+  var rng = random.new(seed)
+  for _ in 0..20 {
+    sections = model.random_sections(edit rng)
+    passage = model.random_passage(sections, edit rng)
+    routes = model.all_routes(sections)
+    with_passage = routes.filter(route => route.has_passage(passage))
+    route = rng.choice(with_passage) else continue
+    order = route.letters.map(letter => Size(letter[0] - 'A'))
+
+    sheet = sheet_for(Score(sections), score.indexes_of(sections, passage), order)
+    expect sheet.order == route.letters and sheet.bars == route.bars
+    expect (F64(sheet.milliseconds) - route.seconds * 1_000.0).abs() <= 0.501
+    for at, cue in sheet.cues {
+      (played, bars) = (route.letters[..at + 1], sections[order[at]].bars)
+      ways_on = routes.filter(other => other.letters.first_items(at + 1) == played)
+      expect_quickest(ways_on, played, cue, bars, cue.quickest_ending)
+
+      keeping = ways_on.filter(other => other.has_passage(passage))
+      expect_quickest(keeping, played, cue, bars, cue.ending_with_passage else cue.quickest_ending)
+    }
+  }
 }
