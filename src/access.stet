@@ -6,7 +6,9 @@ import keys
 import sql { Row }
 import server/auth
 import server/http { Staff }
+import server/row_ids
 import server/tables
+import server/verbs { HasRole }
 
 // ## Callers
 
@@ -14,6 +16,11 @@ import server/tables
 pub type Role = player | planner | arranger | admin
 pub Role is Json
 pub Role is Row
+
+// An arranger or an admin.
+pub type Arranger = HasRole<Text, 2>
+
+expect Int(Role.arranger) == 2
 
 // The first migration adds this account.
 const admin_id: Str = "1"
@@ -48,3 +55,24 @@ Accounts is tables.OfMember {
 pub fn accounts(admin: Staff<Text>) -> sql.Writable<Accounts, sql.Everyone> {
   Accounts.whole().for_staff(admin)
 }
+
+// The quartet's music. Everyone with an account may read it.
+pub type Arrangements {}
+Arrangements is tables.Shared { name = "arrangement" }
+
+pub Arrangements is row_ids.Table {
+  Key = Int
+  fn column() -> row_ids.Column { Arrangements.whole().ids_in("id") }
+}
+
+pub type Sections {}
+Sections is tables.Shared { name = "section" }
+
+pub fn arrangements() -> sql.Rows<Arrangements> { Arrangements.rows().read_only() }
+pub fn sections() -> sql.Rows<Sections> { Sections.rows().read_only() }
+
+pub fn arrangements_to_edit(_: Arranger) -> sql.Writable<Arrangements, sql.Everyone> {
+  Arrangements.rows()
+}
+
+pub fn sections_to_edit(_: Arranger) -> sql.Writable<Sections, sql.Everyone> { Sections.rows() }

@@ -21,5 +21,26 @@ pub Migrations is db.Schema {
         insert into account (name, role) values ('admin', 'admin')
         """,
     ),
+    db.step(
+      "create_arrangement",
+      """
+        create table arrangement (
+          id bigserial primary key,
+          title text not null,
+          revision bigint not null default 1);
+        create table section (
+          arrangement_id bigint not null references arrangement on delete cascade,
+          position integer not null,
+          letter text not null,
+          bars integer not null check (bars > 0),
+          beats_per_bar integer not null check (beats_per_bar > 0),
+          tempo integer not null check (tempo > 0),
+          max_plays integer not null check (max_plays > 0),
+          followed_by text[] not null,
+          is_ending boolean not null,
+          primary key (arrangement_id, position),
+          unique (arrangement_id, letter))
+        """,
+    ),
   ]
 }

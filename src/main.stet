@@ -11,10 +11,13 @@ import server/db { Db, Tx }
 import server/http
 import ./access { Role }
 import ./accounts
+import ./arrangements
 import ./database
+import ./refusals
 
 fn add_routes(edit router: http.Router<Text>) {
   accounts.add_routes(edit router)
+  arrangements.add_routes(edit router)
   router.health("/healthz", () => true)
 }
 
@@ -28,7 +31,7 @@ fn main() {
     fail config.invalid("ADMIN_TOKEN", "it's under 16 bytes, so it could be guessed")
   }
 
-  http_config = http.Config { max_body: 65_536, staff_role: Int(Role.admin) }
+  http_config = http.Config { max_body: 262_144, staff_role: Int(Role.admin) }
 
   // Check the settings first, since a migration can't be undone.
   http_config.validate(host)
@@ -48,7 +51,7 @@ fn main() {
         port,
         http_config,
         request => access.sign_in(request, admin_token),
-        http.json_errors,
+        refusals.respond,
         add_routes,
       )
     }

@@ -4,6 +4,8 @@ import keys { FakeKeys }
 import server/db { Schema }
 import server/scenarios { TestClient, anonymous, as_user }
 import server/test_db
+import ./samples { canon, section }
+import ./score { Section }
 
 with scenarios
 
@@ -35,6 +37,69 @@ test "only an admin adds accounts" {
     for role in Role.all {
       status = add_account(role.name, role).post("/accounts", body).status()
       expect status == if role == :admin { 201 } else { 403 }
+    }
+  })
+}
+
+// ## Arrangements
+
+fn arrangement_json(title: Str, sections: [Section]) -> Text {
+  json.object().text("title", title).put("sections", sections).finish()
+}
+
+fn add_canon(arranger: TestClient, title: Str = "Canon") -> Int {
+  arranger.post("/arrangements", arrangement_json(title, canon().sections)).int_at("id")
+}
+
+test "an arrangement is read back as it was entered, with its defaults filled in" {
+  with_server(() => {
+    (ann, viola) = (add_account("ann", :arranger), add_account("viola", :player))
+    id = add_canon(ann)
+    expect viola.get("/arrangements/{id}").json_at("sections") == json.encode(canon().sections)
+    expect viola.get("/arrangements").text_at("items.0.title") == "Canon"
+    expect viola.get("/arrangements/99").status() == 404
+    expect anonymous().get("/arrangements/{id}").status() == 401
+
+    air = ann.post(
+      "/arrangements",
+      `{"title":"Air","sections":[{"letter":"A","bars":8,"tempo":60}]}`,
+    )
+    expect air.status() == 201
+    expect air.json_at("sections.0")
+      == `{"letter":"A","bars":8,"beats_per_bar":4,"tempo":60,"max_plays":1,"followed_by":[],"is_ending":false}`
+  })
+}
+
+test "an arrangement that makes no sense is refused, and the reply says why" {
+  with_server(() => {
+    ann = add_account("ann", :arranger)
+    twice = ann.post("/arrangements", arrangement_json("Air", [section("A", 4), section("A", 8)]))
+    expect twice.status() == 400 and twice.text_at("error") == "Two sections have the letter A."
+    stray = ann.post("/arrangements", arrangement_json("Air", [section("A", 4, "Z")]))
+    expect stray.status() == 400 and stray.text_at("code") == "unknown_letter"
+    expect ann.post("/arrangements", arrangement_json("Air", [])).text_at("code") == "section_count"
+
+    good = arrangement_json("Air", [section("A", 4)])
+    for (field, bad) in [
+      (`"bars":4`, `"bars":0`),
+      (`"tempo":60`, `"tempo":0`),
+      (`"max_plays":1`, `"max_plays":17`),
+      (`"letter":"A"`, `"letter":"A B"`),
+      (`"Air"`, `"A\u0000"`),
+    ] {
+      expect ann.post("/arrangements", good.replace(field, bad)).status() == 400
+    }
+
+    expect ann.get("/arrangements").int_at("items.size") == 0
+  })
+}
+
+test "only arrangers and admins change the music" {
+  with_server(() => {
+    body = arrangement_json("Canon", canon().sections)
+    for role in Role.all {
+      (client, may_edit) = (add_account(role.name, role), role is :arranger | :admin)
+      expect client.post("/arrangements", body).status() == if may_edit { 201 } else { 403 }
     }
   })
 }
