@@ -16,6 +16,8 @@ pub fn add_routes(edit router: http.Router<Text>) {
   router.read("GET /arrangements", list)
   router.change("POST /arrangements", add)
   router.query("GET /arrangements/:id", show)
+  router.change("PUT /arrangements/:id", revise)
+  router.change("DELETE /arrangements/:id", remove)
 }
 
 pub type Title = Text where 1 <= it.char_count() <= 200
@@ -56,6 +58,33 @@ fn add(arranger: Arranger, edit tx: Tx, new: NewArrangement) -> Created<Arrangem
   )
   insert_sections(arranger, edit tx, id, music)
   Created(load(edit tx, id))
+}
+
+// `revision` is the one that the arranger began from. Without it, a colleague's older copy could
+// bring back a join that has been withdrawn.
+data Revised is Json { title: Title, revision: Int, sections: List<Section> }
+
+fn revise(arranger: Arranger, edit tx: Tx, id: Id<Arrangements>, revised: Revised) -> Arrangement {
+  music = Score(revised.sections) catch e { fail refusals.of_score(e) }
+  arrangements = access.arrangements_to_edit(arranger)
+  heading = error.found(tx.find_for_update<Heading>(arrangements, id))
+  if heading.revision != revised.revision {
+    fail error.conflict("The arrangement has changed since that revision.", code: "stale_revision")
+  }
+
+  tx.save(arrangements, heading, Heading {
+    id,
+    title: revised.title,
+    revision: heading.revision + 1,
+  })
+
+  tx.execute("delete from {access.sections_to_edit(arranger)} where arrangement_id = {id}")
+  insert_sections(arranger, edit tx, id, music)
+  load(edit tx, id)
+}
+
+fn remove(arranger: Arranger, edit tx: Tx, id: Id<Arrangements>) {
+  tx.must_change("delete from {access.arrangements_to_edit(arranger)} where id = {id}")
 }
 
 data SectionRow is Row { arrangement_id: Id<Arrangements>, position: Int, section: Section }

@@ -1,8 +1,9 @@
 // These tests run the real server beside an empty database, on a simulated network and clock.
 import json
 import keys { FakeKeys }
+import tasks
 import server/db { Schema }
-import server/scenarios { TestClient, anonymous, as_user }
+import server/scenarios { Reply, TestClient, anonymous, as_user }
 import server/test_db
 import ./samples { canon, section }
 import ./score { Section }
@@ -94,12 +95,49 @@ test "an arrangement that makes no sense is refused, and the reply says why" {
   })
 }
 
+fn revise(arranger: TestClient, id: Int, revision: Int, sections: [Section]) -> Reply {
+  body = json.object().text("title", "Revised").int("revision", revision).put("sections", sections)
+  arranger.put("/arrangements/{id}", body.finish())
+}
+
+test "an arranger enters the sections first, and marks joins and endings later" {
+  with_server(() => {
+    ann = add_account("ann", :arranger)
+    bare = [section("A", 4), section("B", 8)]
+    id = ann.post("/arrangements", arrangement_json("Air", bare)).int_at("id")
+    expect revise(ann, id, 1, [section("A", 4, "Z")]).status() == 400
+    expect revise(ann, 99, 1, bare).status() == 404
+    expect revise(ann, id, 1, canon().sections).int_at("revision") == 2
+    expect ann.get("/arrangements/{id}").json_at("sections") == json.encode(canon().sections)
+
+    expect ann.delete("/arrangements/{id}").status() == 204
+    expect ann.get("/arrangements/{id}").status() == 404
+  })
+}
+
+test "when two arrangers revise at once, one is refused and the other's music is kept whole" {
+  with_server(() => {
+    arrangers = [add_account("ann", :arranger), add_account("bo", :arranger)]
+    id = add_canon(arrangers[0])
+    versions = [[section("A", 4), section("B", 4)], [section("X", 8), section("Y", 8)]]
+    statuses = tasks.map_index(2, i => revise(arrangers[i], id, 1, versions[i]).status())
+    expect statuses.sorted() == [200, 409]
+
+    kept = versions[if statuses[0] == 200 { 0 } else { 1 }]
+    expect arrangers[0].get("/arrangements/{id}").json_at("sections") == json.encode(kept)
+  })
+}
+
 test "only arrangers and admins change the music" {
   with_server(() => {
     body = arrangement_json("Canon", canon().sections)
     for role in Role.all {
       (client, may_edit) = (add_account(role.name, role), role is :arranger | :admin)
       expect client.post("/arrangements", body).status() == if may_edit { 201 } else { 403 }
+
+      id = add_canon(admin())
+      expect revise(client, id, 1, canon().sections).status() == if may_edit { 200 } else { 403 }
+      expect client.delete("/arrangements/{id}").status() == if may_edit { 204 } else { 403 }
     }
   })
 }
