@@ -5,7 +5,7 @@ import ./samples { canon }
 const any_time = TimeAllowed { seconds: 1, seconds_under: 0, seconds_over: 3_600 }
 
 fn sheet_for(score: Score, passage: [Size], order: [Size]) -> CueSheet {
-  CueSheet.of(Piece { score, passage }, order, any_time) else panic("it isn't a route")
+  CueSheet.of(samples.piece(score, passage), order, any_time) else panic("it isn't a route")
 }
 
 test "a sheet has the order, the bar numbers and a way out of each section" {
@@ -20,8 +20,8 @@ test "a sheet has the order, the bar numbers and a way out of each section" {
 }
 
 test "there's no sheet for an order that breaks a rule" {
-  expect CueSheet.of(Piece { score: canon(), passage: [] }, [0, 2, 3], any_time) is none
-  expect CueSheet.of(Piece { score: canon(), passage: [2] }, [0, 3], any_time) is none
+  expect CueSheet.of(samples.piece(canon()), [0, 2, 3], any_time) is none
+  expect CueSheet.of(samples.piece(canon(), [2]), [0, 3], any_time) is none
 }
 
 test "where the quickest ending skips the passage, there's another that plays it" {
@@ -34,7 +34,7 @@ test "where the quickest ending skips the passage, there's another that plays it
 
 test "with no budget left, the ending with the passage is the rest of the route" {
   var budget = Budget { work: 0 }
-  piece = Piece { score: canon(), passage: [2] }
+  piece = samples.piece(canon(), [2])
   expect rest_with_passage(piece, [0, 0, 1, 1, 2, 3], 0, edit budget) == [0, 1, 1, 2, 3]
 }
 

@@ -3,10 +3,31 @@
 // The passage is played as one move. Its plays are set aside from the start, so that no other move
 // can use them up.
 import ./rules
-import ./score { Score }
+import ./score { Letter, Score, ScoreError }
 
 // A score, and the passage that a route through it has to include.
-pub data Piece { score: read Score, passage: [Size] }
+pub type Piece { pub readonly score: Score, pub readonly passage: List<Size> }
+  claim every index in @passage { index < @score.sections.size }
+  claim every at in 1..@passage.size { @score.successors[@passage[at - 1]].has(@passage[at]) }
+
+pub fn Piece.new(take music: Score, letters: [Letter]) -> Piece {
+  claim if succeeds {
+    result.score == old music and result.passage.size == letters.size
+  }
+
+  claim if succeeds {
+    every at, index in result.passage { result.score.sections[index].letter == letters[at] }
+  }
+
+  passage = score.indexes_of(music.sections, letters)
+  for at in 1..passage.size {
+    if not music.successors[passage[at - 1]].has(passage[at]) {
+      fail ScoreError.unapproved_join(letters[at - 1], letters[at])
+    }
+  }
+
+  Piece { score: music, passage }
+}
 
 // All that matters to the rest of a performance. Many orders lead to the same position.
 pub data Position { current: Size, has_heard_passage: Bool, elapsed: Int, spare_plays: List<u8> }

@@ -18,6 +18,11 @@ pub fn of_score(problem: ScoreError) -> error.Error {
       `No section has the letter {letter}.`,
       [("letter", letter)],
     )
+    :unapproved_join(from, to) => error.with_sentence(
+      error.bad_request(code: "unapproved_join"),
+      `The arranger hasn't approved going from {from} to {to}.`,
+      [("from", from), ("to", to)],
+    )
   }
 }
 

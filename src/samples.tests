@@ -1,4 +1,5 @@
 // Scores that several modules' tests use.
+import ./positions { Piece }
 import ./score { Score, Section }
 
 // A section at 4 seconds a bar. `followed_by` has a space between letters.
@@ -26,4 +27,8 @@ pub fn canon() -> Score {
     section("C", 8, "D A"),
     section("D", 2, is_ending: true),
   ])
+}
+
+pub fn piece(music: Score, passage: [Size] = []) -> Piece {
+  Piece(music, passage.map(index => music.sections[index].letter))
 }

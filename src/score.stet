@@ -65,7 +65,11 @@ pub type Score { pub readonly sections: List<Section>, pub readonly successors: 
     }
   }
 
-pub type ScoreError = section_count | duplicate_letter(Text) | unknown_letter(Text)
+pub type ScoreError =
+  | section_count
+  | duplicate_letter(Text)
+  | unknown_letter(Text)
+  | unapproved_join(Text, Text)
 
 pub fn Score.new(sections: [Section]) -> Score {
   claim if succeeds { result.sections == sections }

@@ -32,7 +32,7 @@ type Search {
   is_complete: Bool = true,
 }
 
-// Returns the best route that begins with `played`. The passage's own joins have to be approved.
+// Returns the best route that begins with `played`.
 pub fn closest(piece: Piece, played: [Size], goal: Goal, edit budget: Budget) -> Found {
   var search = Search { goal, work_left: budget.work }
 

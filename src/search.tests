@@ -14,7 +14,7 @@ fn around(seconds: Int, under: Int, over: Int) -> Goal {
 
 fn find(score: Score, passage: [Size], goal: Goal, played: [Size] = [0]) -> Found {
   var budget = Budget {}
-  closest(Piece { score, passage }, played, goal, edit budget)
+  closest(samples.piece(score, passage), played, goal, edit budget)
 }
 
 test "a route takes cuts and repeats to come closest to the time" {
@@ -49,7 +49,7 @@ test "a score with far too many routes to list is still searched in full" {
 
 test "a search that runs out of budget says so" {
   var budget = Budget { work: 1 }
-  found = closest(Piece { score: canon(), passage: [] }, [0], around(120, 0, 0), edit budget)
+  found = closest(samples.piece(canon()), [0], around(120, 0, 0), edit budget)
   expect found == Found { order: none, is_complete: false }
 }
 

@@ -1,0 +1,60 @@
+// Turns a planner's question into a plan, which is saved, and a plan into the answer that's shown.
+import ./cue_sheet { CueSheet }
+import ./positions { Piece }
+import ./rules { TimeAllowed }
+import ./score { Letter, Score, second }
+import ./search { Budget, Goal }
+
+// All that's kept of a search. Bars, times and endings are worked out whenever a plan is shown.
+pub data Plan { route: List<Letter>?, is_complete: Bool }
+
+pub type Answer =
+  | route(sheet: CueSheet, is_closest: Bool)
+  | no_route
+  // The budget ran out before a route was found or ruled out.
+  | undecided
+  // The arrangement has been revised, and what was found before may no longer be true.
+  | outdated
+
+// No procession can be timed more finely than this.
+const on_time = second / 2
+
+pub fn plan(piece: Piece, time: TimeAllowed, budget: Budget = Budget {}) -> Plan {
+  goal = Goal {
+    target: time.expected(),
+    shortest: time.shortest(),
+    longest: time.longest(),
+    close_enough: on_time,
+  }
+
+  var budget_left = budget
+  found = search.closest(piece, [0], goal, edit budget_left)
+  order = found.order else return Plan { route: none, is_complete: found.is_complete }
+  if not rules.fits(piece.score, order, piece.passage, time) { panic("the search keeps the rules") }
+  Plan {
+    route: order.map(index => piece.score.sections[index].letter),
+    is_complete: found.is_complete,
+  }
+}
+
+// `music` is the arrangement as it is now, and `is_revised` says if the plan is from before that. A
+// route stands for as long as it keeps the rules.
+pub fn answer(
+  music: Score,
+  passage: [Letter],
+  time: TimeAllowed,
+  plan: Plan,
+  is_revised: Bool,
+) -> Answer {
+  claim (result is :no_route) == (plan.route is none and plan.is_complete and not is_revised)
+  claim if result is :route(sheet, _) { plan.route is some(letters) and sheet.order == letters }
+
+  letters = plan.route else {
+    return if is_revised { :outdated } else if plan.is_complete { :no_route } else { :undecided }
+  }
+
+  piece = Piece(music, passage) catch _ { return :outdated }
+  order = score.indexes_of(music.sections, letters) catch _ { return :outdated }
+  sheet = CueSheet.of(piece, order, time) else return :outdated
+  :route(sheet, is_closest: plan.is_complete and not is_revised)
+}

@@ -1,0 +1,44 @@
+import ./samples { canon, letters, section }
+
+fn about(seconds: rules.Seconds) -> TimeAllowed {
+  TimeAllowed { seconds, seconds_under: 5, seconds_over: 5 }
+}
+
+test "a plan is the closest route, in letters" {
+  expect plan(Piece(canon(), letters("B C")), about(70)).route == letters("A B C D")
+}
+
+test "a passage has to be made of the arrangement's own letters and joins" {
+  expect Piece(canon(), letters("B Z")) fails :unknown_letter("Z")
+  expect Piece(canon(), letters("A C")) fails :unapproved_join("A", "C")
+}
+
+test "no route fits a passage that goes past a repeat limit" {
+  expect plan(Piece(canon(), letters("A A A")), about(56))
+    == Plan { route: none, is_complete: true }
+}
+
+test "a search that gave up isn't reported as no route" {
+  given_up = plan(Piece(canon(), []), about(120), Budget { work: 1 })
+  expect answer(canon(), [], about(120), given_up, is_revised: false) is :undecided
+}
+
+test "a route outlasts a revision only if it still keeps every rule" {
+  made = plan(Piece(canon(), letters("D")), about(24))
+  expect answer(canon(), letters("D"), about(24), made, is_revised: false) is :route(_, true)
+
+  coda = section("D", 2, is_ending: true)
+  reordered = Score([section("A", 5, "D"), section("New", 1), coda])
+  expect answer(reordered, letters("D"), about(24), made, is_revised: true) is :route(sheet, false)
+    and sheet.bars == 7
+
+  for revised in [
+    Score([section("A", 4), coda]),                  // The join is withdrawn.
+    Score([section("A", 4, "D"), section("D", 2)]),  // D isn't an ending.
+    Score([section("A", 8, "D"), coda]),             // It's too long.
+    Score([section("A", 6, is_ending: true)]),       // D has gone.
+    Score([coda, section("A", 4, "D")]),             // A isn't the opening.
+  ] {
+    expect answer(revised, letters("D"), about(24), made, is_revised: true) is :outdated
+  }
+}
