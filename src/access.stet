@@ -5,7 +5,7 @@ import json { Json }
 import keys
 import sql { Row }
 import server/auth
-import server/http { Staff }
+import server/http { SignedIn, Staff }
 import server/row_ids
 import server/tables
 import server/verbs { HasRole }
@@ -17,10 +17,11 @@ pub type Role = player | planner | arranger | admin
 pub Role is Json
 pub Role is Row
 
-// An arranger or an admin.
+// Each of these also admits the roles above it.
+pub type Planner = HasRole<Text, 1>
 pub type Arranger = HasRole<Text, 2>
 
-expect Int(Role.arranger) == 2
+expect Int(Role.planner) == 1 and Int(Role.arranger) == 2
 
 // The first migration adds this account.
 const admin_id: Str = "1"
@@ -41,6 +42,10 @@ pub fn sign_in(request: http.SignInRequest, admin_token: keys.Key) -> auth.SignI
     owner = Accounts.whole().find_by_token<TokenOwner>("token_hash", hash) else return :unknown
     :found("{owner.id}", Int(owner.role))
   })
+}
+
+pub fn account_id(user: SignedIn<Text>) -> Int {
+  user.id.to_int() else panic("sign_in names each caller by their account's id")
 }
 
 // ## Tables
@@ -76,3 +81,29 @@ pub fn arrangements_to_edit(_: Arranger) -> sql.Writable<Arrangements, sql.Every
 }
 
 pub fn sections_to_edit(_: Arranger) -> sql.Writable<Sections, sql.Everyone> { Sections.rows() }
+
+pub type Processions {}
+
+Processions is tables.Shared {
+  name = "procession"
+  fixed = ["planner_id"]
+}
+
+pub Processions is row_ids.Table {
+  Key = Int
+  fn column() -> row_ids.Column { Processions.whole().ids_in("id") }
+}
+
+// The quartet sees every procession. A planner is from outside it, and sees only their own.
+fn processions_of(user: SignedIn<Text>) -> sql.Writable<Processions, sql.Everyone> {
+  if user.role != Int(Role.planner) { return Processions.rows() }
+  Processions.rows().where("planner_id = {account_id(user)}")
+}
+
+pub fn visible_processions(user: SignedIn<Text>) -> sql.Rows<Processions> {
+  processions_of(user).read_only()
+}
+
+pub fn processions_to_edit(planner: Planner) -> sql.Writable<Processions, sql.Everyone> {
+  processions_of(planner.caller)
+}

@@ -33,6 +33,10 @@ pub data Arrangement is Json {
 
 Arrangement is row_ids.Searchable { skip sections }
 
+pub fn Arrangement.score(self) -> Score {
+  Score(@sections) catch _ { panic("only a Score's sections are saved") }
+}
+
 fn list(_: SignedIn<Text>, paging: owned.Wanted<100>) -> Page<Heading> {
   db.page<Heading>(access.arrangements(), "id", paging.page())
 }

@@ -42,5 +42,24 @@ pub Migrations is db.Schema {
           unique (arrangement_id, letter))
         """,
     ),
+    db.step(
+      "create_procession",
+      """
+        create table procession (
+          id bigserial primary key,
+          planner_id bigint not null references account,
+          name text not null,
+          arrangement_id bigint not null references arrangement,
+          seconds integer not null,
+          seconds_under integer not null,
+          seconds_over integer not null,
+          passage text[] not null,
+          revision bigint not null,
+          route text[],
+          is_complete boolean not null);
+        create index procession_by_planner on procession (planner_id, id);
+        create index procession_by_arrangement on procession (arrangement_id)
+        """,
+    ),
   ]
 }

@@ -13,11 +13,13 @@ import ./access { Role }
 import ./accounts
 import ./arrangements
 import ./database
+import ./processions
 import ./refusals
 
 fn add_routes(edit router: http.Router<Text>) {
   accounts.add_routes(edit router)
   arrangements.add_routes(edit router)
+  processions.add_routes(edit router)
   router.health("/healthz", () => true)
 }
 

@@ -3,9 +3,9 @@ import json
 import keys { FakeKeys }
 import tasks
 import server/db { Schema }
-import server/scenarios { Reply, TestClient, anonymous, as_user }
+import server/scenarios { Reply, TestClient, anonymous, as_user, kill, start }
 import server/test_db
-import ./samples { canon, section }
+import ./samples { canon, letters, section }
 import ./score { Section }
 
 with scenarios
@@ -138,6 +138,83 @@ test "only arrangers and admins change the music" {
       id = add_canon(admin())
       expect revise(client, id, 1, canon().sections).status() == if may_edit { 200 } else { 403 }
       expect client.delete("/arrangements/{id}").status() == if may_edit { 204 } else { 403 }
+    }
+  })
+}
+
+// ## Processions
+
+fn question(arrangement_id: Int, seconds: Int, passage: Str = "", name: Str = "Bride") -> Text {
+  json.object()
+    .text("name", name)
+    .int("arrangement_id", arrangement_id)
+    .int("seconds", seconds)
+    .put("passage", letters(passage))
+    .finish()
+}
+
+test "a planner gets a route, and players read the same one after a restart" {
+  with_server(() => {
+    (pat, viola) = (add_account("pat", :planner), add_account("viola", :player))
+    planned = pat.post("/processions", question(add_canon(admin()), 70, "B C"))
+    expect planned.status() == 201 and planned.text_at("outcome") == "route"
+    expect planned.json_at("route.order") == `["A","B","C","D"]`
+    expect planned.int_at("route.bars") == 18 and planned.int_at("route.milliseconds") == 72_000
+    expect planned.json_at("route.cues.0.quickest_ending")
+      == `{"order":["D"],"bars":2,"milliseconds":8000,"includes_passage":false}`
+    expect planned.json_at("route.cues.0.ending_with_passage.order") == `["B","C","D"]`
+
+    kill()
+    start([])
+    expect viola.get("/processions/{planned.int_at("id")}").body == planned.body
+    expect viola.get("/processions").text_at("items.0.name") == "Bride"
+  })
+}
+
+test "if no route fits the time allowed, the answer says so" {
+  with_server(() => {
+    (pat, id) = (add_account("pat", :planner), add_canon(admin()))
+    refused = pat.post("/processions", question(id, 40, "C"))
+    expect refused.text_at("outcome") == "no_route" and not refused.contains("order")
+    expect refused.text_at("message") == "No route fits the time allowed."
+    expect pat.get("/processions/{refused.int_at("id")}").body == refused.body
+
+    // The shortest route is 24 s, and each margin counts only on its own side.
+    for (margins, outcome) in [
+      (`"seconds":20,"seconds_over":4,"seconds_under":0`, "route"),
+      (`"seconds":20,"seconds_over":3,"seconds_under":9`, "no_route"),
+      (`"seconds":28,"seconds_over":0,"seconds_under":4`, "route"),
+      (`"seconds":28,"seconds_over":3,"seconds_under":3`, "no_route"),
+    ] {
+      body = question(id, 1).replace(`"seconds":1`, margins)
+      expect pat.post("/processions", body).text_at("outcome") == outcome
+    }
+  })
+}
+
+test "a question that makes no sense is refused, and isn't saved" {
+  with_server(() => {
+    (pat, id) = (add_account("pat", :planner), add_canon(admin()))
+    expect pat.post("/processions", question(id, 70, "A C")).text_at("error")
+      == "The arranger hasn't approved going from A to C."
+    expect pat.post("/processions", question(id, 70, "Z")).text_at("code") == "unknown_letter"
+    expect pat.post("/processions", question(id, 0)).status() == 400
+    expect pat.post("/processions", question(id, 3_601)).status() == 400
+    expect pat.post("/processions", question(99, 70)).status() == 404
+    expect pat.get("/processions").int_at("items.size") == 0
+  })
+}
+
+test "the quartet sees every procession, a planner only their own, and players can't plan" {
+  with_server(() => {
+    (pat, body) = (add_account("pat", :planner), question(add_canon(admin()), 70))
+    id = pat.post("/processions", body).int_at("id")
+    for role in Role.all {
+      client = add_account(role.name, role)
+      expect client.get("/processions/{id}").status() == if role == :planner { 404 } else { 200 }
+      expect client.get("/processions").contains("Bride") == (role != :planner)
+      own = body.replace("Bride", "Groom")
+      expect client.post("/processions", own).status() == if role == :player { 403 } else { 201 }
     }
   })
 }

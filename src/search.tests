@@ -1,6 +1,5 @@
 import random
 import ./model
-import ./rules
 import ./samples { canon, section }
 import ./score { Score, second }
 

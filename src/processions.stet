@@ -1,0 +1,141 @@
+// Planners ask for a route that fits a procession, and players read it.
+import error
+import format
+import json { Json }
+import sql { Row }
+import server/db { Page, Tx }
+import server/http { Created, SignedIn }
+import server/owned
+import server/row
+import server/row_ids { Id }
+import server/verbs { Verbs }
+import ./access { Arrangements, Planner, Processions }
+import ./arrangements { Title }
+import ./cue_sheet { CueSheet }
+import ./planning { Answer }
+import ./positions { Piece }
+import ./refusals
+import ./rules { Margin, Seconds, TimeAllowed }
+import ./score { Letter, Letters, Score }
+
+// A search can take a second, so none runs inside a transaction.
+pub fn add_routes(edit router: http.Router<Text>) {
+  router.read("GET /processions", list)
+  router.change_after("POST /processions", find_route, add)
+  router.read("GET /processions/:id", show)
+}
+
+data Question is Json {
+  name: Title,
+  arrangement_id: Id<Arrangements>,
+  seconds: Seconds,
+  seconds_under: Margin = 5,
+  seconds_over: Margin = 5,
+  passage: Letters = [],
+}
+
+fn Question.time(self) -> TimeAllowed {
+  TimeAllowed { seconds: @seconds, seconds_under: @seconds_under, seconds_over: @seconds_over }
+}
+
+// `revision` is that of the arrangement that was searched.
+data Saved is Row { question: Question, revision: Int, plan: planning.Plan }
+
+// ## Replies
+
+table Outcome | message: Literal {
+  route       | "This route fits the time allowed."
+  no_route    | "No route fits the time allowed."
+  undecided   | "There were too many routes to try, and none that was tried fits. Allow wider margins."
+  outdated    | "The arrangement has changed, so this procession has to be planned again."
+}
+
+data Procession is Json {
+  id: Id<Processions>,
+  question: format.Flat<Question>,
+  outcome: Outcome,
+  message: Literal,
+  is_closest: Bool? = none,
+  route: CueSheet? = none,
+}
+
+Procession is row_ids.Searchable {
+  skip question
+  skip route
+}
+
+fn reply(id: Id<Processions>, question: Question, answer: Answer) -> Procession {
+  outcome: Outcome = match answer {
+    :route(_, _) => :route
+    :no_route => :no_route
+    :undecided => :undecided
+    :outdated => :outdated
+  }
+
+  bare = Procession { id, question: format.Flat(question), outcome, message: outcome.message }
+  if answer is :route(sheet, is_closest) {
+    Procession { ..bare, is_closest, route: sheet }
+  } else {
+    bare
+  }
+}
+
+// ## Planning
+
+data Planned { saved: Saved, answer: Answer }
+
+// A revision that comes between this and the save does no harm, since each read looks for one.
+fn find_route(
+  _: Planner,
+  take _key: http.CallKey,
+  request: http.Request,
+  question: Question,
+) -> Planned {
+  arrangement = db.snapshot(tx => arrangements.load(edit tx, question.arrangement_id))
+  piece = Piece(arrangement.score(), question.passage) catch e { fail refusals.of_score(e) }
+  request.compute(() => {
+    plan = planning.plan(piece, question.time())
+    answer =
+      planning.answer(piece.score, question.passage, question.time(), plan, is_revised: false)
+    Planned { saved: Saved { question, revision: arrangement.revision, plan }, answer }
+  })
+}
+
+fn add(planner: Planner, edit tx: Tx, planned: Planned) -> Created<Procession> {
+  Saved { question, revision, plan } = planned.saved
+  id = row.required(tx.execute_one<Id<Processions>>("""
+    insert into {access.processions_to_edit(planner)} (planner_id, name, arrangement_id, seconds,
+      seconds_under, seconds_over, passage, revision, route, is_complete)
+    values ({access.account_id(planner.caller)}, {question.name}, {question.arrangement_id},
+      {question.seconds}, {question.seconds_under}, {question.seconds_over},
+      {question.passage}::text[], {revision}, nullif({plan.route else []}::text[], array[]::text[]),
+      {plan.is_complete})
+    returning id
+    """))
+  Created(reply(id, question, planned.answer))
+}
+
+// ## Reading
+
+data Heading is Json, Row { id: Id<Processions>, name: Text, arrangement_id: Int, seconds: Int }
+
+fn list(user: SignedIn<Text>, paging: owned.Wanted<100>) -> Page<Heading> {
+  db.page<Heading>(access.visible_processions(user), "id", paging.page())
+}
+
+fn show(user: SignedIn<Text>, request: http.Request, id: Id<Processions>) -> Procession {
+  (saved, arrangement) = db.snapshot(tx => {
+    found =
+      error.found(tx.one<Saved>("select * from {access.visible_processions(user)} where id = {id}"))
+    arrangement = arrangements.load(edit tx, found.question.arrangement_id)
+    (found, arrangement)
+  })
+
+  question = saved.question
+  is_revised = saved.revision != arrangement.revision
+  answer = request.compute(() => {
+    planning.answer(arrangement.score(), question.passage, question.time(), saved.plan, is_revised)
+  })
+
+  reply(id, question, answer)
+}
