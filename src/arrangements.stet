@@ -87,6 +87,7 @@ fn revise(arranger: Arranger, edit tx: Tx, id: Id<Arrangements>, revised: Revise
   load(edit tx, id)
 }
 
+// A foreign key refuses this with 409 while a procession uses the arrangement.
 fn remove(arranger: Arranger, edit tx: Tx, id: Id<Arrangements>) {
   tx.must_change("delete from {access.arrangements_to_edit(arranger)} where id = {id}")
 }

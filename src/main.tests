@@ -218,3 +218,88 @@ test "the quartet sees every procession, a planner only their own, and players c
     }
   })
 }
+
+test "only its planner, an arranger or an admin changes a procession" {
+  with_server(() => {
+    (pat, body) = (add_account("pat", :planner), question(add_canon(admin()), 70))
+    for (role, changed, deleted) in [
+      (Role.player, 403, 403),
+      (Role.planner, 404, 404),
+      (Role.arranger, 200, 204),
+      (Role.admin, 200, 204),
+    ] {
+      (client, id) = (add_account(role.name, role), pat.post("/processions", body).int_at("id"))
+      expect client.put("/processions/{id}", body.replace("70", "24")).status() == changed
+      expect pat.get("/processions/{id}").int_at("seconds") == if changed == 200 { 24 } else { 70 }
+      expect client.delete("/processions/{id}").status() == deleted
+      expect pat.get("/processions/{id}").status() == if deleted == 204 { 404 } else { 200 }
+    }
+  })
+}
+
+test "an arrangement can't be deleted while a procession uses it" {
+  with_server(() => {
+    (pat, canon_id) = (add_account("pat", :planner), add_canon(admin()))
+    id = pat.post("/processions", question(canon_id, 70)).int_at("id")
+    expect admin().delete("/arrangements/{canon_id}").status() == 409
+    expect pat.delete("/processions/{id}").status() == 204
+    expect admin().delete("/arrangements/{canon_id}").status() == 204
+  })
+}
+
+// The canon, where A can no longer be cut to D.
+fn without_cut() -> List<Section> {
+  var sections = canon().sections
+  sections[0].followed_by = letters("B A")
+  sections
+}
+
+test "a withdrawn join is never shown, in a route or in an early ending" {
+  with_server(() => {
+    (pat, canon_id) = (add_account("pat", :planner), add_canon(admin()))
+    short = "/processions/{pat.post("/processions", question(canon_id, 24)).int_at("id")}"
+    long = "/processions/{pat.post("/processions", question(canon_id, 72, "C")).int_at("id")}"
+    unmet = "/processions/{pat.post("/processions", question(canon_id, 5)).int_at("id")}"
+    expect pat.get(short).json_at("route.order") == `["A","D"]`
+    expect pat.get(long).json_at("route.cues.0.quickest_ending.order") == `["D"]`
+
+    expect revise(admin(), canon_id, 1, without_cut()).status() == 200
+    expect pat.get(short).text_at("outcome") == "outdated" and not pat.get(short).contains("order")
+    expect pat.get(long).json_at("route.order") == `["A","B","C","D"]`
+    expect pat.get(long).json_at("route.cues.0.quickest_ending.order") == `["B"]`
+    expect pat.get(unmet).text_at("outcome") == "outdated"
+
+    expect pat.put(short, question(canon_id, 24)).text_at("outcome") == "no_route"
+    expect pat.get(short).text_at("outcome") == "no_route"
+    expect pat.put(short, question(canon_id, 30)).json_at("route.order") == `["A","B"]`
+    expect pat.get(short).json_at("route.order") == `["A","B"]`
+  })
+}
+
+test "a join that's withdrawn while a route is being planned isn't shown afterward" {
+  with_server(() => {
+    (pat, canon_id) = (add_account("pat", :planner), add_canon(admin()))
+    replies = simulate(only: [], () => tasks.map_index(2, i => {
+      if i == 0 {
+        pat.post("/processions", question(canon_id, 24))
+      } else {
+        revise(admin(), canon_id, 1, without_cut())
+      }
+    }))
+
+    expect replies[0].status() == 201 and replies[1].status() == 200
+    was_first = replies[0].text_at("outcome") == "route"
+    expect pat.get("/processions/{replies[0].int_at("id")}").text_at("outcome")
+      == if was_first { "outdated" } else { "no_route" }
+  })
+}
+
+test "a retry doesn't plan twice, even if a reply is lost" {
+  with_server(() => {
+    pat = add_account("pat", :planner).with_header("idempotency-key", "k")
+    body = question(add_canon(admin()), 70, "C")
+    _ = simulate(only: [:lost_reply], () => pat.post("/processions", body))
+    expect pat.post("/processions", body).json_at("route.order") == `["A","B","C","D"]`
+    expect pat.get("/processions").int_at("items.size") == 1
+  })
+}

@@ -23,6 +23,8 @@ pub fn add_routes(edit router: http.Router<Text>) {
   router.read("GET /processions", list)
   router.change_after("POST /processions", find_route, add)
   router.read("GET /processions/:id", show)
+  router.change_after("PUT /processions/:id", find_route_again, update)
+  router.change("DELETE /processions/:id", remove)
 }
 
 data Question is Json {
@@ -113,6 +115,36 @@ fn add(planner: Planner, edit tx: Tx, planned: Planned) -> Created<Procession> {
     returning id
     """))
   Created(reply(id, question, planned.answer))
+}
+
+data Replanned { id: Id<Processions>, planned: Planned }
+
+fn find_route_again(
+  planner: Planner,
+  take key: http.CallKey,
+  request: http.Request,
+  id: Id<Processions>,
+  question: Question,
+) -> Replanned {
+  Replanned { id, planned: find_route(planner, key, request, question) }
+}
+
+fn update(planner: Planner, edit tx: Tx, replanned: Replanned) -> Procession {
+  Saved { question, revision, plan } = replanned.planned.saved
+  tx.must_change("""
+    update {access.processions_to_edit(planner)}
+    set name = {question.name}, arrangement_id = {question.arrangement_id},
+      seconds = {question.seconds}, seconds_under = {question.seconds_under},
+      seconds_over = {question.seconds_over}, passage = {question.passage}::text[],
+      revision = {revision}, route = nullif({plan.route else []}::text[], array[]::text[]),
+      is_complete = {plan.is_complete}
+    where id = {replanned.id}
+    """)
+  reply(replanned.id, question, replanned.planned.answer)
+}
+
+fn remove(planner: Planner, edit tx: Tx, id: Id<Processions>) {
+  tx.must_change("delete from {access.processions_to_edit(planner)} where id = {id}")
 }
 
 // ## Reading
