@@ -20,7 +20,10 @@ pub fn add_routes(edit router: http.Router<Text>) {
   router.change("DELETE /arrangements/:id", remove)
 }
 
-pub type Title = Text where 1 <= it.char_count() <= 200
+// It's one line, so that a procession's name can't pass for directions on its sheet.
+pub type Title = Text
+  where 1 <= it.char_count() <= 200 and it.bytes.all(byte => byte >= ' '),
+    "must be one line of 1 to 200 characters"
 
 data Heading is Json, Row { id: Id<Arrangements>, title: Text, revision: Int }
 

@@ -171,6 +171,32 @@ test "a planner gets a route, and players read the same one after a restart" {
   })
 }
 
+test "players can print the sheet" {
+  with_server(() => {
+    (viola, canon_id) = (add_account("viola", :player), add_canon(admin()))
+    id = admin().post("/processions", question(canon_id, 70, "B C")).int_at("id")
+    expect viola.get("/processions/{id}/sheet").body == """
+      Bride
+      Order: A B C D
+      18 bars, 1:12
+
+      Section  Bar  Time  To end early   With the passage
+      A        1    0:00  then D (0:08)  then B C D (0:56)
+      B        5    0:16  end here       then C D (0:40)
+      C        9    0:32  then D (0:08)  the same
+      D        17   1:04  end here       the same
+
+      """
+
+    unmet = admin().post("/processions", question(canon_id, 5)).int_at("id")
+    expect viola.get("/processions/{unmet}/sheet").body
+      == "Bride\nNo route fits the time allowed.\n"
+    expect admin().post("/processions", question(canon_id, 70, name: "Bride\nOrder: A")).status()
+      == 400
+    expect add_account("pat", :planner).get("/processions/{id}/sheet").status() == 404
+  })
+}
+
 test "if no route fits the time allowed, the answer says so" {
   with_server(() => {
     (pat, id) = (add_account("pat", :planner), add_canon(admin()))

@@ -14,6 +14,7 @@ import ./arrangements { Title }
 import ./cue_sheet { CueSheet }
 import ./planning { Answer }
 import ./positions { Piece }
+import ./printout
 import ./refusals
 import ./rules { Margin, Seconds, TimeAllowed }
 import ./score { Letter, Letters, Score }
@@ -23,6 +24,7 @@ pub fn add_routes(edit router: http.Router<Text>) {
   router.read("GET /processions", list)
   router.change_after("POST /processions", find_route, add)
   router.read("GET /processions/:id", show)
+  router.read("GET /processions/:id/sheet", print_sheet)
   router.change_after("PUT /processions/:id", find_route_again, update)
   router.change("DELETE /processions/:id", remove)
 }
@@ -170,4 +172,10 @@ fn show(user: SignedIn<Text>, request: http.Request, id: Id<Processions>) -> Pro
   })
 
   reply(id, question, answer)
+}
+
+fn print_sheet(user: SignedIn<Text>, request: http.Request, id: Id<Processions>) -> http.Response {
+  procession = show(user, request, id)
+  body = if procession.route is some(sheet) { printout.of(sheet) } else { "{procession.message}\n" }
+  http.text(200, "{procession.question.value.name}\n{body}")
 }

@@ -1,0 +1,36 @@
+// A cue sheet as plain text, to put on a music stand.
+import unicode
+import ./cue_sheet { CueSheet, Ending }
+
+pub fn of(sheet: CueSheet) -> Text {
+  var rows: List<List<Text>> = [["Section", "Bar", "Time", "To end early", "With the passage"]]
+  for cue in sheet.cues {
+    rows.push([
+      cue.letter,
+      "{cue.first_bar}",
+      clock_time(cue.starts_at_milliseconds),
+      directions(cue.quickest_ending),
+      if cue.ending_with_passage is some(ending) { directions(ending) } else { "the same" },
+    ])
+  }
+
+  """
+    Order: {sheet.order.join(" ")}
+    {sheet.bars.with_noun("bar", "bars")}, {clock_time(sheet.milliseconds)}
+
+    {unicode.format_table(rows, [])}
+    """
+}
+
+fn directions(ending: Ending) -> Text {
+  if ending.order.is_empty() { return "end here" }
+  "then {ending.order.join(" ")} ({clock_time(ending.milliseconds)})"
+}
+
+// Minutes and seconds, to the nearest second.
+fn clock_time(milliseconds: Int) -> Text {
+  seconds = (milliseconds + 500) / 1_000
+  "{seconds / 60}:{(seconds % 60).zero_pad(2)}"
+}
+
+expect clock_time(6_499) == "0:06" and clock_time(59_500) == "1:00"
