@@ -2,6 +2,7 @@
 import json
 import keys { FakeKeys }
 import tasks
+import server/access_test { Customer }
 import server/db { Schema }
 import server/scenarios { Reply, TestClient, anonymous, as_user, kill, start }
 import server/test_db
@@ -39,6 +40,18 @@ test "only an admin adds accounts" {
       status = add_account(role.name, role).post("/accounts", body).status()
       expect status == if role == :admin { 201 } else { 403 }
     }
+  })
+}
+
+test "a new token ends the last one" {
+  with_server(() => {
+    ann = add_account("ann", :arranger)
+    expect ann.get("/accounts").status() == 403
+    expect admin().get("/accounts").json_at("items.1") == `{"id":2,"name":"ann","role":"arranger"}`
+    expect ann.post("/accounts/2/token", "").status() == 403
+
+    renewed = with_token("ann", admin().post("/accounts/2/token", "").text_at("token"))
+    expect ann.get("/arrangements").status() == 401 and renewed.get("/arrangements").status() == 200
   })
 }
 
@@ -328,4 +341,30 @@ test "a retry doesn't plan twice, even if a reply is lost" {
     expect pat.post("/processions", body).json_at("route.order") == `["A","B","C","D"]`
     expect pat.get("/processions").int_at("items.size") == 1
   })
+}
+
+fn set_up_planner(name: Str) -> Customer {
+  planner = add_account(name, :planner)
+  canon_id = add_canon(admin())
+  _ = revise(admin(), canon_id, 1, without_cut())
+  body = question(canon_id, 70, "B C", name)
+  for _ in 0..2 {
+    _ = planner.put("/processions/{planner.post("/processions", body).int_at("id")}", body)
+  }
+
+  _ = planner.get("/processions?after={planner.get("/processions?limit=1").text_at("next")}")
+  Customer {
+    people: [planner],
+    staff: [admin()],
+    staff_only: ["/accounts/*", "POST PUT DELETE /arrangements/*"],
+  }
+}
+
+// This finds each route by itself, and fails if one planner can see or change another's data.
+test "each route keeps planners apart" {
+  set_time_limit(5m)
+  access_test.run(with_server, set_up_planner, [
+    :shared("GET /arrangements/*"),
+    :shared_input("POST PUT /processions/*", "arrangement_id"),
+  ])
 }

@@ -26,7 +26,9 @@ pub fn canon() -> Score {
     section("B", 4, "C B D", max_plays: 3, is_ending: true),
     section("C", 8, "D A"),
     section("D", 2, is_ending: true),
-  ])
+  ]) catch e {
+    panic("{e}")
+  }
 }
 
 pub fn piece(music: Score, passage: [Size] = []) -> Piece {
