@@ -18,7 +18,8 @@ pub fn quickest(score: Score, played: [Size]) -> List<Size>? {
     played.count(each => each == index) < score.sections[index].max_plays
   })
 
-  times = times_to(score, score.sections.map(section => section.is_ending), is_open)
+  var work = 0
+  times = times_to(score, score.sections.map(section => section.is_ending), is_open, edit work)
 
   prove every other: List<Size> {
     if playable(score, played + other) {
@@ -54,8 +55,9 @@ pub fn quickest(score: Score, played: [Size]) -> List<Size>? {
 }
 
 // For each section, returns the least time from its last bar until a goal has been played, going
-// only through open sections. That's 0 for a goal, and none if there's no way to one.
-pub fn times_to(score: Score, is_goal: [Bool], is_open: [Bool]) -> List<Int?> {
+// only through open sections. That's 0 for a goal, and none if there's no way to one. It adds the
+// joins that it looks at to `work`.
+pub fn times_to(score: Score, is_goal: [Bool], is_open: [Bool], edit work: Int) -> List<Int?> {
   require is_goal.size == score.sections.size and is_open.size == score.sections.size
   claim result.size == score.sections.size
   claim every time in result {
@@ -78,6 +80,7 @@ pub fn times_to(score: Score, is_goal: [Bool], is_open: [Bool]) -> List<Int?> {
         every index in from..times.size { has_no_shortcut(score, is_open, times, index) }
       }
 
+      work += 1 + score.successors[from].size
       for at, next in score.successors[from] {
         invariant if not has_changed {
           every tried in score.successors[from][..at] {

@@ -50,17 +50,17 @@ pub type Outlook {
   from_passage_to_ending: Int? = none,
 }
 
-pub fn Outlook.new(piece: Piece, position: Position) -> Outlook {
+pub fn Outlook.new(piece: Piece, position: Position, edit work: Int) -> Outlook {
   is_open = position.spare_plays.map(plays => plays > 0)
   is_ending = piece.score.sections.map(section => section.is_ending)
-  to_ending = endings.times_to(piece.score, is_ending, is_open)
+  to_ending = endings.times_to(piece.score, is_ending, is_open, edit work)
   if position.has_heard_passage { return Outlook { to_ending } }
 
   leads_in = piece.score.successors.map(joins => joins.has(piece.passage[0]))
   after_passage = to_ending[piece.passage[piece.passage.size - 1]]
   Outlook {
     to_ending,
-    to_passage: endings.times_to(piece.score, leads_in, is_open),
+    to_passage: endings.times_to(piece.score, leads_in, is_open, edit work),
     from_passage_to_ending: after_passage.map(
       time => rules.length_of(piece.score, piece.passage) + time
     ),

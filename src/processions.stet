@@ -23,10 +23,12 @@ import ./score { Letter, Letters, Score }
 pub fn add_routes(edit router: http.Router<Text>) {
   router.read("GET /processions", list)
   router.change_after("POST /processions", find_route, add)
-  router.read("GET /processions/:id", show)
-  router.read("GET /processions/:id/sheet", print_sheet)
   router.change_after("PUT /processions/:id", find_route_again, update)
   router.change("DELETE /processions/:id", remove)
+  router.with(http.Options { slow: :finish }, group => {
+    group.read("GET /processions/:id", show)
+    group.read("GET /processions/:id/sheet", print_sheet)
+  })
 }
 
 data Question is Json {

@@ -18,14 +18,15 @@ pub data Found {
 }
 
 // How much more a request may search. The problem is NP-hard, so some scores need a limit. It
-// counts work and not time, so that a question always gets the same answer. The default is about a
-// second.
-pub data Budget { work: Int = 100_000_000 }
+// counts the joins that are looked at, and not time, so that a question always gets the same
+// answer. The default takes about a second.
+pub data Budget { work: Int = 300_000_000 }
 
 type Search {
   // Its `shortest` and `longest` close in on the target as routes are found.
   goal: Goal,
-  work_left: Int,
+  work_limit: Int,
+  work: Int = 0,
   best: List<Size>? = none,
   // No route that's better than the best goes through any of these.
   explored: Set<Position> = Set(),
@@ -34,7 +35,7 @@ type Search {
 
 // Returns the best route that begins with `played`.
 pub fn closest(piece: Piece, played: [Size], goal: Goal, edit budget: Budget) -> Found {
-  var search = Search { goal, work_left: budget.work }
+  var search = Search { goal, work_limit: budget.work }
 
   // If the passage may have begun already, one way on is to finish it.
   for heard in 1..min(piece.passage.size, played.size + 1) {
@@ -44,7 +45,7 @@ pub fn closest(piece: Piece, played: [Size], goal: Goal, edit budget: Budget) ->
   }
 
   search.start_from(piece, played)
-  budget.work = search.work_left
+  budget.work -= search.work
   Found { order: search.best, is_complete: search.is_complete }
 }
 
@@ -57,16 +58,16 @@ fn Search.start_from(edit self, piece: Piece, played: [Size]) {
 fn Search.explore(edit self, piece: Piece, take position: Position, edit order: List<Size>) {
   if piece.may_stop(position) { @consider(order, position.elapsed) }
   if @goal.shortest > @goal.longest or position.elapsed >= @goal.longest { return }
-  if @work_left <= 0 {
+  if @work >= @work_limit {
     @is_complete = false
     return
   }
 
-  @work_left -= work_per_position(piece)
+  @work += work_per_position(piece)
   forget_unreachable(piece, edit position)
   if @explored.has(position) { return }
   if not may_end_within(piece, position, @goal.shortest, @goal.longest) { return }
-  ahead = Outlook(piece, position)
+  ahead = Outlook(piece, position, edit @work)
   if not (ahead.earliest_end(position) is some(end) and end <= @goal.longest) { return }
 
   // Moves that are sure to overrun the target come last, with the worst of them at the end.
@@ -89,8 +90,9 @@ fn Search.explore(edit self, piece: Piece, take position: Position, edit order: 
   @explored.add(position)
 }
 
+// Apart from its outlook. The fixed part also limits how many positions are kept in memory.
 fn work_per_position(piece: Piece) -> Int {
-  40 + piece.score.successors.sum(joins => 1 + joins.size)
+  150 + piece.score.successors.sum(joins => 1 + joins.size)
 }
 
 // Keeps the route if it's the closest yet. From then on, only a closer one will do.

@@ -1,0 +1,125 @@
+#!/usr/bin/env python3
+# Runs the built server on the largest and hardest requests that its limits allow, and checks each
+# answer against the arrangement in exact fractions.
+import json, os, subprocess, time, urllib.request
+from collections import Counter
+from concurrent.futures import ThreadPoolExecutor
+from fractions import Fraction
+
+TOKEN = "the-admins-token-for-this-script"
+
+
+def call(method, path, body=None):
+    headers = {"authorization": f"Bearer {TOKEN}", "content-type": "application/json"}
+    data = None if body is None else json.dumps(body).encode()
+    request = urllib.request.Request(os.environ["URL"] + path, data, headers, method=method)
+    with urllib.request.urlopen(request, timeout=60) as reply:
+        text = reply.read().decode()
+        return json.loads(text) if "json" in reply.headers.get("content-type", "") else text
+
+
+def wait_until_up():
+    for _ in range(600):
+        try:
+            return call("GET", "/healthz")
+        except OSError:
+            time.sleep(0.1)
+    raise SystemExit("the server didn't start")
+
+
+def letter(index):
+    return f"Variation{index:03}"
+
+
+def sections(joins, is_ending, bars=lambda i: 1, tempo=lambda i: 400, max_plays=16):
+    return [
+        {"letter": letter(i), "bars": bars(i), "beats_per_bar": 4, "tempo": tempo(i),
+         "max_plays": max_plays, "is_ending": is_ending(i),
+         "followed_by": [letter(j) for j in joins(i) if 0 <= j < 64]}
+        for i in range(64)
+    ]
+
+
+def check_route(music, asked, route):
+    by_letter = {section["letter"]: section for section in music}
+
+    def check_order(order):
+        assert order[0] == letter(0) and by_letter[order[-1]]["is_ending"]
+        assert all(b in by_letter[a]["followed_by"] for a, b in zip(order, order[1:]))
+        assert all(n <= by_letter[name]["max_plays"] for name, n in Counter(order).items())
+        return " ".join(asked["passage"]) in " ".join(order)
+
+    def check_totals(part):
+        played = [by_letter[name] for name in part["order"]]
+        assert part["bars"] == sum(section["bars"] for section in played)
+        exact = sum(Fraction(section["bars"] * 4 * 60_000, section["tempo"]) for section in played)
+        assert abs(part["milliseconds"] - exact) <= Fraction(53, 100)
+
+    assert check_order(route["order"])
+    check_totals(route)
+    assert -asked["seconds_under"] * 1000 <= route["milliseconds"] - asked["seconds"] * 1000
+    assert route["milliseconds"] - asked["seconds"] * 1000 <= asked["seconds_over"] * 1000
+    assert [cue["letter"] for cue in route["cues"]] == route["order"]
+    for at, cue in enumerate(route["cues"]):
+        played, quickest = route["order"][: at + 1], cue["quickest_ending"]
+        assert check_order(played + quickest["order"]) == quickest["includes_passage"]
+        assert check_order(played + cue.get("ending_with_passage", quickest)["order"])
+        check_totals(quickest)
+
+
+def plan(name, music, seconds, outcome, passage=()):
+    arrangement = call("POST", "/arrangements", {"title": "x" * 200, "sections": music})
+    asked = {"name": name, "arrangement_id": arrangement["id"], "seconds": seconds,
+             "seconds_under": 5, "seconds_over": 5, "passage": [letter(i) for i in passage]}
+    began = time.monotonic()
+    answer = call("POST", "/processions", asked)
+    print(f"{name}: {answer['outcome']} in {time.monotonic() - began:.2f} s", flush=True)
+    assert answer["outcome"] == outcome
+    assert call("GET", f"/processions/{answer['id']}") == answer
+    assert call("GET", f"/processions/{answer['id']}/sheet").startswith(name)
+    if outcome == "route":
+        check_route(music, asked, answer["route"])
+    return answer
+
+
+def try_largest():
+    # A section lasts 0.6 s, so all 1,024 plays take 614 s.
+    everywhere = sections(lambda i: range(64), lambda i: True)
+    assert len(plan("every join", everywhere, 614, "route", range(64))["route"]["order"]) > 1000
+    plan("too long", everywhere, 3600, "no_route")
+
+    chain = sections(lambda i: [i, i + 1], lambda i: i == 63)
+    plan("far from an ending", chain, 614, "route", [62, 63])
+
+    # The only way to the ending runs backward through the score, which is slowest to work out.
+    backward = sections(lambda i: [63] if i == 0 else range(i - 1, 64), lambda i: i == 1)
+    plan("backward", backward, 600, "route", [2, 1])
+
+    # Here it also has to choose between two long endings, and can't tell that both are too short.
+    for section in backward[1:3]:
+        section.update(bars=800, tempo=300, max_plays=1, is_ending=True, followed_by=[])
+    backward[3]["followed_by"].append(letter(1))
+    for index, section in enumerate(backward[3:]):
+        section.update(tempo=300 + index, max_plays=4)
+    plan("backward and hard", backward, 1200, "undecided")
+
+    plan("slowest", sections(lambda i: range(64), lambda i: True, lambda i: 1000, lambda i: 10),
+         3600, "no_route")
+    varied = sections(lambda i: range(64), lambda i: i % 8 == 7, lambda i: 1 + i % 7, lambda i: 60 + i)
+    plan("an hour", varied, 3600, "route", range(63, -1, -1))
+
+    # A route can use only one of the last two sections, which the search learns by trying. Those
+    # who ask at the same time each get their answer.
+    forked = sections(lambda i: [i, i + 1, i + 2, 0] if i < 62 else [], lambda i: i >= 62,
+                      lambda i: 1 if i < 62 else 800, lambda i: 300 + i, max_plays=1)
+    with ThreadPoolExecutor(4) as pool:
+        list(pool.map(lambda _: plan("hard", forked, 1090, "undecided"), range(4)))
+
+
+server = subprocess.Popen([os.environ["PROGRAM"]], env={**os.environ, "ADMIN_TOKEN": TOKEN})
+try:
+    wait_until_up()
+    try_largest()
+finally:
+    server.terminate()
+    server.wait()
