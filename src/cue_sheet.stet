@@ -64,7 +64,7 @@ pub fn CueSheet.of(piece: Piece, order: [Size], time: TimeAllowed) -> CueSheet? 
   }
 }
 
-spec fn spells(score: Score, order: [Size], letters: [Text]) -> Bool {
+pub spec fn spells(score: Score, order: [Size], letters: [Text]) -> Bool {
   letters.size == order.size and every at, index in order {
     index < score.sections.size and letters[at] == score.sections[index].letter
   }

@@ -1,7 +1,7 @@
 // Turns a planner's question into a plan, which is saved, and a plan into the answer that's shown.
-import ./cue_sheet { CueSheet }
+import ./cue_sheet { CueSheet, spells }
 import ./positions { Piece }
-import ./rules { TimeAllowed }
+import ./rules { TimeAllowed, fitting, total_length }
 import ./score { Letter, Score, second }
 import ./search { Budget, Goal }
 
@@ -20,6 +20,19 @@ pub type Answer =
 const on_time = second / 2
 
 pub fn plan(piece: Piece, time: TimeAllowed, budget: Budget = Budget {}) -> Plan {
+  // Nobody is told that no route fits when one does.
+  claim if result.is_complete and result.route is none {
+    every order: List<Size> { not fitting(piece.score, order, piece.passage, time) }
+  }
+
+  claim if result.route is some(letters) {
+    any order: List<Size> {
+      spells(piece.score, order, letters)
+        and fitting(piece.score, order, piece.passage, time)
+        and if result.is_complete { is_closest_route(piece, time, order) }
+    }
+  }
+
   goal = Goal {
     target: time.expected(),
     shortest: time.shortest(),
@@ -35,6 +48,19 @@ pub fn plan(piece: Piece, time: TimeAllowed, budget: Budget = Budget {}) -> Plan
     route: order.map(index => piece.score.sections[index].letter),
     is_complete: found.is_complete,
   }
+}
+
+// No route that fits is closer to the expected time, unless this one is within half a second.
+spec fn is_closest_route(piece: Piece, time: TimeAllowed, order: [Size]) -> Bool {
+  every other: List<Size> {
+    if fitting(piece.score, other, piece.passage, time) {
+      miss(piece, time, order) <= max(miss(piece, time, other), 500_000_000)
+    }
+  }
+}
+
+spec fn miss(piece: Piece, time: TimeAllowed, order: [Size]) -> Int {
+  (total_length(piece.score, order) - time.seconds * 1_000_000_000).abs()
 }
 
 // `music` is the arrangement as it is now, and `is_revised` says if the plan is from before that. A

@@ -2,7 +2,7 @@
 //
 // The passage is played as one move. Its plays are set aside from the start, so that no other move
 // can use them up.
-import ./rules
+import ./rules { includes, total_length }
 import ./score { Letter, Score, ScoreError }
 
 // A score, and the passage that a route through it has to include.
@@ -36,9 +36,20 @@ pub type Move = section(Size) | passage
 
 // Returns none if what has been played leaves too few plays for the passage.
 pub fn Piece.position_after(self, played: [Size]) -> Position? {
+  claim if result is some(position) {
+    is_position(self, position) and is_after(self, played, position)
+  }
+
+  claim if result is none {
+    any index in 0..@score.sections.size { spare_after(self, played, index) < 0 }
+  }
+
   has_heard_passage = rules.has_passage(played, @passage)
   var spare_plays = List<u8>()
   for index, section in @score.sections {
+    invariant spare_plays.size == index
+      and every done, spare in spare_plays { spare == spare_after(self, played, done) }
+
     set_aside = if has_heard_passage { 0 } else { @passage.count(each => each == index) }
     spare_plays.push(try u8.of(section.max_plays - played.count(each => each == index) - set_aside))
   }
@@ -49,16 +60,41 @@ pub fn Piece.position_after(self, played: [Size]) -> Position? {
 
 // In the order that the arranger listed the joins.
 pub fn Piece.moves(self, from: Position) -> List<Move> {
+  proved require is_position(self, from)
+  claim every way: List<Move> {
+    if finishes(self, from, way) and way.size > 0 { result.has(way[0]) }
+  }
+
   var moves = List<Move>()
-  for next in @score.successors[from.current] {
+  for at, next in @score.successors[from.current] {
+    invariant every done in @score.successors[from.current][..at] {
+      (from.has_heard_passage or done != @passage[0] or moves.has(:passage))
+        and (from.spare_plays[done] == 0 or moves.has(:section(done)))
+    }
+
     if not from.has_heard_passage and next == @passage[0] { moves.push(:passage) }
     if from.spare_plays[next] > 0 { moves.push(:section(next)) }
+  }
+
+  prove every way: List<Move> {
+    if finishes(self, from, way) and way.size > 0 { moves.has(way[0]) }
+  } by {
+    first_move(self, way)
   }
 
   moves
 }
 
 pub fn Piece.after(self, from: Position, move: Move) -> Position {
+  proved require is_position(self, from)
+  claim is_position(self, result) and result.elapsed == from.elapsed + time_of_move(self, move)
+  claim every moves: List<Move> {
+    if finishes(self, from, moves) and moves.size > 0 and moves[0] == move {
+      finishes(self, result, moves[1..])
+        and result.elapsed + time_of(self, moves[1..]) == from.elapsed + time_of(self, moves)
+    }
+  }
+
   var position = copy from
   match move {
     :section(next) => {
@@ -78,4 +114,94 @@ pub fn Piece.after(self, from: Position, move: Move) -> Position {
 
 pub fn Piece.may_stop(self, position: Position) -> Bool {
   position.has_heard_passage and @score.sections[position.current].is_ending
+}
+
+// ## Ways to finish
+
+pub spec fn is_position(piece: Piece, position: Position) -> Bool {
+  position.current < piece.score.sections.size
+    and position.spare_plays.size == piece.score.sections.size
+    and (position.has_heard_passage or piece.passage.size > 0)
+}
+
+pub spec fn is_after(piece: Piece, played: [Size], position: Position) -> Bool {
+  played.last() == position.current
+    and position.has_heard_passage == includes(played, piece.passage)
+    and position.elapsed == total_length(piece.score, played)
+    and every index, spare in position.spare_plays { spare == spare_after(piece, played, index) }
+}
+
+pub spec fn spare_after(piece: Piece, played: [Size], index: Int) -> Int {
+  section = piece.score.sections.get(index) else return 0
+  set_aside = if includes(played, piece.passage) {
+    0
+  } else {
+    piece.passage.count(each => each == index)
+  }
+
+  section.max_plays - played.count(each => each == index) - set_aside
+}
+
+// No way to finish from the position gives a route whose length is in this range.
+pub spec fn is_hopeless(piece: Piece, position: Position, shortest: Int, longest: Int) -> Bool {
+  every moves: List<Move> {
+    if finishes(piece, position, moves) {
+      not (shortest <= position.elapsed + time_of(piece, moves) <= longest)
+    }
+  }
+}
+
+pub spec fn finishes(piece: Piece, from: Position, moves: [Move]) -> Bool {
+  leads_to_ending(piece, from.current, from.has_heard_passage, moves)
+    and every index, spare in from.spare_plays { plays_of(moves, index) <= spare }
+}
+
+pub spec fn leads_to_ending(piece: Piece, current: Size, has_heard: Bool, moves: [Move]) -> Bool {
+  if current >= piece.score.sections.size { return false }
+  move = moves.first() else return has_heard and piece.score.sections[current].is_ending
+  match move {
+    :section(next) => piece.score.successors[current].has(next)
+      and leads_to_ending(piece, next, has_heard, moves[1..])
+    :passage => not has_heard
+      and piece.passage.size > 0
+      and piece.score.successors[current].has(piece.passage[0])
+      and leads_to_ending(piece, piece.passage[piece.passage.size - 1], true, moves[1..])
+  }
+}
+
+pub spec fn plays_of(moves: [Move], index: Int) -> Int {
+  moves.count(move => move is :section(played) and played == index)
+}
+
+pub spec fn time_of(piece: Piece, moves: [Move]) -> Int {
+  claim result >= 0
+
+  moves.sum(move => time_of_move(piece, move))
+}
+
+pub spec fn time_of_move(piece: Piece, move: Move) -> Int {
+  claim result >= 0
+
+  match move {
+    :section(index) => if index < piece.score.sections.size {
+      piece.score.sections[index].length()
+    } else {
+      0
+    }
+    :passage => total_length(piece.score, piece.passage)
+  }
+}
+
+pub spec fn last_section(piece: Piece, move: Move) -> Size {
+  if move is :section(index) { index } else { piece.passage.last() else 0 }
+}
+
+pub proof fn first_move(piece: Piece, moves: [Move]) {
+  require moves.size > 0
+  claim time_of(piece, moves) == time_of_move(piece, moves[0]) + time_of(piece, moves[1..])
+  claim every index: Int {
+    plays_of(moves, index)
+      == plays_of(moves[1..], index)
+        + if moves[0] is :section(played) and played == index { 1 } else { 0 }
+  }
 }

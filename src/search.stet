@@ -1,6 +1,12 @@
 // Finds the route whose length is closest to a target, by a depth-first search.
+part proofs/search
+
 import ./outlook { Outlook, forget_unreachable, may_end_within }
-import ./positions { Piece, Position }
+import ./positions {
+  Move, Piece, Position, finishes, first_move, is_after, is_hopeless, is_position, leads_to_ending,
+  plays_of, spare_after, time_of,
+}
+import ./rules { approved, includes, playable, total_length }
 
 // The lengths that a route may have, and the one that it should have.
 pub data Goal {
@@ -23,41 +29,120 @@ pub data Found {
 pub data Budget { work: Int = 300_000_000 }
 
 type Search {
-  // Its `shortest` and `longest` close in on the target as routes are found.
   goal: Goal,
+  // Only a route that misses the target by no more than this is wanted. It falls as they're found.
+  max_miss: Int,
   work_limit: Int,
   work: Int = 0,
   best: List<Size>? = none,
-  // No route that's better than the best goes through any of these.
+  // No wanted route goes through any of these.
   explored: Set<Position> = Set(),
   is_complete: Bool = true,
 }
 
+fn Search.shortest(self) -> Int { max(@goal.shortest, @goal.target - @max_miss) }
+fn Search.longest(self) -> Int { min(@goal.longest, @goal.target + @max_miss) }
+
 // Returns the best route that begins with `played`.
 pub fn closest(piece: Piece, played: [Size], goal: Goal, edit budget: Budget) -> Found {
-  var search = Search { goal, work_limit: budget.work }
+  proved require played.size > 0
+
+  // A complete search finds a route whenever there's one, and no other is closer.
+  claim every order: List<Size> {
+    if result.is_complete
+        and is_candidate(piece, played, order)
+        and goal.shortest <= total_length(piece.score, order) <= goal.longest {
+      result.order is some(best)
+        and goal.miss(total_length(piece.score, best))
+          <= max(goal.miss(total_length(piece.score, order)), goal.close_enough)
+    }
+  }
+
+  max_miss = max(goal.target - goal.shortest, goal.longest - goal.target)
+  var search = Search { goal, max_miss, work_limit: budget.work }
 
   // If the passage may have begun already, one way on is to finish it.
   for heard in 1..min(piece.passage.size, played.size + 1) {
+    invariant search.is_sound(piece) and search.goal == goal
+    invariant every order: List<Size> {
+      every begun in 1..heard {
+        if is_candidate(piece, played, order)
+            and has_at(order, piece.passage, played.size - begun) {
+          search.has_ruled_out(total_length(piece.score, order))
+        }
+      }
+    }
+
+    finished = played + piece.passage[heard..]
+    prove every order: List<Size> {
+      if is_candidate(piece, played, order) and has_at(order, piece.passage, played.size - heard) {
+        played[played.size - heard..] == piece.passage[..heard]
+          and continues(piece, finished, order)
+      }
+    } by {
+      finishing_the_passage(piece, played, order, heard)
+    }
+
     if played[played.size - heard..] == piece.passage[..heard] {
-      search.start_from(piece, played + piece.passage[heard..])
+      search.start_from(piece, finished)
     }
   }
 
   search.start_from(piece, played)
+  prove every order: List<Size> {
+    if is_candidate(piece, played, order) { search.has_ruled_out(total_length(piece.score, order)) }
+  } by {
+    passage_is_somewhere(piece, played, order)
+  }
+
   budget.work -= search.work
   Found { order: search.best, is_complete: search.is_complete }
 }
 
+// A whole performance with the passage, which begins with `played`.
+pub spec fn is_candidate(piece: Piece, played: [Size], order: [Size]) -> Bool {
+  playable(piece.score, order) and includes(order, piece.passage) and played.is_prefix_of(order)
+}
+
+pub spec fn Goal.miss(self, length: Int) -> Int { max(length - @target, @target - length) }
+
 fn Search.start_from(edit self, piece: Piece, played: [Size]) {
-  var order = copy played
-  if piece.position_after(played) is some(position) { @explore(piece, position, edit order) }
+  proved require @is_sound(piece) and played.size > 0
+  claim @is_sound(piece) and @follows(old self)
+  claim every order: List<Size> {
+    if continues(piece, played, order) { @has_ruled_out(total_length(piece.score, order)) }
+  }
+
+  position = piece.position_after(played) else {
+    prove every order: List<Size> { not continues(piece, played, order) } by {
+      if continues(piece, played, order) { plays_suffice(piece, played, order) }
+    }
+
+    return
+  }
+
+  spec start = position
+  var so_far = copy played
+  @explore(piece, position, edit so_far)
+  prove every order: List<Size> {
+    if continues(piece, played, order) { @has_ruled_out(total_length(piece.score, order)) }
+  } by {
+    if @is_complete {
+      no_route_is_hopeless(piece, played, start, order, @shortest(), @longest())
+    }
+  }
 }
 
 // Tries every way on from the position that `order` has led to.
+// allow(may-not-terminate): each move uses a spare play or the passage, so it goes 1,024 deep at most.
 fn Search.explore(edit self, piece: Piece, take position: Position, edit order: List<Size>) {
+  proved require @is_sound(piece) and is_position(piece, position)
+  proved require position.elapsed == total_length(piece.score, order)
+  claim @is_sound(piece) and @follows(old self) and order == old order
+  claim if @is_complete { is_hopeless(piece, old position, @shortest(), @longest()) }
+
   if piece.may_stop(position) { @consider(order, position.elapsed) }
-  if @goal.shortest > @goal.longest or position.elapsed >= @goal.longest { return }
+  if @shortest() > @longest() { return }
   if @work >= @work_limit {
     @is_complete = false
     return
@@ -66,9 +151,9 @@ fn Search.explore(edit self, piece: Piece, take position: Position, edit order: 
   @work += work_per_position(piece)
   forget_unreachable(piece, edit position)
   if @explored.has(position) { return }
-  if not may_end_within(piece, position, @goal.shortest, @goal.longest) { return }
+  if not may_end_within(piece, position, @shortest(), @longest()) { return }
   ahead = Outlook(piece, position, edit @work)
-  if not (ahead.earliest_end(position) is some(end) and end <= @goal.longest) { return }
+  if not (ahead.earliest_end(position) is some(end) and end <= @longest()) { return }
 
   // Moves that are sure to overrun the target come last, with the worst of them at the end.
   var moves = piece.moves(position)
@@ -77,7 +162,14 @@ fn Search.explore(edit self, piece: Piece, take position: Position, edit order: 
   })
 
   size = order.size
-  for move in moves {
+  for at, move in moves {
+    invariant @is_sound(piece) and @follows(old self) and order == old order
+    invariant every way: List<Move> {
+      if finishes(piece, position, way) and (way.is_empty() or moves[..at].has(way[0])) {
+        @has_ruled_out(position.elapsed + time_of(piece, way))
+      }
+    }
+
     match move {
       :section(next) => order.push(next)
       :passage => order.extend(piece.passage)
@@ -97,10 +189,8 @@ fn work_per_position(piece: Piece) -> Int {
 
 // Keeps the route if it's the closest yet. From then on, only a closer one will do.
 fn Search.consider(edit self, order: [Size], length: Int) {
-  if not (@goal.shortest <= length <= @goal.longest) { return }
+  if not (@shortest() <= length <= @longest()) { return }
   @best = copy order
   miss = (length - @goal.target).abs()
-  to_beat = if miss <= @goal.close_enough { 0 } else { miss }
-  @goal.shortest = max(@goal.shortest, @goal.target - to_beat + 1)
-  @goal.longest = min(@goal.longest, @goal.target + to_beat - 1)
+  @max_miss = if miss <= @goal.close_enough { -1 } else { miss - 1 }
 }
