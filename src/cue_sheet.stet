@@ -48,12 +48,7 @@ pub fn CueSheet.of(piece: Piece, order: [Size], time: TimeAllowed) -> CueSheet? 
 
   if not rules.fits(piece.score, order, piece.passage, time) { return none }
   var cues = List<Cue>(), budget = Budget {}
-  for at in 0..order.size {
-    invariant cues.size == at
-      and every done, cue in cues { is_right_cue(piece, order[..done + 1], cue) }
-
-    cues.push(cue_at(piece, order, at, edit budget))
-  }
+  for at in 0..order.size { cues.push(cue_at(piece, order, at, edit budget)) }
 
   CueSheet {
     order: letters_of(piece.score, order),

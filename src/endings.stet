@@ -144,7 +144,6 @@ proof fn no_ending_is_quicker(
   if playable(score, played + other) {
     prove every index in other { index < is_open.size and is_open[index] }
     time_is_least(score, is_open, times, played + other, played.size - 1)
-    prove (played + other)[played.size..] == other
   }
 }
 
@@ -163,6 +162,5 @@ proof fn time_is_least(score: Score, is_open: [Bool], times: [Int?], order: [Siz
     time_is_least(score, is_open, times, order, at + 1)
     prove approved(score, order[at], order[at + 1])
     prove is_no_shortcut(score, is_open, times, order[at], order[at + 1])
-    prove order[at + 1..] == [order[at + 1]] + order[at + 2..]
   }
 }

@@ -22,7 +22,7 @@ pub fn forget_unreachable(piece: Piece, edit position: Position) {
   var pending: List<Size> = [position.current]
   if not position.has_heard_passage { pending.push(piece.passage[piece.passage.size - 1]) }
   while pending.pop() is some(from) {
-    invariant is_reached.size == position.spare_plays.size
+    // Each section that's been reached is waiting its turn, or has had all of its joins followed.
     invariant every index in 0..is_reached.size {
       if is_start(piece, position, index) or is_reached[index] {
         pending.has(index) or is_followed(piece, position, is_reached, index)
@@ -75,7 +75,6 @@ pub fn may_end_within(piece: Piece, position: Position, shortest: Int, longest: 
 
   var spare = 0, step = 0
   for index, plays in position.spare_plays {
-    invariant spare == spare_time(piece, position.spare_plays, index)
     invariant step >= 0 and every done in 0..index {
       position.spare_plays[done] == 0
         or (step > 0 and piece.score.sections[done].length() % step == 0)

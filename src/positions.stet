@@ -76,12 +76,6 @@ pub fn Piece.moves(self, from: Position) -> List<Move> {
     if from.spare_plays[next] > 0 { moves.push(:section(next)) }
   }
 
-  prove every way: List<Move> {
-    if finishes(self, from, way) and way.size > 0 { moves.has(way[0]) }
-  } by {
-    first_move(self, way)
-  }
-
   moves
 }
 

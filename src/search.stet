@@ -63,7 +63,6 @@ pub fn closest(piece: Piece, played: [Size], goal: Goal, edit budget: Budget) ->
 
   // If the passage may have begun already, one way on is to finish it.
   for heard in 1..min(piece.passage.size, played.size + 1) {
-    invariant search.is_sound(piece) and search.goal == goal
     invariant every order: List<Size> {
       every begun in 1..heard {
         if is_candidate(piece, played, order)

@@ -39,7 +39,6 @@ proof fn only_reached_are_played(
   decreases moves.size
 
   if moves.first() is some(move) {
-    first_move(piece, moves)
     only_reached_are_played(
       piece,
       start,
@@ -83,7 +82,6 @@ proof fn at_most_spare_time(
   decreases moves.size
 
   if moves.first() is some(move) {
-    first_move(piece, moves)
     match move {
       :section(next) => {
         spend_one(piece, spare_plays, next, spare_plays.size)
@@ -161,9 +159,7 @@ proof fn ending_is_no_sooner(
   decreases moves.size
 
   if moves.first() is some(:section(next)) {
-    first_move(piece, moves)
     ending_is_no_sooner(piece, is_open, times, next, moves[1..])
-    prove is_no_shortcut(piece.score, is_open, times, current, next)
   }
 }
 
@@ -188,11 +184,9 @@ proof fn passage_is_no_sooner(
     and before + total_length(piece.score, piece.passage) + after <= time_of(piece, moves)
   decreases moves.size
 
-  first_move(piece, moves)
   match moves[0] {
     :section(next) => {
       passage_is_no_sooner(piece, is_open, to_ending, to_passage, next, moves[1..])
-      prove is_no_shortcut(piece.score, is_open, to_passage, current, next)
     }
     :passage =>
       ending_is_no_sooner(piece, is_open, to_ending, last_section(piece, :passage), moves[1..])

@@ -57,7 +57,6 @@ proof fn passage_is_somewhere(piece: Piece, played: [Size], order: [Size]) {
   if range_list(0, order.size + 1).first_where(at => has_at(order, piece.passage, at))
       is some(start) {
     spec begun = played.size - start
-    prove has_at(order, piece.passage, played.size - begun)
     prove if begun >= piece.passage.size { has_at(played, piece.passage, start) }
   }
 }
@@ -69,7 +68,6 @@ proof fn finishing_the_passage(piece: Piece, played: [Size], order: [Size], hear
   claim continues(piece, played + piece.passage[heard..], order)
 
   spec start = played.size - heard
-  prove played + piece.passage[heard..] == order[..start + piece.passage.size]
   prove has_at(played + piece.passage[heard..], piece.passage, start)
 }
 
@@ -110,14 +108,8 @@ proof fn moves_play_the_route(piece: Piece, order: [Size], at: Int, start: Int) 
     if at == start {
       spec next = at + piece.passage.size
       moves_play_the_route(piece, order, next, -1)
-      prove order[at..] == piece.passage + order[next..]
-      prove moves[1..] == moves_of(piece, order, next, -1)
-      prove order[at] == piece.passage[0]
-        and order[next - 1] == piece.passage[piece.passage.size - 1]
     } else {
       moves_play_the_route(piece, order, at + 1, start)
-      prove order[at..] == [order[at]] + order[at + 1..]
-      prove moves[1..] == moves_of(piece, order, at + 1, start)
     }
   }
 }
@@ -131,14 +123,6 @@ spec fn is_start(piece: Piece, played: [Size], order: [Size], start: Int) -> Boo
 proof fn has_a_start(piece: Piece, played: [Size], order: [Size]) {
   require continues(piece, played, order)
   claim any start in -1..=order.size { is_start(piece, played, order, start) }
-
-  prove if piece.passage.size == 0 { has_at(played, piece.passage, 0) }
-  prove if includes(played, piece.passage) { is_start(piece, played, order, -1) }
-  prove every start in played.size..=order.size {
-    if has_at(order, piece.passage, start) and not includes(played, piece.passage) {
-      is_start(piece, played, order, start)
-    }
-  }
 }
 
 proof fn moves_finish(piece: Piece, played: [Size], order: [Size], start: Int) {
@@ -161,7 +145,6 @@ proof fn plays_suffice(piece: Piece, played: [Size], order: [Size]) {
   require continues(piece, played, order) and played.size > 0
   claim every index in 0..piece.score.sections.size { spare_after(piece, played, index) >= 0 }
 
-  has_a_start(piece, played, order)
   prove every start in -1..=order.size {
     if is_start(piece, played, order, start) {
       every index in 0..piece.score.sections.size { spare_after(piece, played, index) >= 0 }
@@ -191,6 +174,5 @@ proof fn no_route_is_hopeless(
     }
   } by {
     moves_finish(piece, played, order, start)
-    prove finishes(piece, position, moves_of(piece, order, played.size, start))
   }
 }
