@@ -196,8 +196,8 @@ test "players can print the sheet" {
       Section  Bar  Time  To end early   With the passage
       A        1    0:00  then D (0:08)  then B C D (0:56)
       B        5    0:16  end here       then C D (0:40)
-      C        9    0:32  then D (0:08)  the same
-      D        17   1:04  end here       the same
+      C        9    0:32  then D (0:08)  then D (0:08)
+      D        17   1:04  end here       end here
 
       """
 

@@ -10,7 +10,7 @@ pub fn of(sheet: CueSheet) -> Text {
       "{cue.first_bar}",
       clock_time(cue.starts_at_milliseconds),
       directions(cue.quickest_ending),
-      if cue.ending_with_passage is some(ending) { directions(ending) } else { "the same" },
+      directions(cue.ending_with_passage else cue.quickest_ending),
     ])
   }
 
