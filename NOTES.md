@@ -14,3 +14,17 @@
 5. A route fits the time allowed. If none does, I'm told so, and I'm never told so when one does.
 6. The quickest ending really is the quickest.
 7. Only arrangers change the music, and no planner sees another's weddings.
+
+## Other rules
+- Rule 5 has one exception: a search that runs out of budget with nothing found says `undecided`. It never says `no_route`.
+- The time allowed applies to the planned route, and not to an early ending. A route's length is judged to the nearest millisecond.
+- An early ending is given for each playing of a section in the route, and counts the plays so far. It begins once that section has been finished.
+- If the search for endings with the passage runs out of budget, they're the best found, and at worst the rest of the route. `passage_endings_are_quickest` is then false.
+- Between routes that are equally close, the search tends to follow joins in the order that the arranger listed them. The same question always gets the same route.
+- A passage is one unbroken run of sections, and may be left out. One with an unknown letter or an unapproved join gets 400. One that goes past a repeat limit gets `no_route`.
+- A procession is saved with 201 whatever its outcome.
+- After a revision, a saved route stands if it still keeps every rule, with its bars, times and endings worked out afresh and `is_closest` false. Any other saved answer becomes `outdated`.
+- A write that's repeated with the same `idempotency-key` gets its first reply, even after a revision. The account routes ignore that header.
+- An arrangement may be saved before it has joins or endings. A PUT from a stale revision gets 409, and so does deleting an arrangement that a procession uses.
+- An arrangement has 1 to 64 sections. A section has up to 1,000 bars, 32 beats a bar and 16 plays, and one whole-number tempo from 10 to 400. Its letter is 1 to 12 ASCII letters or digits, and case matters.
+- A procession's `seconds` and each margin are whole numbers up to 3,600, and its passage has up to 64 sections. Its name, like an arrangement's title, is one line of up to 200 characters.
