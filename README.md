@@ -66,5 +66,5 @@ A procession's `outcome` is one of these, and its `message` says the same in wor
 
 **Only tested:**
 - That the ending with the passage is the quickest such, and that the search doesn't panic. Both are compared with a list of every route, on random small arrangements.
-- That the search finishes within its budget on realistic scores, and the time that the largest requests take (test/largest.py).
+- That the search finishes within its budget on a score of thirty variations, and that the largest requests are answered (test/largest.py).
 - Everything between the request and those proofs: saving and loading, noticing a revision, the JSON and the printed sheet, roles, retries, and callers who act at once.
