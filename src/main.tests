@@ -184,6 +184,47 @@ test "a planner gets a route, and players read the same one after a restart" {
   })
 }
 
+// Each field differs between these two, and the margins differ from each other. NULL is a letter
+// that an array in SQL could mistake for no value.
+const two_questions: List<Text> = [
+  `"name":"Bride","arrangement_id":1,"seconds":70,"seconds_under":1,"seconds_over":2,"passage":["B","C"]`,
+  `"name":"Groom","arrangement_id":2,"seconds":23,"seconds_under":3,"seconds_over":0,"passage":["NULL"]`,
+]
+
+test "a procession is read back as it was asked, when it's added and when it's changed" {
+  with_server(() => {
+    pat = add_account("pat", :planner)
+    air = [section("A", 2, "NULL"), section("NULL", 3, is_ending: true)]
+    expect add_canon(admin()) == 1 and add_canon(admin()) == 2
+    expect revise(admin(), 2, 1, air).status() == 200
+
+    orders = [`["A","B","C","D"]`, `["A","NULL"]`]
+    for first in 0..2 {
+      added = pat.post("/processions", "\{{two_questions[first]}}")
+      path = "/processions/{added.int_at("id")}"
+      expect added.contains(two_questions[first])
+      expect added.json_at("route.order") == orders[first] and added.json_at("is_closest") == "true"
+      expect pat.get(path).body == added.body
+
+      changed = pat.put(path, "\{{two_questions[1 - first]}}")
+      expect changed.contains(two_questions[1 - first])
+      expect changed.json_at("route.order") == orders[1 - first]
+      expect pat.get(path).body == changed.body
+    }
+  })
+}
+
+test "changing or deleting a procession leaves the others alone" {
+  with_server(() => {
+    (pat, canon_id) = (add_account("pat", :planner), add_canon(admin()))
+    kept = pat.post("/processions", question(canon_id, 70, "B C"))
+    other = "/processions/{pat.post("/processions", question(canon_id, 40)).int_at("id")}"
+    expect pat.put(other, question(canon_id, 24, name: "Groom")).status() == 200
+    expect pat.delete(other).status() == 204
+    expect pat.get("/processions/{kept.int_at("id")}").body == kept.body
+  })
+}
+
 test "players can print the sheet" {
   with_server(() => {
     (viola, canon_id) = (add_account("viola", :player), add_canon(admin()))
