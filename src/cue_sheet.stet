@@ -36,7 +36,12 @@ pub data Cue {
 pub data Ending { order: List<Text>, bars: Int, milliseconds: Int, includes_passage: Bool }
 
 // Returns none unless the order is a route that fits.
-pub fn CueSheet.of(piece: Piece, order: [Size], time: TimeAllowed) -> CueSheet? {
+pub fn CueSheet.of(
+  piece: Piece,
+  order: [Size],
+  time: TimeAllowed,
+  budget: Budget = Budget {},
+) -> CueSheet? {
   claim (result is not none) == fitting(piece.score, order, piece.passage, time)
   claim if result is some(sheet) {
     spells(piece.score, order, sheet.order)
@@ -47,15 +52,15 @@ pub fn CueSheet.of(piece: Piece, order: [Size], time: TimeAllowed) -> CueSheet? 
   }
 
   if not rules.fits(piece.score, order, piece.passage, time) { return none }
-  var cues = List<Cue>(), budget = Budget {}
-  for at in 0..order.size { cues.push(cue_at(piece, order, at, edit budget)) }
+  var cues = List<Cue>(), budget_left = budget
+  for at in 0..order.size { cues.push(cue_at(piece, order, at, edit budget_left)) }
 
   CueSheet {
     order: letters_of(piece.score, order),
     bars: rules.count_bars(piece.score, order),
     milliseconds: to_milliseconds(rules.length_of(piece.score, order)),
     cues,
-    passage_endings_are_quickest: budget.work > 0,
+    passage_endings_are_quickest: budget_left.work > 0,
   }
 }
 

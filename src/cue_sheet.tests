@@ -38,6 +38,25 @@ test "with no budget left, the ending with the passage is the rest of the route"
   expect rest_with_passage(piece, [0, 0, 1, 1, 2, 3], 0, edit budget) == [0, 1, 1, 2, 3]
 }
 
+test "wherever the budget runs out, a sheet doesn't call a slower ending the quickest" {
+  piece = samples.piece(canon(), [1, 2])
+  order: List<Size> = [0, 0, 1, 1, 1, 2, 3]
+  best = sheet_for(canon(), piece.passage, order)
+  var slower_sheets = 0
+  for work in 0..5_000 by 50 {
+    sheet = CueSheet.of(piece, order, any_time, Budget { work }) else panic("it's a route")
+    expect sheet.cues.all(
+      cue => (cue.ending_with_passage else cue.quickest_ending).includes_passage
+    )
+    if sheet.cues != best.cues {
+      expect not sheet.passage_endings_are_quickest
+      slower_sheets += 1
+    }
+  }
+
+  expect 0 < slower_sheets < 100
+}
+
 // The ending leads to one of the routes, and none of them is shorter.
 fn expect_quickest(routes: [model.Route], played: [Text], cue: Cue, bars: Int, ending: Ending) {
   chosen = routes.first_where(route => route.letters == played + ending.order)
@@ -58,6 +77,7 @@ test "each sheet agrees with a list of every route" (seed: u32) {
 
     sheet = sheet_for(Score(sections), score.indexes_of(sections, passage), order)
     expect sheet.order == route.letters and sheet.bars == route.bars
+    expect sheet.passage_endings_are_quickest
     expect (F64(sheet.milliseconds) - route.seconds * 1_000.0).abs() <= 0.501
     for at, cue in sheet.cues {
       (played, bars) = (route.letters[..at + 1], sections[order[at]].bars)

@@ -23,6 +23,25 @@ test "a search that gave up isn't reported as no route" {
   expect answer(canon(), [], about(120), given_up, is_revised: false) is :undecided
 }
 
+test "wherever the budget runs out, a worse route isn't called the closest" {
+  time = TimeAllowed { seconds: 120, seconds_under: 100, seconds_over: 0 }
+  var worse_routes = 0, closest_routes = 0
+  for work in 0..5_000 by 50 {
+    made = plan(Piece(canon(), []), time, Budget { work })
+    match answer(canon(), [], time, made, is_revised: false) {
+      :route(sheet, is_closest) => {
+        expect sheet.milliseconds == 120_000 or not is_closest
+        if sheet.milliseconds < 120_000 { worse_routes += 1 }
+        if is_closest { closest_routes += 1 }
+      }
+      :undecided => {}
+      :no_route | :outdated => panic("a route fits, and nothing was revised")
+    }
+  }
+
+  expect worse_routes > 0 and closest_routes > 0
+}
+
 test "a route outlasts a revision only if it still keeps every rule" {
   made = plan(Piece(canon(), letters("D")), about(24))
   expect answer(canon(), letters("D"), about(24), made, is_revised: false) is :route(_, true)

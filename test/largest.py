@@ -67,18 +67,25 @@ def check_route(music, asked, route):
         check_totals(quickest)
 
 
-def plan(name, music, seconds, outcome, passage=()):
+# With `again`, it plans that procession afresh, and doesn't add one.
+def plan(name, music, seconds, outcome, passage=(), margin=5, again=None):
     arrangement = call("POST", "/arrangements", {"title": "x" * 200, "sections": music})
     asked = {"name": name, "arrangement_id": arrangement["id"], "seconds": seconds,
-             "seconds_under": 5, "seconds_over": 5, "passage": [letter(i) for i in passage]}
+             "seconds_under": margin, "seconds_over": margin,
+             "passage": [letter(i) for i in passage]}
+    method, path = ("PUT", f"/processions/{again['id']}") if again else ("POST", "/processions")
     began = time.monotonic()
-    answer = call("POST", "/processions", asked)
+    answer = call(method, path, asked)
     print(f"{name}: {answer['outcome']} in {time.monotonic() - began:.2f} s", flush=True)
     assert answer["outcome"] == outcome
     assert call("GET", f"/processions/{answer['id']}") == answer
-    assert call("GET", f"/processions/{answer['id']}/sheet").startswith(name)
+    sheet = call("GET", f"/processions/{answer['id']}/sheet")
+    assert sheet.startswith(name)
     if outcome == "route":
         check_route(music, asked, answer["route"])
+    else:
+        assert sheet == f"{name}\n{answer['message']}\n"
+        assert ("No route fits" in sheet) == (outcome == "no_route")
     return answer
 
 
@@ -108,18 +115,45 @@ def try_largest():
     varied = sections(lambda i: range(64), lambda i: i % 8 == 7, lambda i: 1 + i % 7, lambda i: 60 + i)
     plan("an hour", varied, 3600, "route", range(63, -1, -1))
 
-    # A route can use only one of the last two sections, which the search learns by trying. Those
-    # who ask at the same time each get their answer.
-    forked = sections(lambda i: [i, i + 1, i + 2, 0] if i < 62 else [], lambda i: i >= 62,
-                      lambda i: 1 if i < 62 else 800, lambda i: 300 + i, max_plays=1)
+    # Those who ask at the same time each get their answer.
     with ThreadPoolExecutor(4) as pool:
-        list(pool.map(lambda _: plan("hard", forked, 1090, "undecided"), range(4)))
+        list(pool.map(lambda _: plan("hard", forked(), 1090, "undecided"), range(4)))
+
+
+# A route can use only one of the last two sections, which the search learns by trying.
+def forked():
+    return sections(lambda i: [i, i + 1, i + 2, 0] if i < 62 else [], lambda i: i >= 62,
+                    lambda i: 1 if i < 62 else 800, lambda i: 300 + i, max_plays=1)
+
+
+# Every way to the passage, which is section 61, goes through section 60. So does the short way on
+# from it, but 60 may only be played once, which the search for an ending learns by trying.
+def bottleneck():
+    last_joins = {59: [60], 60: [61, 62], 61: [60, 63], 62: [], 63: []}
+    return sections(lambda i: last_joins.get(i, [i + 1, i + 2]), lambda i: i >= 62,
+                    lambda i: 800 if i == 63 else 1, lambda i: 300 + i, max_plays=1)
+
+
+# A search that gave up is never passed off as one that finished, nor the other way round. Each
+# answer replaces the last in one procession, and `plan` reads it back.
+def try_giving_up():
+    procession = plan("too short", forked(), 10, "no_route")
+    plan("gave up", forked(), 1090, "undecided", again=procession)
+    plan("too short again", forked(), 10, "no_route", again=procession)
+
+    unsure = plan("gave up on a closer route", forked(), 1090, "route", margin=600, again=procession)
+    assert not unsure["is_closest"] and unsure["route"]["passage_endings_are_quickest"]
+
+    # The route that takes no cut lasts 574.08 s, and is the first that's tried.
+    unsure = plan("gave up on the endings", bottleneck(), 574, "route", [61], again=procession)
+    assert unsure["is_closest"] and not unsure["route"]["passage_endings_are_quickest"]
 
 
 server = subprocess.Popen([os.environ["PROGRAM"]], env={**os.environ, "ADMIN_TOKEN": TOKEN})
 try:
     wait_until_up()
     try_largest()
+    try_giving_up()
 finally:
     server.terminate()
     server.wait()
