@@ -4,7 +4,8 @@ import json { Json }
 import ./endings
 import ./positions { Piece }
 import ./rules {
-  TimeAllowed, fitting, includes, playable, total_bars, total_length, total_milliseconds, under_way,
+  TimeAllowed, fitting, includes, playable, spells, total_bars, total_length, total_milliseconds,
+  under_way,
 }
 import ./score { Score, to_milliseconds }
 import ./search { Budget, Goal }
@@ -61,12 +62,6 @@ pub fn CueSheet.of(
     milliseconds: to_milliseconds(rules.length_of(piece.score, order)),
     cues,
     passage_endings_are_quickest: budget_left.work > 0,
-  }
-}
-
-pub spec fn spells(score: Score, order: [Size], letters: [Text]) -> Bool {
-  letters.size == order.size and every at, index in order {
-    index < score.sections.size and letters[at] == score.sections[index].letter
   }
 }
 

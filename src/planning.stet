@@ -1,7 +1,7 @@
 // Turns a planner's question into a plan, which is saved, and a plan into the answer that's shown.
-import ./cue_sheet { CueSheet, spells }
+import ./cue_sheet { CueSheet }
 import ./positions { Piece }
-import ./rules { TimeAllowed, fitting, total_length }
+import ./rules { TimeAllowed, fitting, spells, total_length }
 import ./score { Letter, Score, second }
 import ./search { Budget, Goal }
 

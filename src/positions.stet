@@ -2,7 +2,7 @@
 //
 // The passage is played as one move. Its plays are set aside from the start, so that no other move
 // can use them up.
-import ./rules { includes, total_length }
+import ./rules { approved, includes, spells, total_length }
 import ./score { Letter, Score, ScoreError }
 
 // A score, and the passage that a route through it has to include.
@@ -17,6 +17,14 @@ pub fn Piece.new(take music: Score, letters: [Letter]) -> Piece {
 
   claim if succeeds {
     every at, index in result.passage { result.score.sections[index].letter == letters[at] }
+  }
+
+  // Any run of the score's sections along approved joins is accepted.
+  claim every run: List<Size> {
+    if spells(old music, run, letters)
+        and every at in 1..run.size { approved(old music, run[at - 1], run[at]) } {
+      succeeds and result.passage == run
+    }
   }
 
   passage = score.indexes_of(music.sections, letters)

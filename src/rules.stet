@@ -66,6 +66,13 @@ pub spec fn fitting(score: Score, order: [Size], passage: [Size], time: TimeAllo
     and total_milliseconds(score, order) <= (time.seconds + time.seconds_over) * 1_000
 }
 
+// The letters are those of the order's sections.
+pub spec fn spells(score: Score, order: [Size], letters: [Text]) -> Bool {
+  letters.size == order.size and every at, index in order {
+    index < score.sections.size and letters[at] == score.sections[index].letter
+  }
+}
+
 // ## Their checks
 
 pub fn is_playable(score: Score, order: [Size]) -> Bool {

@@ -74,6 +74,18 @@ pub type ScoreError =
 pub fn Score.new(sections: [Section]) -> Score {
   claim if succeeds { result.sections == sections }
 
+  // Any sections that make sense together are accepted.
+  claim succeeds
+    == (1 <= sections.size <= 64
+      and (every i in 0..sections.size {
+        every j in 0..i { sections[i].letter != sections[j].letter }
+      })
+      and every section in sections {
+        every letter in section.followed_by {
+          any next in sections { next.letter == letter }
+        }
+      })
+
   if not (1 <= sections.size <= max_sections) { fail ScoreError.section_count }
   for i, section in sections {
     if sections[..i].any(earlier => earlier.letter == section.letter) {
