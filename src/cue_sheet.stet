@@ -44,13 +44,7 @@ pub fn CueSheet.of(
   budget: Budget = Budget {},
 ) -> CueSheet? {
   claim (result is not none) == fitting(piece.score, order, piece.passage, time)
-  claim if result is some(sheet) {
-    spells(piece.score, order, sheet.order)
-      and sheet.bars == total_bars(piece.score, order)
-      and sheet.milliseconds == total_milliseconds(piece.score, order)
-      and sheet.cues.size == order.size
-      and every at, cue in sheet.cues { is_right_cue(piece, order[..at + 1], cue) }
-  }
+  claim if result is some(sheet) { is_sheet_of(piece, order, sheet) }
 
   if not rules.fits(piece.score, order, piece.passage, time) { return none }
   var cues = List<Cue>(), budget_left = budget
@@ -63,6 +57,15 @@ pub fn CueSheet.of(
     cues,
     passage_endings_are_quickest: budget_left.work > 0,
   }
+}
+
+// The sheet says truly what the order is, and how to end early from each of its sections.
+pub spec fn is_sheet_of(piece: Piece, order: [Size], sheet: CueSheet) -> Bool {
+  spells(piece.score, order, sheet.order)
+    and sheet.bars == total_bars(piece.score, order)
+    and sheet.milliseconds == total_milliseconds(piece.score, order)
+    and sheet.cues.size == order.size
+    and every at, cue in sheet.cues { is_right_cue(piece, order[..at + 1], cue) }
 }
 
 // The cue is for the last section of `played`.

@@ -1,5 +1,5 @@
 // Turns a planner's question into a plan, which is saved, and a plan into the answer that's shown.
-import ./cue_sheet { CueSheet }
+import ./cue_sheet { CueSheet, is_sheet_of }
 import ./positions { Piece }
 import ./rules { TimeAllowed, fitting, spells, total_length }
 import ./score { Letter, Score, second }
@@ -73,7 +73,18 @@ pub fn answer(
   is_revised: Bool,
 ) -> Answer {
   claim (result is :no_route) == (plan.route is none and plan.is_complete and not is_revised)
-  claim if result is :route(sheet, _) { plan.route is some(letters) and sheet.order == letters }
+  claim (result is :undecided) == (plan.route is none and not plan.is_complete and not is_revised)
+  claim if result is :route(sheet, is_closest) {
+    plan.route is some(letters)
+      and sheet.order == letters
+      and is_closest == (plan.is_complete and not is_revised)
+      and keeps_the_rules(music, passage, time, sheet)
+  }
+
+  // A saved route that still fits is shown.
+  claim if plan.route is some(letters) and is_route(music, passage, time, letters) {
+    result is :route(_, _)
+  }
 
   letters = plan.route else {
     return if is_revised { :outdated } else if plan.is_complete { :no_route } else { :undecided }
@@ -83,4 +94,29 @@ pub fn answer(
   order = score.indexes_of(music.sections, letters) catch _ { return :outdated }
   sheet = CueSheet.of(piece, order, time) else return :outdated
   :route(sheet, is_closest: plan.is_complete and not is_revised)
+}
+
+// The letters are a route through this music, with this passage, that fits this time.
+pub spec fn is_route(music: Score, passage: [Letter], time: TimeAllowed, letters: [Text]) -> Bool {
+  any order: List<Size> {
+    any run: List<Size> {
+      spells(music, order, letters)
+        and spells(music, run, passage)
+        and fitting(music, order, run, time)
+    }
+  }
+}
+
+// The sheet is that of such a route, and its bars, times and endings are right for this music.
+pub spec fn keeps_the_rules(
+  music: Score,
+  passage: [Letter],
+  time: TimeAllowed,
+  sheet: CueSheet,
+) -> Bool {
+  any piece: Piece {
+    piece.score == music and spells(music, piece.passage, passage) and any order: List<Size> {
+      fitting(music, order, piece.passage, time) and is_sheet_of(piece, order, sheet)
+    }
+  }
 }

@@ -42,6 +42,13 @@ test "wherever the budget runs out, a worse route isn't called the closest" {
   expect worse_routes > 0 and closest_routes > 0
 }
 
+test "a saved route is judged by the whole of the passage" {
+  saved = Plan { route: letters("A B C D"), is_complete: true }
+  expect answer(canon(), letters("B C A"), about(72), saved, is_revised: false) is :outdated
+  expect answer(canon(), letters("A B C"), about(72), saved, is_revised: false) is :route(sheet, _)
+    and sheet.cues.map(cue => cue.quickest_ending.includes_passage) == [false, false, true, true]
+}
+
 test "a route outlasts a revision only if it still keeps every rule" {
   made = plan(Piece(canon(), letters("D")), about(24))
   expect answer(canon(), letters("D"), about(24), made, is_revised: false) is :route(_, true)
