@@ -37,6 +37,8 @@ pub data Arrangement is Json {
 Arrangement is row_ids.Searchable { skip sections }
 
 pub fn Arrangement.score(self) -> Score {
+  claim result.sections == @sections
+
   Score(@sections) catch _ { panic("only a Score's sections are saved") }
 }
 

@@ -120,3 +120,20 @@ pub spec fn keeps_the_rules(
     }
   }
 }
+
+// All that an answer tells a planner is true of this music.
+pub spec fn is_true(music: Score, passage: [Letter], time: TimeAllowed, told: Answer) -> Bool {
+  match told {
+    :route(sheet, is_closest) => keeps_the_rules(music, passage, time, sheet)
+      and if is_closest {
+        any piece: Piece {
+          piece.score == music and spells(music, piece.passage, passage) and any order: List<Size> {
+            spells(music, order, sheet.order) and is_closest_route(piece, time, order)
+          }
+        }
+      }
+    :no_route => every letters: List<Text> { not is_route(music, passage, time, letters) }
+    :undecided => true
+    :outdated => false
+  }
+}

@@ -10,7 +10,7 @@ import server/row
 import server/row_ids { Id }
 import server/verbs { Verbs }
 import ./access { Arrangements, Planner, Processions }
-import ./arrangements { Title }
+import ./arrangements { Arrangement, Title }
 import ./cue_sheet { CueSheet }
 import ./planning { Answer }
 import ./positions { Piece }
@@ -41,6 +41,10 @@ data Question is Json {
 }
 
 fn Question.time(self) -> TimeAllowed {
+  claim result.seconds == @seconds
+    and result.seconds_under == @seconds_under
+    and result.seconds_over == @seconds_over
+
   TimeAllowed { seconds: @seconds, seconds_under: @seconds_under, seconds_over: @seconds_over }
 }
 
@@ -71,6 +75,8 @@ Procession is row_ids.Searchable {
 }
 
 fn reply(id: Id<Processions>, question: Question, answer: Answer) -> Procession {
+  claim tells(result, id, question, answer)
+
   outcome: Outcome = match answer {
     :route(_, _) => :route
     :no_route => :no_route
@@ -86,6 +92,25 @@ fn reply(id: Id<Processions>, question: Question, answer: Answer) -> Procession 
   }
 }
 
+// The reply says what the answer does, and shows no route that the answer doesn't have.
+spec fn tells(
+  procession: Procession,
+  id: Id<Processions>,
+  question: Question,
+  answer: Answer,
+) -> Bool {
+  procession.id == id
+    and procession.question.value == question
+    and procession.message == procession.outcome.message
+    and (procession.outcome is :route) == (procession.route is not none)
+    and match answer {
+      :route(sheet, is_closest) => procession.route == sheet and procession.is_closest == is_closest
+      :no_route => procession.outcome is :no_route
+      :undecided => procession.outcome is :undecided
+      :outdated => procession.outcome is :outdated
+    }
+}
+
 // ## Planning
 
 data Planned { saved: Saved, answer: Answer }
@@ -97,14 +122,39 @@ fn find_route(
   request: http.Request,
   question: Question,
 ) -> Planned {
+  claim before plan_for(asked, arrangement) {
+    asked == question and any arrangements.load(_, id) returned loaded {
+      id == question.arrangement_id and loaded == arrangement
+    }
+  }
+
   arrangement = db.snapshot(tx => arrangements.load(edit tx, question.arrangement_id))
+  request.compute(() => plan_for(question, arrangement))
+}
+
+fn plan_for(question: Question, arrangement: Arrangement) -> Planned {
+  // All that the planner is told is true of the arrangement.
+  claim if succeeds {
+    planning.is_true(arrangement.score(), question.passage, question.time(), result.answer)
+  }
+
+  // What's to be saved gives that same answer, until the arrangement is revised.
+  claim if succeeds {
+    result.saved.question == question
+      and result.saved.revision == arrangement.revision
+      and result.answer == planning.answer(
+        arrangement.score(),
+        question.passage,
+        question.time(),
+        result.saved.plan,
+        is_revised: false,
+      )
+  }
+
   piece = Piece(arrangement.score(), question.passage) catch e { fail refusals.of_score(e) }
-  request.compute(() => {
-    plan = planning.plan(piece, question.time())
-    answer =
-      planning.answer(piece.score, question.passage, question.time(), plan, is_revised: false)
-    Planned { saved: Saved { question, revision: arrangement.revision, plan }, answer }
-  })
+  plan = planning.plan(piece, question.time())
+  answer = planning.answer(piece.score, question.passage, question.time(), plan, is_revised: false)
+  Planned { saved: Saved { question, revision: arrangement.revision, plan }, answer }
 }
 
 fn add(planner: Planner, edit tx: Tx, planned: Planned) -> Created<Procession> {
@@ -159,20 +209,48 @@ fn list(user: SignedIn<Text>, paging: owned.Wanted<100>) -> Page<Heading> {
   db.page<Heading>(access.visible_processions(user), "id", paging.page())
 }
 
+fn load(user: SignedIn<Text>, edit tx: Tx, id: Id<Processions>) -> Saved {
+  error.found(tx.one<Saved>("select * from {access.visible_processions(user)} where id = {id}"))
+}
+
 fn show(user: SignedIn<Text>, request: http.Request, id: Id<Processions>) -> Procession {
+  // A plan is judged by its own arrangement, as that was read for this request.
+  claim before reply_now(shown_id, saved, arrangement) {
+    shown_id == id
+      and (any load(_, _, loaded_id) returned loaded { loaded_id == id and loaded == saved })
+      and any arrangements.load(_, loaded_id) returned loaded {
+        loaded_id == saved.question.arrangement_id and loaded == arrangement
+      }
+  }
+
   (saved, arrangement) = db.snapshot(tx => {
-    found =
-      error.found(tx.one<Saved>("select * from {access.visible_processions(user)} where id = {id}"))
+    found = load(user, edit tx, id)
     arrangement = arrangements.load(edit tx, found.question.arrangement_id)
     (found, arrangement)
   })
 
+  request.compute(() => reply_now(id, saved, arrangement))
+}
+
+fn reply_now(id: Id<Processions>, saved: Saved, arrangement: Arrangement) -> Procession {
+  spec music = arrangement.score()
+  spec passage = saved.question.passage
+  spec time = saved.question.time()
+
+  // Whatever was saved, a route that's shown keeps the rules of the music as it is now.
+  claim if result.route is some(sheet) { planning.keeps_the_rules(music, passage, time, sheet) }
+
+  claim tells(
+    result,
+    id,
+    saved.question,
+    planning.answer(music, passage, time, saved.plan, saved.revision != arrangement.revision),
+  )
+
   question = saved.question
   is_revised = saved.revision != arrangement.revision
-  answer = request.compute(() => {
+  answer =
     planning.answer(arrangement.score(), question.passage, question.time(), saved.plan, is_revised)
-  })
-
   reply(id, question, answer)
 }
 
