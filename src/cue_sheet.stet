@@ -8,7 +8,7 @@ import ./rules {
   under_way,
 }
 import ./score { Score, to_milliseconds }
-import ./search { Budget, Goal }
+import ./search { Budget, Goal, is_candidate }
 
 pub type CueSheet {
   pub readonly order: List<Text>,
@@ -65,7 +65,10 @@ pub spec fn is_sheet_of(piece: Piece, order: [Size], sheet: CueSheet) -> Bool {
     and sheet.bars == total_bars(piece.score, order)
     and sheet.milliseconds == total_milliseconds(piece.score, order)
     and sheet.cues.size == order.size
-    and every at, cue in sheet.cues { is_right_cue(piece, order[..at + 1], cue) }
+    and (every at, cue in sheet.cues { is_right_cue(piece, order[..at + 1], cue) })
+    and if sheet.passage_endings_are_quickest {
+      every at, cue in sheet.cues { has_quickest_with_passage(piece, order[..at + 1], cue) }
+    }
 }
 
 // The cue is for the last section of `played`.
@@ -99,12 +102,39 @@ spec fn is_quickest(score: Score, played: [Size], rest: [Size]) -> Bool {
   }
 }
 
+// No way to finish that has the passage is quicker than the cue's.
+spec fn has_quickest_with_passage(piece: Piece, played: [Size], cue: Cue) -> Bool {
+  any rest: List<Size> {
+    describes(piece, played, rest, cue.ending_with_passage else cue.quickest_ending)
+      and is_quickest_with_passage(piece, played, rest)
+  }
+}
+
+spec fn is_quickest_with_passage(piece: Piece, played: [Size], rest: [Size]) -> Bool {
+  every other: List<Size> {
+    if is_candidate(piece, played, other) {
+      total_length(piece.score, played + rest) <= total_length(piece.score, other)
+    }
+  }
+}
+
 fn cue_at(piece: Piece, order: [Size], at: Size, edit budget: Budget) -> Cue {
   proved require playable(piece.score, order) and includes(order, piece.passage) and at < order.size
   claim is_right_cue(piece, order[..at + 1], result)
+  claim budget.work <= old budget.work
+  claim if budget.work > 0 { has_quickest_with_passage(piece, order[..at + 1], result) }
 
   played = order[..at + 1]
   rest = endings.quickest(piece.score, played) else panic("the rest of the route is one way to end")
+  prove every other: List<Size> {
+    if is_candidate(piece, played, other) {
+      total_length(piece.score, played + rest) <= total_length(piece.score, other)
+    }
+  } by {
+    prove other == played + other[played.size..]
+    prove total_length(piece.score, rest) <= total_length(piece.score, other[played.size..])
+  }
+
   quickest_ending = describe(piece, played, rest)
   ending_with_passage = if quickest_ending.includes_passage {
     none
@@ -127,11 +157,15 @@ fn rest_with_passage(piece: Piece, order: [Size], at: Size, edit budget: Budget)
   proved require playable(piece.score, order) and includes(order, piece.passage) and at < order.size
   claim playable(piece.score, order[..at + 1] + result)
   claim includes(order[..at + 1] + result, piece.passage)
+  claim budget.work <= old budget.work
+  claim if budget.work > 0 { is_quickest_with_passage(piece, order[..at + 1], result) }
 
   played = order[..at + 1]
   goal = Goal { target: 0, shortest: 0, longest: rules.length_of(piece.score, order) - 1 }
-  found = search.closest(piece, played, goal, edit budget).order else return copy order[at + 1..]
-  rest = copy found[at + 1..]
+  found = search.closest(piece, played, goal, edit budget).order
+  best = found else copy order
+  rest = copy best[at + 1..]
+  prove best == played + rest
   if not (rules.is_playable(piece.score, played + rest)
       and rules.has_passage(played + rest, piece.passage)) {
     panic("the search keeps the rules")

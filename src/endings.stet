@@ -59,7 +59,7 @@ pub fn quickest(score: Score, played: [Size]) -> List<Size>? {
 // joins that it looks at to `work`.
 pub fn times_to(score: Score, is_goal: [Bool], is_open: [Bool], edit work: Int) -> List<Int?> {
   require is_goal.size == score.sections.size and is_open.size == score.sections.size
-  claim result.size == score.sections.size
+  claim result.size == score.sections.size and work >= old work
   claim every time in result {
     if time is some(known) { known >= 0 }
   }

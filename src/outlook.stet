@@ -114,6 +114,7 @@ pub type Outlook {
 
 pub fn Outlook.new(piece: Piece, position: Position, edit work: Int) -> Outlook {
   proved require is_position(piece, position)
+  claim work >= old work
   claim every moves: List<Move> {
     if finishes(piece, position, moves) {
       result.allows(position.current, position.has_heard_passage, time_of(piece, moves))

@@ -46,6 +46,12 @@ fn Search.longest(self) -> Int { min(@goal.longest, @goal.target + @max_miss) }
 // Returns the best route that begins with `played`.
 pub fn closest(piece: Piece, played: [Size], goal: Goal, edit budget: Budget) -> Found {
   proved require played.size > 0
+  claim if result.order is some(best) {
+    played.is_prefix_of(best) and goal.shortest <= total_length(piece.score, best) <= goal.longest
+  }
+
+  // It only gives up when the budget is spent, and never adds to the budget.
+  claim (result.is_complete or budget.work <= 0) and budget.work <= old budget.work
 
   // A complete search finds a route whenever there's one, and no other is closer.
   claim every order: List<Size> {
@@ -63,6 +69,7 @@ pub fn closest(piece: Piece, played: [Size], goal: Goal, edit budget: Budget) ->
 
   // If the passage may have begun already, one way on is to finish it.
   for heard in 1..min(piece.passage.size, played.size + 1) {
+    invariant if search.best is some(best) { played.is_prefix_of(best) }
     invariant every order: List<Size> {
       every begun in 1..heard {
         if is_candidate(piece, played, order)
@@ -107,7 +114,7 @@ pub spec fn Goal.miss(self, length: Int) -> Int { max(length - @target, @target 
 
 fn Search.start_from(edit self, piece: Piece, played: [Size]) {
   proved require @is_sound(piece) and played.size > 0
-  claim @is_sound(piece) and @follows(old self)
+  claim @is_sound(piece) and @follows(old self) and @finds_only(old self, played)
   claim every order: List<Size> {
     if continues(piece, played, order) { @has_ruled_out(total_length(piece.score, order)) }
   }
@@ -138,6 +145,7 @@ fn Search.explore(edit self, piece: Piece, take position: Position, edit order: 
   proved require @is_sound(piece) and is_position(piece, position)
   proved require position.elapsed == total_length(piece.score, order)
   claim @is_sound(piece) and @follows(old self) and order == old order
+  claim @finds_only(old self, order)
   claim if @is_complete { is_hopeless(piece, old position, @shortest(), @longest()) }
 
   if piece.may_stop(position) { @consider(order, position.elapsed) }
@@ -163,6 +171,7 @@ fn Search.explore(edit self, piece: Piece, take position: Position, edit order: 
   size = order.size
   for at, move in moves {
     invariant @is_sound(piece) and @follows(old self) and order == old order
+    invariant @finds_only(old self, order)
     invariant every way: List<Move> {
       if finishes(piece, position, way) and (way.is_empty() or moves[..at].has(way[0])) {
         @has_ruled_out(position.elapsed + time_of(piece, way))
@@ -183,6 +192,8 @@ fn Search.explore(edit self, piece: Piece, take position: Position, edit order: 
 
 // Apart from its outlook. The fixed part also limits how many positions are kept in memory.
 fn work_per_position(piece: Piece) -> Int {
+  claim result > 0
+
   150 + piece.score.successors.sum(joins => 1 + joins.size)
 }
 

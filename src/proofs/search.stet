@@ -7,10 +7,12 @@ part of search
 // one that's still wanted.
 spec fn Search.is_sound(self, piece: Piece) -> Bool {
   (match @best {
-    some(best) =>
-      @goal.miss(total_length(piece.score, best)) <= max(@max_miss + 1, @goal.close_enough)
+    some(best) => @goal.miss(total_length(piece.score, best))
+        <= max(@max_miss + 1, @goal.close_enough)
+      and @goal.shortest <= total_length(piece.score, best) <= @goal.longest
     none => @max_miss >= max(@goal.target - @goal.shortest, @goal.longest - @goal.target)
   })
+    and (@is_complete or @work >= @work_limit)
     and if @is_complete {
       every position in @explored {
         is_hopeless(
@@ -24,7 +26,16 @@ spec fn Search.is_sound(self, piece: Piece) -> Bool {
 }
 
 spec fn Search.follows(self, before: Search) -> Bool {
-  @goal == before.goal and @max_miss <= before.max_miss and (before.is_complete or not @is_complete)
+  @goal == before.goal
+    and @max_miss <= before.max_miss
+    and (before.is_complete or not @is_complete)
+    and @work_limit == before.work_limit
+    and @work >= before.work
+}
+
+// Any route that has been found since then begins with `played`.
+spec fn Search.finds_only(self, before: Search, played: [Size]) -> Bool {
+  @best == before.best or (@best is some(best) and played.is_prefix_of(best))
 }
 
 // Either the length isn't wanted, or the search has given up.
