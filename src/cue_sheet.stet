@@ -162,16 +162,9 @@ fn rest_with_passage(piece: Piece, order: [Size], at: Size, edit budget: Budget)
 
   played = order[..at + 1]
   goal = Goal { target: 0, shortest: 0, longest: rules.length_of(piece.score, order) - 1 }
-  found = search.closest(piece, played, goal, edit budget).order
-  best = found else copy order
-  rest = copy best[at + 1..]
-  prove best == played + rest
-  if not (rules.is_playable(piece.score, played + rest)
-      and rules.has_passage(played + rest, piece.passage)) {
-    panic("the search keeps the rules")
-  }
-
-  rest
+  best = search.closest(piece, played, goal, edit budget).order else copy order
+  prove best == played + best[at + 1..]
+  copy best[at + 1..]
 }
 
 fn describe(piece: Piece, played: [Size], rest: [Size]) -> Ending {

@@ -14,6 +14,7 @@ pub fn forget_unreachable(piece: Piece, edit position: Position) {
   proved require is_position(piece, position)
   claim is_position(piece, position)
   claim position == Position { ..old position, spare_plays: position.spare_plays }
+  claim every index, spare in position.spare_plays { spare <= (old position).spare_plays[index] }
   claim every moves: List<Move> {
     if finishes(piece, old position, moves) { finishes(piece, position, moves) }
   }

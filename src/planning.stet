@@ -43,7 +43,6 @@ pub fn plan(piece: Piece, time: TimeAllowed, budget: Budget = Budget {}) -> Plan
   var budget_left = budget
   found = search.closest(piece, [0], goal, edit budget_left)
   order = found.order else return Plan { route: none, is_complete: found.is_complete }
-  if not rules.fits(piece.score, order, piece.passage, time) { panic("the search keeps the rules") }
   Plan {
     route: order.map(index => piece.score.sections[index].letter),
     is_complete: found.is_complete,

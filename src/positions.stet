@@ -2,7 +2,7 @@
 //
 // The passage is played as one move. Its plays are set aside from the start, so that no other move
 // can use them up.
-import ./rules { approved, includes, spells, total_length }
+import ./rules { approved, includes, spells, total_length, under_way }
 import ./score { Letter, Score, ScoreError }
 
 // A score, and the passage that a route through it has to include.
@@ -69,6 +69,7 @@ pub fn Piece.position_after(self, played: [Size]) -> Position? {
 // In the order that the arranger listed the joins.
 pub fn Piece.moves(self, from: Position) -> List<Move> {
   proved require is_position(self, from)
+  claim every move in result { is_legal(self, from, move) }
   claim every way: List<Move> {
     if finishes(self, from, way) and way.size > 0 { result.has(way[0]) }
   }
@@ -90,6 +91,7 @@ pub fn Piece.moves(self, from: Position) -> List<Move> {
 pub fn Piece.after(self, from: Position, move: Move) -> Position {
   proved require is_position(self, from)
   claim is_position(self, result) and result.elapsed == from.elapsed + time_of_move(self, move)
+  claim is_step(self, from, move, result)
   claim every moves: List<Move> {
     if finishes(self, from, moves) and moves.size > 0 and moves[0] == move {
       finishes(self, result, moves[1..])
@@ -116,6 +118,78 @@ pub fn Piece.after(self, from: Position, move: Move) -> Position {
 
 pub fn Piece.may_stop(self, position: Position) -> Bool {
   position.has_heard_passage and @score.sections[position.current].is_ending
+}
+
+// ## Ways to get here
+
+// The order begins at the top, and uses only approved joins.
+pub spec fn is_joined(piece: Piece, order: [Size]) -> Bool {
+  order.size > 0
+    and (every index in order { index < piece.score.sections.size })
+    and order[0] == 0
+    and every at in 1..order.size { approved(piece.score, order[at - 1], order[at]) }
+}
+
+// The order leads to the position, and can be followed by all of the plays that it has to spare.
+pub spec fn has_reached(piece: Piece, order: [Size], position: Position) -> Bool {
+  is_position(piece, position)
+    and is_joined(piece, order)
+    and order[order.size - 1] == position.current
+    and (if position.has_heard_passage { includes(order, piece.passage) })
+    and every index, section in piece.score.sections {
+      order.count(each => each == index)
+          + position.spare_plays[index]
+          + (if position.has_heard_passage {
+            0
+          } else {
+            piece.passage.count(each => each == index)
+          })
+        <= section.max_plays
+    }
+}
+
+pub spec fn is_legal(piece: Piece, from: Position, move: Move) -> Bool {
+  is_position(piece, from) and match move {
+    :section(next) => next < from.spare_plays.size
+      and from.spare_plays[next] > 0
+      and approved(piece.score, from.current, next)
+    :passage => not from.has_heard_passage and approved(piece.score, from.current, piece.passage[0])
+  }
+}
+
+// The move leads from one position to the other.
+pub spec fn is_step(piece: Piece, from: Position, move: Move, to: Position) -> Bool {
+  to.current == last_section(piece, move)
+    and to.has_heard_passage == (from.has_heard_passage or move is :passage)
+    and to.spare_plays.size == from.spare_plays.size
+    and every index, spare in to.spare_plays {
+      spare
+        == from.spare_plays[index] - if move is :section(next) and next == index { 1 } else { 0 }
+    }
+}
+
+pub spec fn sections_of(piece: Piece, move: Move) -> [Size] {
+  if move is :section(next) { [next] } else { piece.passage }
+}
+
+pub proof fn reached_is_under_way(piece: Piece, order: [Size], position: Position) {
+  require has_reached(piece, order, position)
+  claim under_way(piece.score, order)
+}
+
+pub proof fn a_move_keeps_the_rules(piece: Piece, order: [Size], from: Position, move: Move) {
+  require has_reached(piece, order, from) and is_legal(piece, from, move)
+  claim every to: Position {
+    if is_step(piece, from, move, to) { has_reached(piece, order + sections_of(piece, move), to) }
+  }
+
+  spec longer = order + sections_of(piece, move)
+  prove is_joined(piece, longer)
+  prove if move is :passage {
+    longer[order.size..order.size + piece.passage.size] == piece.passage
+  }
+
+  prove if from.has_heard_passage or move is :passage { includes(longer, piece.passage) }
 }
 
 // ## Ways to finish

@@ -3,10 +3,10 @@ part proofs/search
 
 import ./outlook { Outlook, forget_unreachable, may_end_within }
 import ./positions {
-  Move, Piece, Position, finishes, first_move, is_after, is_hopeless, is_position, leads_to_ending,
-  plays_of, spare_after, time_of,
+  Move, Piece, Position, finishes, first_move, has_reached, is_after, is_hopeless, is_joined,
+  is_legal, is_position, leads_to_ending, plays_of, spare_after, time_of,
 }
-import ./rules { approved, includes, playable, total_length }
+import ./rules { approved, includes, playable, total_length, under_way }
 
 // The lengths that a route may have, and the one that it should have.
 pub data Goal {
@@ -45,9 +45,12 @@ fn Search.longest(self) -> Int { min(@goal.longest, @goal.target + @max_miss) }
 
 // Returns the best route that begins with `played`.
 pub fn closest(piece: Piece, played: [Size], goal: Goal, edit budget: Budget) -> Found {
-  proved require played.size > 0
+  proved require under_way(piece.score, played)
+
+  // What it finds keeps the rules.
   claim if result.order is some(best) {
-    played.is_prefix_of(best) and goal.shortest <= total_length(piece.score, best) <= goal.longest
+    is_candidate(piece, played, best)
+      and goal.shortest <= total_length(piece.score, best) <= goal.longest
   }
 
   // It only gives up when the budget is spent, and never adds to the budget.
@@ -90,6 +93,7 @@ pub fn closest(piece: Piece, played: [Size], goal: Goal, edit budget: Budget) ->
     }
 
     if played[played.size - heard..] == piece.passage[..heard] {
+      proof passage_is_joined(piece, played, heard)
       search.start_from(piece, finished)
     }
   }
@@ -113,7 +117,7 @@ pub spec fn is_candidate(piece: Piece, played: [Size], order: [Size]) -> Bool {
 pub spec fn Goal.miss(self, length: Int) -> Int { max(length - @target, @target - length) }
 
 fn Search.start_from(edit self, piece: Piece, played: [Size]) {
-  proved require @is_sound(piece) and played.size > 0
+  proved require @is_sound(piece) and is_joined(piece, played)
   claim @is_sound(piece) and @follows(old self) and @finds_only(old self, played)
   claim every order: List<Size> {
     if continues(piece, played, order) { @has_ruled_out(total_length(piece.score, order)) }
@@ -144,9 +148,16 @@ fn Search.start_from(edit self, piece: Piece, played: [Size]) {
 fn Search.explore(edit self, piece: Piece, take position: Position, edit order: List<Size>) {
   proved require @is_sound(piece) and is_position(piece, position)
   proved require position.elapsed == total_length(piece.score, order)
+  proved require has_reached(piece, order, position)
   claim @is_sound(piece) and @follows(old self) and order == old order
   claim @finds_only(old self, order)
   claim if @is_complete { is_hopeless(piece, old position, @shortest(), @longest()) }
+
+  prove if position.has_heard_passage and piece.score.sections[position.current].is_ending {
+    playable(piece.score, order) and includes(order, piece.passage)
+  } by {
+    positions.reached_is_under_way(piece, order, position)
+  }
 
   if piece.may_stop(position) { @consider(order, position.elapsed) }
   if @shortest() > @longest() { return }
@@ -168,6 +179,8 @@ fn Search.explore(edit self, piece: Piece, take position: Position, edit order: 
     max(ahead.earliest_end(piece.after(position, move)) else Int.max_value(), @goal.target)
   })
 
+  prove has_reached(piece, order, position)
+  prove every move in moves { is_legal(piece, position, move) }
   size = order.size
   for at, move in moves {
     invariant @is_sound(piece) and @follows(old self) and order == old order
@@ -178,6 +191,7 @@ fn Search.explore(edit self, piece: Piece, take position: Position, edit order: 
       }
     }
 
+    proof positions.a_move_keeps_the_rules(piece, order, position, move)
     match move {
       :section(next) => order.push(next)
       :passage => order.extend(piece.passage)

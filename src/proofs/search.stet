@@ -10,6 +10,8 @@ spec fn Search.is_sound(self, piece: Piece) -> Bool {
     some(best) => @goal.miss(total_length(piece.score, best))
         <= max(@max_miss + 1, @goal.close_enough)
       and @goal.shortest <= total_length(piece.score, best) <= @goal.longest
+      and playable(piece.score, best)
+      and includes(best, piece.passage)
     none => @max_miss >= max(@goal.target - @goal.shortest, @goal.longest - @goal.target)
   })
     and (@is_complete or @work >= @work_limit)
@@ -80,6 +82,14 @@ proof fn finishing_the_passage(piece: Piece, played: [Size], order: [Size], hear
 
   spec start = played.size - heard
   prove has_at(played + piece.passage[heard..], piece.passage, start)
+}
+
+proof fn passage_is_joined(piece: Piece, played: [Size], heard: Int) {
+  require is_joined(piece, played) and 1 <= heard < piece.passage.size and heard <= played.size
+  require played[played.size - heard..] == piece.passage[..heard]
+  claim is_joined(piece, played + piece.passage[heard..])
+
+  prove played[played.size - 1] == piece.passage[heard - 1]
 }
 
 // ## Every route is a list of moves
