@@ -1,6 +1,7 @@
 // Who is calling, and which rows they may reach. A statement takes each table from one of these
 // functions, so a handler can't forget the rule.
 
+import error
 import json { Json }
 import keys
 import sql { Row }
@@ -17,11 +18,28 @@ pub type Role = player | planner | arranger | admin
 pub Role is Json
 pub Role is Row
 
-// Each of these also admits the roles above it.
+// This also admits the roles above it.
 pub type Planner = HasRole<Text, 1>
-pub type Arranger = HasRole<Text, 2>
 
-expect Int(Role.planner) == 1 and Int(Role.arranger) == 2
+expect Int(Role.planner) == 1
+
+// Someone who may change the music. No function gives out rows of it to write without one.
+pub type Arranger { caller: SignedIn<Text> }
+  claim @caller.role == Int(Role.arranger) or @caller.role == Int(Role.admin)
+
+pub Arranger is verbs.Caller<Text> {
+  checks = ["arranger"]
+  role = Int(Role.arranger)
+
+  fn admit(take by: SignedIn<Text>, _given: (), edit _tx: verbs.NoDatabase) -> Arranger {
+    if role_of(by) is not (:arranger | :admin) { fail error.forbidden() }
+    Arranger { caller: by }
+  }
+}
+
+fn role_of(user: SignedIn<Text>) -> Role {
+  Role.all.get(user.role) else panic("sign_in gives each caller their role's number")
+}
 
 // The first migration adds this account.
 const admin_id: Str = "1"
@@ -96,9 +114,19 @@ pub Processions is row_ids.Table {
 
 // The quartet sees every procession. A planner is from outside it, and sees only their own.
 fn processions_of(user: SignedIn<Text>) -> sql.Writable<Processions, sql.Everyone> {
-  if user.role != Int(Role.planner) { return Processions.rows() }
-  Processions.rows().where("planner_id = {account_id(user)}")
+  claim if succeeds and user.role == Int(Role.planner) {
+    any sql.Writable<Processions, sql.Everyone>.restrict_to(_, condition, _) returned rows {
+      identical(rows, result) and identical(condition, added_by(account_id(user)))
+    }
+  }
+
+  match role_of(user) {
+    :player | :arranger | :admin => Processions.rows()
+    :planner => Processions.rows().restrict_to(added_by(account_id(user)))
+  }
 }
+
+fn added_by(planner_id: Int) -> sql.Where<Processions> { "planner_id = {planner_id}" }
 
 pub fn visible_processions(user: SignedIn<Text>) -> sql.Rows<Processions> {
   processions_of(user).read_only()

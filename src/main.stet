@@ -9,12 +9,27 @@ import system
 import server/config
 import server/db { Db, Tx }
 import server/http
+import server/tables
 import ./access { Role }
 import ./accounts
 import ./arrangements
 import ./database
 import ./processions
 import ./refusals
+
+// These are the only ways to the music and the processions. Those that can write the music take an
+// Arranger, and `processions_of` keeps planners apart.
+claim never uses tables.Shared.rows except [
+  access.arrangements,
+  access.sections,
+  access.arrangements_to_edit,
+  access.sections_to_edit,
+  access.processions_of,
+]
+
+// A saved answer is trusted until the arrangement's revision changes, so any other code that
+// changed its sections would have to raise that too.
+claim never uses access.sections_to_edit except [arrangements.add, arrangements.revise]
 
 fn add_routes(edit router: http.Router<Text>) {
   accounts.add_routes(edit router)
