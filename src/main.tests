@@ -6,6 +6,7 @@ import server/access_test { Customer }
 import server/db { Schema }
 import server/scenarios { Reply, TestClient, anonymous, as_user, kill, start }
 import server/test_db
+import server/two_worlds
 import ./samples { canon, letters, section }
 import ./score { Section }
 
@@ -386,26 +387,80 @@ test "a retry doesn't plan twice, even if a reply is lost" {
 
 fn set_up_planner(name: Str) -> Customer {
   planner = add_account(name, :planner)
-  canon_id = add_canon(admin())
-  _ = revise(admin(), canon_id, 1, without_cut())
-  body = question(canon_id, 70, "B C", name)
+  _ = revise(admin(), add_canon(admin()), 1, without_cut())
+  body = question(add_canon(admin()), 70, "B C", name)
   for _ in 0..2 {
     _ = planner.put("/processions/{planner.post("/processions", body).int_at("id")}", body)
   }
 
   _ = planner.get("/processions?after={planner.get("/processions?limit=1").text_at("next")}")
+  (arranger, player) = (add_account("arranger", :arranger), add_account("player", :player))
   Customer {
     people: [planner],
-    staff: [admin()],
+    staff: [admin(), arranger, player],
     staff_only: ["/accounts/*", "POST PUT DELETE /arrangements/*"],
+    refused: [(arranger, "/accounts/*"), (player, "POST PUT DELETE /*")],
+    never_changes: [
+      ([planner, player], "select * from arrangement"),
+      ([planner, player], "select * from section"),
+      ([player], "select * from procession"),
+      ([planner, player, arranger], "select id, name, role, token_hash::text from account"),
+    ],
   }
 }
 
 // This finds each route by itself, and fails if one planner can see or change another's data.
 test "each route keeps planners apart" {
   set_time_limit(5m)
-  access_test.run(with_server, set_up_planner, [
-    :shared("GET /arrangements/*"),
-    :shared_input("POST PUT /processions/*", "arrangement_id"),
-  ])
+  access_test.run(
+    with_server,
+    set_up_planner,
+    [:shared("GET /arrangements/*"), :shared_input("POST PUT /processions/*", "arrangement_id")],
+    read_rows: test_db.rows,
+  )
+}
+
+test "a planner can't tell what another has planned" {
+  set_time_limit(5m)
+  two_worlds.run(with_server, worlds => {
+    (pat, sam) = (add_account("pat", :planner), add_account("sam", :planner))
+    (canon_id, air_id) = (add_canon(admin()), add_canon(admin(), "Air"))
+    _ = sam.post("/processions", question(canon_id, 70, "B C", "Groom"))
+    secret = worlds.secretly_either(
+      owner: pat,
+      outsiders: [sam, anonymous()],
+      () => pat.post("/processions", question(canon_id, 70, "B C", "Groom")),
+      () => pat.post("/processions", question(air_id, 5, "", "Duchess")),
+    )
+
+    _ = sam.post("/processions", question(air_id, 24))
+    _ = sam.put("/processions/{secret.int_at("id")}", question(canon_id, 70, "B C", "Groom"))
+    worlds.also_get(["/processions?limit=1", "/processions?limit=2"])
+  })
+}
+
+// Ids come from one counter, so a new procession's id does tell how many came before it.
+test "a planner can't tell whether an id is another's or nobody's" {
+  set_time_limit(5m)
+  two_worlds.run(with_server, worlds => {
+    (pat, sam) = (add_account("pat", :planner), add_account("sam", :planner))
+    body = question(add_canon(admin()), 70, "B C")
+    _ = sam.post("/processions", body)
+    path = "/processions/{pat.post("/processions", body).int_at("id")}"
+    _ = worlds.secretly(owner: pat, outsiders: [sam, anonymous()], () => pat.delete(path))
+
+    _ = sam.put(path, body)
+    _ = sam.put(path, body.replace(`"B"`, `"Z"`))
+    worlds.also_get([path, "{path}/sheet", "/processions?limit=1"])
+  })
+}
+
+test "another planner's idempotency key doesn't fetch their reply" {
+  with_server(() => {
+    pat = add_account("pat", :planner).with_header("idempotency-key", "k")
+    sam = add_account("sam", :planner).with_header("idempotency-key", "k")
+    body = question(add_canon(admin()), 70)
+    expect pat.post("/processions", body).int_at("id") == 1
+    expect sam.post("/processions", body).int_at("id") == 2
+  })
 }
