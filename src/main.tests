@@ -1,12 +1,14 @@
 // These tests run the real server beside an empty database, on a simulated network and clock.
 import json
 import keys { FakeKeys }
+import random
 import tasks
 import server/access_test { Customer }
 import server/db { Schema }
 import server/scenarios { Reply, TestClient, anonymous, as_user, kill, start }
 import server/test_db
 import server/two_worlds
+import ./model
 import ./samples { canon, letters, section }
 import ./score { Section }
 
@@ -384,6 +386,135 @@ test "a retry doesn't plan twice, even if a reply is lost" {
     expect pat.get("/processions").int_at("items.size") == 1
   })
 }
+
+// ## The whole server, against a list of every route
+
+data Asked is json.Json {
+  name: Text,
+  arrangement_id: Int,
+  seconds: Int,
+  seconds_under: Int,
+  seconds_over: Int,
+  passage: List<Text>,
+}
+
+// A procession as its planner last left it. `order` is the route that they were given.
+data Kept { id: Int, asked: Asked, order: List<Text>?, is_revised: Bool = false }
+
+fn random_question(arrangements: [List<Section>], edit rng: random.Rng) -> Asked {
+  at = rng.below(arrangements.size)
+  Asked {
+    name: "Bride {rng.below(100)}",
+    arrangement_id: at + 1,
+    seconds: 1 + rng.below(40),
+    seconds_under: rng.below(20),
+    seconds_over: rng.below(20),
+    passage: model.random_passage(arrangements[at], edit rng).map(letter => Text(letter)),
+  }
+}
+
+fn Asked.fitting(self, routes: [model.Route]) -> List<model.Route> {
+  routes.filter(route => {
+    route.has_passage(@passage)
+      and (@seconds - @seconds_under) * 1_000
+        <= route.milliseconds()
+        <= (@seconds + @seconds_over) * 1_000
+  })
+}
+
+fn order_at(reply: Reply, path: Str) -> List<Text> {
+  json.decode<List<Text>>(reply.json_at("{path}.order"))
+}
+
+fn expect_answer(reply: Reply, kept: Kept, sections: [Section]) {
+  expect json.decode<Asked>(reply.body) == kept.asked
+
+  routes = model.all_routes(sections)
+  fitting = kept.asked.fitting(routes)
+  route = fitting.first_where(each => kept.order == each.letters) else {
+    expect reply.text_at("outcome") == if kept.is_revised { "outdated" } else { "no_route" }
+    expect not reply.contains("order")
+    expect kept.is_revised or (fitting.is_empty() and kept.order is none)
+    return
+  }
+
+  expect reply.text_at("outcome") == "route" and order_at(reply, "route") == route.letters
+  expect reply.int_at("route.bars") == route.bars
+  expect reply.int_at("route.milliseconds") == route.milliseconds()
+  expect reply.json_at("is_closest") == "{not kept.is_revised}"
+  if not kept.is_revised {
+    least_miss = fitting.map(each => each.miss(kept.asked.seconds)).min() else panic("one fits")
+    expect route.miss(kept.asked.seconds) <= max(least_miss, 0.5) + 1e-6
+  }
+
+  for at in 0..route.letters.size {
+    played = route.letters[..at + 1]
+    ways_on = routes.filter(other => other.letters.first_items(at + 1) == played)
+    var ending = order_at(reply, "route.cues.{at}.quickest_ending")
+    expect model.is_quickest(ways_on, played + ending)
+
+    if reply.json_at("route.cues.{at}.quickest_ending.includes_passage") == "false" {
+      ending = order_at(reply, "route.cues.{at}.ending_with_passage")
+    }
+
+    expect model.is_quickest(
+      ways_on.filter(way => way.has_passage(kept.asked.passage)),
+      played + ending,
+    )
+  }
+}
+
+test "every procession stays true as it's planned, planned again and revised" (seed: u32) {
+  with_server(() => {
+    var rng = random.new(seed)
+    (pat, viola) = (add_account("pat", :planner), add_account("viola", :player))
+    var arrangements = List.filled_by(2, _ => model.random_sections(edit rng))
+    var revisions = [1, 1], processions = List<Kept>()
+    for sections in arrangements {
+      _ = admin().post("/arrangements", arrangement_json("Air", sections))
+    }
+
+    for _ in 0..12 {
+      if rng.below(3) == 0 {
+        at = rng.below(2)
+        model.revise_at_random(edit arrangements[at], edit rng)
+        expect revise(admin(), at + 1, revisions[at], arrangements[at]).status() == 200
+        revisions[at] += 1
+        for edit kept in processions {
+          if kept.asked.arrangement_id == at + 1 { kept.is_revised = true }
+        }
+      } else {
+        // Once there are three, one of them is planned again.
+        asked = random_question(arrangements, edit rng)
+        reply = if processions.size < 3 {
+          pat.post("/processions", json.encode(asked))
+        } else {
+          pat.put("/processions/{processions.remove(rng.below(3)).id}", json.encode(asked))
+        }
+
+        order = if reply.text_at("outcome") == "route" {
+          some(order_at(reply, "route"))
+        } else {
+          none
+        }
+
+        planned = Kept { id: reply.int_at("id"), asked, order }
+        expect_answer(reply, planned, arrangements[planned.asked.arrangement_id - 1])
+        processions.push(planned)
+      }
+
+      for kept in processions {
+        expect_answer(
+          viola.get("/processions/{kept.id}"),
+          kept,
+          arrangements[kept.asked.arrangement_id - 1],
+        )
+      }
+    }
+  })
+}
+
+// ## Keeping planners apart
 
 fn set_up_planner(name: Str) -> Customer {
   planner = add_account(name, :planner)

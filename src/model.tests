@@ -27,6 +27,18 @@ pub fn Route.has_passage(self, passage: [Text]) -> Bool {
   @letters.join("").contains(passage.join(""))
 }
 
+pub fn Route.milliseconds(self) -> Int {
+  (@seconds * 1_000.0).round().to_int() else panic("a route is short")
+}
+
+pub fn Route.miss(self, seconds: Int) -> F64 { (@seconds - F64(seconds)).abs() }
+
+// The letters are one of these routes, and none of the others is shorter.
+pub fn is_quickest(routes: [Route], letters: [Text]) -> Bool {
+  chosen = routes.first_where(route => route.letters == letters) else return false
+  routes.all(route => chosen.seconds <= route.seconds + 1e-6)
+}
+
 // Up to six sections, with few enough plays that their routes can be listed.
 pub fn random_sections(edit rng: random.Rng) -> List<Section> {
   letters = ["A", "B", "C", "D", "E", "F"].first_items(1 + rng.below(6))
@@ -65,4 +77,19 @@ pub fn random_passage(sections: [Section], edit rng: random.Rng) -> List<score.L
   }
 
   passage
+}
+
+// A small change, which some routes outlast.
+pub fn revise_at_random(edit sections: List<Section>, edit rng: random.Rng) {
+  other = rng.below(sections.size)
+  letter = copy sections[other].letter
+  at = rng.below(sections.size)
+  match rng.below(6) {
+    0 => sections[at].followed_by.retain(next => next != letter)
+    1 => sections[at].followed_by.push_unique(letter)
+    2 => sections[at].is_ending = not sections[at].is_ending
+    3 => sections[at].max_plays = max(sections[at].max_plays - 1, 1)
+    4 => sections[at].bars = 1 + rng.below(4)
+    else => sections.swap(at, other)
+  }
 }
