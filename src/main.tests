@@ -377,6 +377,50 @@ test "a join that's withdrawn while a route is being planned isn't shown afterwa
   })
 }
 
+test "a player who reads during a revision and a new plan sees each of them whole or not at all" {
+  with_server(() => {
+    (pat, canon_id) = (add_account("pat", :planner), add_canon(admin()))
+    viola = add_account("viola", :player)
+    path = "/processions/{pat.post("/processions", question(canon_id, 24)).int_at("id")}"
+    replies = simulate(only: [], () => tasks.map_index(3, i => match i {
+      0 => viola.get(path)
+      1 => pat.put(path, question(canon_id, 72, "C"))
+      else => revise(admin(), canon_id, 1, without_cut())
+    }))
+
+    expect replies.all(reply => reply.status() == 200)
+    seen = replies[0]
+    if seen.int_at("seconds") == 72 {
+      expect seen.json_at("route.order") == `["A","B","C","D"]`
+    } else {
+      expect seen.text_at("outcome") == "outdated" or seen.json_at("route.order") == `["A","D"]`
+    }
+
+    expect viola.get(path).json_at("route.order") == `["A","B","C","D"]`
+    expect viola.get(path).json_at("route.cues.0.quickest_ending.order") == `["B"]`
+  })
+}
+
+test "an arrangement that's deleted during a plan is either kept, or has no procession" {
+  with_server(() => {
+    (pat, canon_id) = (add_account("pat", :planner), add_canon(admin()))
+    statuses = simulate(only: [], () => tasks.map_index(2, i => {
+      if i == 0 {
+        pat.post("/processions", question(canon_id, 24)).status()
+      } else {
+        admin().delete("/arrangements/{canon_id}").status()
+      }
+    }))
+
+    // The plan gets 409 if the arrangement goes after it has been searched.
+    expect statuses is [201, 409] | [404, 204] | [409, 204]
+    expect pat.get("/processions").int_at("items.size") == if statuses[0] == 201 { 1 } else { 0 }
+    if statuses[0] == 201 {
+      expect pat.get("/processions/1").text_at("outcome") == "route"
+    }
+  })
+}
+
 test "a retry doesn't plan twice, even if a reply is lost" {
   with_server(() => {
     pat = add_account("pat", :planner).with_header("idempotency-key", "k")
