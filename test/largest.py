@@ -1,7 +1,7 @@
 #!/usr/bin/env python3
 # Runs the built server on the largest and hardest requests that its limits allow, and checks each
 # answer against the arrangement in exact fractions.
-import json, os, subprocess, time, urllib.request
+import json, os, re, subprocess, time, urllib.request
 from collections import Counter
 from concurrent.futures import ThreadPoolExecutor
 from fractions import Fraction
@@ -67,6 +67,27 @@ def check_route(music, asked, route):
         check_totals(quickest)
 
 
+# The printed sheet says all that the JSON does, however long the route is.
+def check_sheet(name, route, sheet):
+    def clock(milliseconds):
+        return "%d:%02d" % divmod((milliseconds + 500) // 1000, 60)
+
+    def directions(ending):
+        if not ending["order"]:
+            return "end here"
+        return f"then {' '.join(ending['order'])} ({clock(ending['milliseconds'])})"
+
+    lines = sheet.splitlines()
+    assert lines[:3] == [name, "Order: " + " ".join(route["order"]),
+                         f"{route['bars']:,} bars, {clock(route['milliseconds'])}"]
+    assert [re.split("  +", line) for line in lines[5:]] == [
+        [cue["letter"], str(cue["first_bar"]), clock(cue["starts_at_milliseconds"]),
+         directions(cue["quickest_ending"]),
+         directions(cue.get("ending_with_passage", cue["quickest_ending"]))]
+        for cue in route["cues"]
+    ]
+
+
 # With `again`, it plans that procession afresh, and doesn't add one.
 def plan(name, music, seconds, outcome, passage=(), margin=5, again=None):
     arrangement = call("POST", "/arrangements", {"title": "x" * 200, "sections": music})
@@ -80,9 +101,9 @@ def plan(name, music, seconds, outcome, passage=(), margin=5, again=None):
     assert answer["outcome"] == outcome
     assert call("GET", f"/processions/{answer['id']}") == answer
     sheet = call("GET", f"/processions/{answer['id']}/sheet")
-    assert sheet.startswith(name)
     if outcome == "route":
         check_route(music, asked, answer["route"])
+        check_sheet(name, answer["route"], sheet)
     else:
         assert sheet == f"{name}\n{answer['message']}\n"
         assert ("No route fits" in sheet) == (outcome == "no_route")
