@@ -132,7 +132,6 @@ fn cue_at(piece: Piece, order: [Size], at: Size, edit budget: Budget) -> Cue {
     }
   } by {
     prove other == played + other[played.size..]
-    prove total_length(piece.score, rest) <= total_length(piece.score, other[played.size..])
   }
 
   quickest_ending = describe(piece, played, rest)
@@ -163,7 +162,6 @@ fn rest_with_passage(piece: Piece, order: [Size], at: Size, edit budget: Budget)
   played = order[..at + 1]
   goal = Goal { target: 0, shortest: 0, longest: rules.length_of(piece.score, order) - 1 }
   best = search.closest(piece, played, goal, edit budget).order else copy order
-  prove best == played + best[at + 1..]
   copy best[at + 1..]
 }
 

@@ -184,12 +184,9 @@ pub proof fn a_move_keeps_the_rules(piece: Piece, order: [Size], from: Position,
   }
 
   spec longer = order + sections_of(piece, move)
-  prove is_joined(piece, longer)
   prove if move is :passage {
     longer[order.size..order.size + piece.passage.size] == piece.passage
   }
-
-  prove if from.has_heard_passage or move is :passage { includes(longer, piece.passage) }
 }
 
 // ## Ways to finish

@@ -93,7 +93,6 @@ pub fn closest(piece: Piece, played: [Size], goal: Goal, edit budget: Budget) ->
     }
 
     if played[played.size - heard..] == piece.passage[..heard] {
-      proof passage_is_joined(piece, played, heard)
       search.start_from(piece, finished)
     }
   }

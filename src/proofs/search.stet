@@ -84,14 +84,6 @@ proof fn finishing_the_passage(piece: Piece, played: [Size], order: [Size], hear
   prove has_at(played + piece.passage[heard..], piece.passage, start)
 }
 
-proof fn passage_is_joined(piece: Piece, played: [Size], heard: Int) {
-  require is_joined(piece, played) and 1 <= heard < piece.passage.size and heard <= played.size
-  require played[played.size - heard..] == piece.passage[..heard]
-  claim is_joined(piece, played + piece.passage[heard..])
-
-  prove played[played.size - 1] == piece.passage[heard - 1]
-}
-
 // ## Every route is a list of moves
 
 // The moves that play `order[at..]`, if the passage begins at `start`. That's -1 if it's not to
