@@ -5,6 +5,7 @@
 - **What is "the time allowed"?** The expected duration, and 5 seconds either way unless the planner gives other margins.
 - **Where may a route begin?** Always at the arrangement's first section.
 - **Who uses one service?** One quartet, with the planners whom it gives accounts.
+- **May a planner know how many processions the others have added?** Ids come from one counter, so the gaps between a planner's own ids tell them that number, though nothing about those weddings. Hiding it would take random ids, which would change the API.
 
 ## Rules that must always hold
 1. We're never asked to make a join that the arranger hasn't approved, or to stop anywhere but at a marked ending. That goes for early endings too.
@@ -25,6 +26,6 @@
 - A procession is saved with 201 whatever its outcome.
 - After a revision, a saved route stands if it still keeps every rule, with its bars, times and endings worked out afresh and `is_closest` false. Any other saved answer becomes `outdated`.
 - A write that's repeated with the same `idempotency-key` gets its first reply, even after a revision. The account routes ignore that header.
-- An arrangement may be saved before it has joins or endings. A PUT from a stale revision gets 409, and so does deleting an arrangement that a procession uses.
+- An arrangement may be saved before it has joins or endings. A PUT from a stale revision gets 409, and so does deleting an arrangement that a procession uses. A plan whose arrangement is deleted while it's being searched gets 409 too.
 - An arrangement has 1 to 64 sections. A section has up to 1,000 bars, 32 beats a bar and 16 plays, and one whole-number tempo from 10 to 400. Its letter is 1 to 12 ASCII letters or digits, and case matters.
 - A procession's `seconds` and each margin are whole numbers up to 3,600, and its passage has up to 64 sections. Its name, like an arrangement's title, is one line of up to 200 characters.

@@ -51,20 +51,32 @@ A procession's `outcome` is one of these, and its `message` says the same in wor
 
 | Outcome | Meaning |
 |-|-|
-| `route` | `route` has the `order`, its `bars` and `milliseconds`, and `cues` with the early endings. If `is_closest` is true, no route is closer to `seconds`, or this one is within half a second |
+| `route` | `route` has the `order`, its `bars` and `milliseconds`, and `cues` with the early endings. If `is_closest` is true, no route that fits is closer to `seconds`, or this one is within half a second |
 | `no_route` | No route fits the time allowed |
 | `undecided` | The search gave up, after about a second, with no route found and some untried. That takes a long procession and a great many repeats. Wider margins may help |
 | `outdated` | The arrangement was revised, and the earlier answer can't be relied on. PUT the procession to plan it again |
 
 ## What's proved, and what's tested
-**Proved,** for every arrangement:
-- A cue sheet's route begins at the first section, uses only approved joins, has the passage unbroken, stops at a marked ending, keeps each repeat limit and fits the time allowed. These rules are checked on every call, after the search and whenever a route is read, and the check is proved to test exactly them.
+**Proved,** for every arrangement, passage and time:
+- Whatever the search finds begins at the first section, uses only approved joins, has the passage unbroken, stops at a marked ending, keeps each repeat limit and fits the time allowed.
+- A new plan's answer is true of the arrangement that was loaded for it. If it's `no_route`, none fits. If it's a route with `is_closest`, none that fits is closer, or it's within half a second. It's never `outdated`.
+- A saved route is shown exactly when it keeps those rules for its passage and time, and for its arrangement as that was loaded for the request. They're checked on every read, and the check is proved to test exactly them.
+- A saved plan is read as `no_route`, or with `is_closest`, only if its row says that the search finished, and has the arrangement's present revision.
 - A sheet's letters, bar counts and bar numbers are exactly those of its route. Its times are right to the nearest millisecond, given that each beat is rounded to a nanosecond.
 - Each quickest ending uses only approved joins, keeps the repeat limits and stops at a marked ending, and no other way to finish is quicker.
-- Where that ending skips the passage, there's another that has it and keeps the same rules. That one is checked on every call.
-- When the search finishes with no route, none fits. When it finishes with one, that's the closest, or is within half a second.
+- Where that ending skips the passage, there's another that has it and keeps the same rules. If `passage_endings_are_quickest` is true, no other way to finish with the passage is quicker.
+- The checks that an arrangement's and a passage's letters and joins make sense refuse none that do.
+
+These proofs begin with the rows that were loaded, and end at the reply's record, before it's written as JSON or as a sheet. They cover the calls that return, so they don't rule out a panic. Nor do they say how often a search gives up.
+
+**Who may do what** is partly proved:
+- Apart from what's open to an admin, the compiler allows a statement only five ways to the music and the processions, all in src/access.stet.
+- The two that can write the music take an `Arranger`. The caller's role is checked on every call to make one, and it's proved that only an arranger or an admin passes.
+- It's proved that the one way to the processions always narrows a planner's rows by a condition on their account's id. That this condition hides the others' rows is only tested, and so is finding the caller's account and role from their token.
 
 **Only tested:**
-- That the ending with the passage is the quickest such, and that the search doesn't panic. Both are compared with a list of every route, on random small arrangements.
-- That the search finishes within its budget on a score of thirty variations, and that the largest requests are answered (test/largest.py).
-- Everything between the request and those proofs: saving and loading, noticing a revision, the JSON and the printed sheet, roles, retries, and callers who act at once.
+- Saving and loading, and that each change to the music raises its revision. The whole server is compared with a list of every route, through random plans and revisions of small arrangements. test/largest.py reads back the searches that give up.
+- That the search doesn't panic, and finishes within its budget on small arrangements and on a score of thirty variations. test/largest.py checks that the largest requests are answered.
+- That the handlers send the reply that was worked out, and its JSON and printed sheet.
+- That no reply to a planner depends on what another has planned, apart from the id of a new procession (see NOTES.md). That's tested on every route, and so is what each role may change. How long a reply takes isn't compared.
+- Retries, and callers who act at once.
