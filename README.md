@@ -70,9 +70,9 @@ A procession's `outcome` is one of these, and its `message` says the same in wor
 These proofs begin with the rows that were loaded, and end at the reply's record, before it's written as JSON or as a sheet. They cover the calls that return, so they don't rule out a panic. Nor do they say how often a search gives up.
 
 **Who may do what** is partly proved:
-- Apart from what's open to an admin, the compiler allows a statement only five ways to the music and the processions, all in src/access.stet.
+- Each statement takes the music or the processions from one of five functions in src/access.stet. The compiler refuses a statement that names those tables, and any other function that asks for their `rows()`.
 - The two that can write the music take an `Arranger`. The caller's role is checked on every call to make one, and it's proved that only an arranger or an admin passes.
-- It's proved that the one way to the processions always narrows a planner's rows by a condition on their account's id. That this condition hides the others' rows is only tested, and so is finding the caller's account and role from their token.
+- It's proved that the one for processions always narrows a planner's rows by a condition on their account's id. That this condition hides the others' rows is only tested, and so is finding the caller's account and role from their token.
 
 **Only tested:**
 - Saving and loading, and that each change to the music raises its revision. The whole server is compared with a list of every route, through random plans and revisions of small arrangements. test/largest.py reads back the searches that give up.
