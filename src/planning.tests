@@ -68,3 +68,24 @@ test "a route outlasts a revision only if it still keeps every rule" {
     expect answer(revised, letters("D"), about(24), made, is_revised: true) is :outdated
   }
 }
+
+// Variations of 16 s over one ground bass, so that any may follow any other. The coda lasts 9.6 s.
+fn over_a_ground(variations: Int, intro_bars: Int) -> Score {
+  joins = List.filled_by(variations, i => "V{i}").join(" ") + " Coda"
+  var sections = [section("Intro", intro_bars, "V0 Intro", max_plays: 2)]
+    + List.filled_by(variations, i => section("V{i}", 4, joins, max_plays: 2))
+  sections.push(score.Section { letter: "Coda", bars: 2, tempo: 50, is_ending: true })
+  Score(sections)
+}
+
+test "a route is found that needs the introduction repeated, whatever the variations' order" {
+  music = over_a_ground(variations: 12, intro_bars: 2)
+  made = plan(Piece(music, []), about(140))
+  expect answer(music, [], about(140), made, is_revised: false) is :route(sheet, true)
+    and sheet.milliseconds == 137_600
+}
+
+test "no route fits a time that falls between two numbers of variations" {
+  music = over_a_ground(variations: 26, intro_bars: 4)
+  expect plan(Piece(music, []), about(130)) == Plan { route: none, is_complete: true }
+}
