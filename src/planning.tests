@@ -1,4 +1,6 @@
+import random
 import ./samples { canon, letters, section }
+import ./score { Section }
 
 fn about(seconds: rules.Seconds) -> TimeAllowed {
   TimeAllowed { seconds, seconds_under: 5, seconds_over: 5 }
@@ -74,7 +76,7 @@ fn over_a_ground(variations: Int, intro_bars: Int) -> Score {
   joins = List.filled_by(variations, i => "V{i}").join(" ") + " Coda"
   var sections = [section("Intro", intro_bars, "V0 Intro", max_plays: 2)]
     + List.filled_by(variations, i => section("V{i}", 4, joins, max_plays: 2))
-  sections.push(score.Section { letter: "Coda", bars: 2, tempo: 50, is_ending: true })
+  sections.push(Section { letter: "Coda", bars: 2, tempo: 50, is_ending: true })
   Score(sections)
 }
 
@@ -88,4 +90,59 @@ test "a route is found that needs the introduction repeated, whatever the variat
 test "no route fits a time that falls between two numbers of variations" {
   music = over_a_ground(variations: 26, intro_bars: 4)
   expect plan(Piece(music, []), about(130)) == Plan { route: none, is_complete: true }
+}
+
+// Up to 28 variations, most of which may follow each other. Around them are an introduction and two
+// codas, and perhaps an interlude and a bridge, each of its own length.
+fn random_variations(edit rng: random.Rng) -> Score {
+  (count, tempo) = (8 + rng.below(21), 56 + rng.below(40))
+  (has_interlude, has_bridge) = (rng.below(2) == 0, rng.below(2) == 0)
+  (is_any_order, has_doubles) = (rng.below(2) == 0, rng.below(2) == 0)
+  var sections: List<Section> = [
+    section("Intro", 1 + rng.below(4), "V0 Intro", max_plays: 1 + rng.below(3)),
+  ]
+  for i in 0..count {
+    var joins = if has_bridge { "Bridge" } else { "Coda Close" }
+    if has_interlude { joins.add(" Interlude") }
+    for next in 0..count {
+      if is_any_order or next == i + 1 or rng.below(4) > 0 { joins.add(" V{next}") }
+    }
+
+    bars = if has_doubles and rng.below(3) == 0 { 8 } else { 4 }
+    sections.push(section("V{i}", bars, joins, max_plays: 1 + rng.below(3)))
+  }
+
+  for edit each in sections {
+    each.tempo = tempo
+    rng.shuffle(edit each.followed_by)
+  }
+
+  Score(
+    sections + [
+      section("Interlude", 1 + rng.below(5), "V0 V1 V2", max_plays: 1 + rng.below(2)),
+      section("Bridge", 1 + rng.below(3), "Coda Close"),
+      Section { letter: "Coda", bars: 2 + rng.below(3), tempo: tempo - 10, is_ending: true },
+      Section { letter: "Close", bars: 1, tempo: tempo - 20, is_ending: true },
+    ]
+  )
+}
+
+// The claims say that a search which finishes is right, and they'd all hold if none ever did.
+test "every search of a set of variations finishes, for a procession of up to five minutes" (
+  seed: u32,
+) {
+  var rng = random.new(seed)
+  music = random_variations(edit rng)
+  passage = letters(["", "V3", "V5 V6"][rng.below(3)])
+  time = TimeAllowed {
+    seconds: 30 + rng.below(271),
+    seconds_under: rng.below(6),
+    seconds_over: rng.below(6),
+  }
+
+  made = plan(Piece(music, passage), time)
+  expect made.is_complete
+  if answer(music, passage, time, made, is_revised: false) is :route(sheet, _) {
+    expect sheet.passage_endings_are_quickest
+  }
 }
