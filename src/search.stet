@@ -2,6 +2,7 @@
 part proofs/search
 
 import ./outlook { Outlook, forget_unreachable, may_end_within }
+import ./pools { Pools }
 import ./positions {
   Move, Piece, Position, finishes, first_move, has_reached, is_after, is_hopeless, is_joined,
   is_legal, is_position, leads_to_ending, plays_of, spare_after, time_of,
@@ -33,6 +34,7 @@ type Search {
   // Only a route that misses the target by no more than this is wanted. It falls as they're found.
   max_miss: Int,
   work_limit: Int,
+  pools: Pools,
   work: Int = 0,
   best: List<Size>? = none,
   // No wanted route goes through any of these.
@@ -68,7 +70,7 @@ pub fn closest(piece: Piece, played: [Size], goal: Goal, edit budget: Budget) ->
   }
 
   max_miss = max(goal.target - goal.shortest, goal.longest - goal.target)
-  var search = Search { goal, max_miss, work_limit: budget.work }
+  var search = Search { goal, max_miss, work_limit: budget.work, pools: Pools(piece) }
 
   // If the passage may have begun already, one way on is to finish it.
   for heard in 1..min(piece.passage.size, played.size + 1) {
@@ -171,6 +173,7 @@ fn Search.explore(edit self, piece: Piece, take position: Position, edit order: 
   if not may_end_within(piece, position, @shortest(), @longest()) { return }
   ahead = Outlook(piece, position, edit @work)
   if not (ahead.earliest_end(position) is some(end) and end <= @longest()) { return }
+  if not @pools.may_finish(piece, position, @shortest(), @longest(), @work) { return }
 
   // Moves that are sure to overrun the target come last, with the worst of them at the end.
   var moves = piece.moves(position)
@@ -200,6 +203,7 @@ fn Search.explore(edit self, piece: Piece, take position: Position, edit order: 
     order.truncate(size)
   }
 
+  prove if @is_complete { is_hopeless(piece, position, @shortest(), @longest()) }
   @explored.add(position)
 }
 

@@ -15,6 +15,11 @@ spec fn Search.is_sound(self, piece: Piece) -> Bool {
     none => @max_miss >= max(@goal.target - @goal.shortest, @goal.longest - @goal.target)
   })
     and (@is_complete or @work >= @work_limit)
+    and @pools.is_sound(
+      piece,
+      max(@goal.shortest, @goal.target - @max_miss),
+      min(@goal.longest, @goal.target + @max_miss),
+    )
     and if @is_complete {
       every position in @explored {
         is_hopeless(
