@@ -92,6 +92,15 @@ test "no route fits a time that falls between two numbers of variations" {
   expect plan(Piece(music, []), about(130)) == Plan { route: none, is_complete: true }
 }
 
+test "a route is found that needs a variation kept back, as the way out of an interlude" {
+  var sections = over_a_ground(variations: 20, intro_bars: 4).sections
+  for edit each in sections[1..=20] { each.followed_by.push("Interlude") }
+  music = Score(sections + [section("Interlude", 2, "V1")])
+  made = plan(Piece(music, []), about(290))
+  expect answer(music, [], about(290), made, is_revised: false) is :route(sheet, true)
+    and sheet.milliseconds == 289_600
+}
+
 // Up to 28 variations, most of which may follow each other. Around them are an introduction and two
 // codas, and perhaps an interlude and a bridge, each of its own length.
 fn random_variations(edit rng: random.Rng) -> Score {
