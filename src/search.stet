@@ -1,6 +1,7 @@
 // Finds the route whose length is closest to a target, by a depth-first search.
 part proofs/search
 
+import random
 import ./outlook { Outlook, forget_unreachable, may_end_within }
 import ./pools { Pools }
 import ./positions {
@@ -40,6 +41,21 @@ type Search {
   // No wanted route goes through any of these.
   explored: Set<Position> = Set(),
   is_complete: Bool = true,
+  attempt: Attempt = Attempt {},
+}
+
+// One early choice can lead to more dead ends than the budget covers. So an attempt that meets many
+// is abandoned, and the next tries the joins in another order. It skips what's been explored.
+data Attempt {
+  // The first attempt keeps to the arranger's order, and has room for most searches to finish.
+  max_explored: Int = 1_000,
+  shuffler: random.Rng? = none,
+  is_abandoned: Bool = false,
+}
+
+// A deeper attempt is allowed more, so that getting back to that depth is a small part of the work.
+fn Search.is_stuck(self, depth: Size) -> Bool {
+  @explored.size > @attempt.max_explored + 16 * depth
 }
 
 fn Search.shortest(self) -> Int { max(@goal.shortest, @goal.target - @max_miss) }
@@ -132,14 +148,21 @@ fn Search.start_from(edit self, piece: Piece, played: [Size]) {
     return
   }
 
-  spec start = position
   var so_far = copy played
-  @explore(piece, position, edit so_far)
+  loop {
+    invariant @is_sound(piece) and @follows(old self) and @finds_only(old self, played)
+    invariant so_far == played
+
+    @explore(piece, position, edit so_far)
+    if not @attempt.is_abandoned { break }
+    @attempt = Attempt { max_explored: @explored.size, shuffler: random.new(@explored.size) }
+  }
+
   prove every order: List<Size> {
     if continues(piece, played, order) { @has_ruled_out(total_length(piece.score, order)) }
   } by {
     if @is_complete {
-      no_route_is_hopeless(piece, played, start, order, @shortest(), @longest())
+      no_route_is_hopeless(piece, played, position, order, @shortest(), @longest())
     }
   }
 }
@@ -152,7 +175,9 @@ fn Search.explore(edit self, piece: Piece, take position: Position, edit order: 
   proved require has_reached(piece, order, position)
   claim @is_sound(piece) and @follows(old self) and order == old order
   claim @finds_only(old self, order)
-  claim if @is_complete { is_hopeless(piece, old position, @shortest(), @longest()) }
+  claim if @is_complete and not @attempt.is_abandoned {
+    is_hopeless(piece, old position, @shortest(), @longest())
+  }
 
   prove if position.has_heard_passage and piece.score.sections[position.current].is_ending {
     playable(piece.score, order) and includes(order, piece.passage)
@@ -167,6 +192,11 @@ fn Search.explore(edit self, piece: Piece, take position: Position, edit order: 
     return
   }
 
+  if @is_stuck(depth: order.size) {
+    @attempt.is_abandoned = true
+    return
+  }
+
   @work += work_per_position(piece)
   forget_unreachable(piece, edit position)
   if @explored.has(position) { return }
@@ -175,12 +205,7 @@ fn Search.explore(edit self, piece: Piece, take position: Position, edit order: 
   if not (ahead.earliest_end(position) is some(end) and end <= @longest()) { return }
   if not @pools.may_finish(piece, position, @shortest(), @longest(), @work) { return }
 
-  // Moves that are sure to overrun the target come last, with the worst of them at the end.
-  var moves = piece.moves(position)
-  moves.sort_by_int(move => {
-    max(ahead.earliest_end(piece.after(position, move)) else Int.max_value(), @goal.target)
-  })
-
+  moves = @attempt.moves(piece, position, ahead, @goal.target)
   prove has_reached(piece, order, position)
   prove every move in moves { is_legal(piece, position, move) }
   size = order.size
@@ -201,10 +226,36 @@ fn Search.explore(edit self, piece: Piece, take position: Position, edit order: 
 
     @explore(piece, piece.after(position, move), edit order)
     order.truncate(size)
+    if @attempt.is_abandoned { return }
   }
 
   prove if @is_complete { is_hopeless(piece, position, @shortest(), @longest()) }
   @explored.add(position)
+}
+
+// Returns every move, in the order to try them.
+fn Attempt.moves(
+  edit self,
+  piece: Piece,
+  from: Position,
+  ahead: Outlook,
+  target: Int,
+) -> List<Move> {
+  proved require is_position(piece, from)
+  claim every move in result { is_legal(piece, from, move) }
+  claim every way: List<Move> {
+    if finishes(piece, from, way) and way.size > 0 { result.has(way[0]) }
+  }
+
+  var moves = piece.moves(from)
+  if edit @shuffler is some(rng) { rng.shuffle(edit moves) }
+
+  // Moves that are sure to overrun the target come last, with the worst of them at the end.
+  moves.sort_by_int(move => {
+    max(ahead.earliest_end(piece.after(from, move)) else Int.max_value(), target)
+  })
+
+  moves
 }
 
 // Apart from its outlook. The fixed part also limits how many positions are kept in memory.
