@@ -58,6 +58,14 @@ test "a new token ends the last one" {
   })
 }
 
+test "the first admin's token is a setting, so it can't be replaced by a request" {
+  with_server(() => {
+    refused = add_account("bo", :admin).post("/accounts/1/token", "")
+    expect refused.status() == 409 and refused.text_at("code") == "token_is_a_setting"
+    expect admin().get("/accounts").status() == 200
+  })
+}
+
 // ## Arrangements
 
 fn arrangement_json(title: Str, sections: [Section]) -> Text {
