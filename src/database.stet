@@ -61,5 +61,14 @@ pub Migrations is db.Schema {
         create index procession_by_arrangement on procession (arrangement_id)
         """,
     ),
+    // Its token is ADMIN_TOKEN. A stored one would work beside that, and outlast a change of it.
+    db.step(
+      "first_admin_has_no_stored_token",
+      """
+        update account set token_hash = null where id = 1;
+        alter table account add constraint first_admin_has_no_stored_token
+          check (id <> 1 or token_hash is null)
+        """,
+    ).ignorable(),
   ]
 }

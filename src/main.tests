@@ -66,6 +66,30 @@ test "the first admin's token is a setting, so it can't be replaced by a request
   })
 }
 
+test "no account has two tokens that work" {
+  with_server(() => {
+    for at, client in [admin()] + Role.all.map(role => add_account(role.name, role)) {
+      is_replaced = admin().post("/accounts/{at + 1}/token", "").status() == 201
+      expect client.get("/arrangements").status() == if is_replaced { 401 } else { 200 }
+    }
+  })
+}
+
+test "a second token that the first admin once had no longer works, and other tokens do" {
+  test_db.run(
+    main,
+    database.Migrations.steps[..5],
+    inserts: [
+      "update account set token_hash = sha256('second') where id = 1",
+      "insert into account (name, role, token_hash) values ('bo', 'admin', sha256('bo'))",
+    ],
+    () => {
+      expect with_token("second", "second").get("/accounts").status() == 401
+      expect with_token("bo", "bo").get("/accounts").status() == 200
+    },
+  )
+}
+
 // ## Arrangements
 
 fn arrangement_json(title: Str, sections: [Section]) -> Text {
