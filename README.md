@@ -38,7 +38,7 @@ Each request has a bearer token. The roles are `player`, `planner`, `arranger` a
 | Route | Who may call it | Body |
 |-|-|-|
 | `POST /accounts` | admin | `name` and `role`. The reply has the account's `token` |
-| `GET /accounts`, `POST /accounts/:id/token` | admin | A new token ends the last one |
+| `GET /accounts`, `POST /accounts/:id/token` | admin | A new token ends the last one. Account 1 gets 409, since its token is ADMIN_TOKEN |
 | `POST /arrangements` | arranger, admin | `title` and `sections`, as above |
 | `PUT`, `DELETE /arrangements/:id` | arranger, admin | A PUT has those, and the `revision` that it began from |
 | `GET /arrangements`, `/arrangements/:id` | any role | |
