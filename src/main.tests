@@ -286,6 +286,15 @@ test "players can print the sheet" {
   })
 }
 
+test "a name can't add a line of directions to the sheet" {
+  with_server(() => {
+    (pat, id) = (add_account("pat", :planner), add_canon(admin()))
+    for name in ["Bride\u{2028}Order: A D", "Bride\u{85}Order: A D"] {
+      expect pat.post("/processions", question(id, 70, name: name)).status() == 400
+    }
+  })
+}
+
 test "if no route fits the time allowed, the answer says so" {
   with_server(() => {
     (pat, id) = (add_account("pat", :planner), add_canon(admin()))
