@@ -22,8 +22,12 @@ pub fn add_routes(edit router: http.Router<Text>) {
 
 // It's one line, so that a procession's name can't pass for directions on its sheet.
 pub type Title = Text
-  where 1 <= it.char_count() <= 200 and it.bytes.all(byte => byte >= ' '),
+  where 1 <= it.char_count() <= 200 and not it.chars.any(is_break_or_control),
     "must be one line of 1 to 200 characters"
+
+fn is_break_or_control(c: Char) -> Bool {
+  c is '\u{0}'..='\u{1f}' | '\u{7f}'..='\u{9f}' | '\u{2028}' | '\u{2029}'
+}
 
 data Heading is Json, Row { id: Id<Arrangements>, title: Text, revision: Int }
 

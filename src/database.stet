@@ -70,5 +70,13 @@ pub Migrations is db.Schema {
           check (id <> 1 or token_hash is null)
         """,
     ).ignorable(),
+    // A name is read back as a Title. In SQL_ASCII the pattern would match parts of other letters.
+    db.step(
+      "names_are_one_line",
+      """
+        update procession set name = regexp_replace(name, '[\\x7f-\\x9f\\x2028\\x2029]', ' ', 'g')
+        where name ~ '[^ -~]' and getdatabaseencoding() <> 'SQL_ASCII'
+        """,
+    ).ignorable(),
   ]
 }

@@ -295,6 +295,25 @@ test "a name can't add a line of directions to the sheet" {
   })
 }
 
+test "a name that was saved with line breaks is still read, with spaces in their place" {
+  test_db.run(
+    main,
+    database.Migrations.steps[..6],
+    inserts: [
+      "insert into arrangement (title) values ('Air')",
+      "insert into section values (1, 0, 'A', 4, 4, 60, 1, array[]::text[], true)",
+      """
+        insert into procession values (1, 1, U&'É\\2028a\\2029b\\0085c\\007fd\\009fé',
+          1, 5, 0, 0, array[]::text[], 1, null, true)
+        """,
+    ],
+    () => {
+      expect admin().get("/processions/1/sheet").body
+        == "É a b c d é\nNo route fits the time allowed.\n"
+    },
+  )
+}
+
 test "if no route fits the time allowed, the answer says so" {
   with_server(() => {
     (pat, id) = (add_account("pat", :planner), add_canon(admin()))
