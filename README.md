@@ -53,7 +53,7 @@ A procession's `outcome` is one of these, and its `message` says the same in wor
 |-|-|
 | `route` | `route` has the `order`, its `bars` and `milliseconds`, and `cues` with the early endings. If `is_closest` is true, no route that fits is closer to `seconds`, or this one is within half a second |
 | `no_route` | No route fits the time allowed |
-| `undecided` | The search gave up, after about a second, with no route found and some untried. That takes a long procession and a great many repeats. Wider margins may help |
+| `undecided` | The search gave up, after about a second, with no route found and some untried. That's likeliest with narrow margins, and many repeats or cuts among sections of different lengths. Wider margins may help |
 | `outdated` | The arrangement was revised, and the earlier answer can't be relied on. PUT the procession to plan it again |
 
 ## What's proved, and what's tested
@@ -76,7 +76,8 @@ These proofs begin with the rows that were loaded, and end at the reply's record
 
 **Only tested:**
 - Saving and loading, and that each change to the music raises its revision. The whole server is compared with a list of every route, through random plans and revisions of small arrangements. test/largest.py reads back the searches that give up.
-- That the search doesn't panic, and finishes within its budget on small arrangements and on a score of thirty variations. test/largest.py checks that the largest requests are answered.
+- That the search doesn't panic, and finishes within its budget on small arrangements, and on sets of up to 28 variations that may come in almost any order, for a procession of up to five minutes. test/largest.py checks that the largest requests are answered.
 - That the handlers send the reply that was worked out, and its JSON and printed sheet.
 - That no reply to a planner depends on what another has planned, apart from the id of a new procession (see NOTES.md). That's tested on every route, and so is what each role may change. How long a reply takes isn't compared.
+- That a new token ends the last one, and that a name is one line.
 - Retries, and callers who act at once.
