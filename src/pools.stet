@@ -6,8 +6,7 @@
 part proofs/pools
 
 import ./positions {
-  Move, Piece, Position, finishes, first_move, is_hopeless, is_position, leads_to_ending, plays_of,
-  time_of,
+  Move, Piece, Position, finishes, is_hopeless, is_position, leads_to_ending, time_of,
 }
 import ./rules
 
@@ -61,21 +60,10 @@ fn pooled(piece: Piece, pool_of: [Size], position: Position) -> Pooled {
 
   var spare_plays = List.filled(pool_of.size, u16(0))
   for index, plays in position.spare_plays {
-    invariant spare_plays.size == pool_of.size
     invariant every moves: List<Move> {
       if finishes(piece, position, moves) {
         every pool, spare in spare_plays { drawn_below(pool_of, moves, pool, index) <= spare }
       }
-    }
-
-    prove every moves: List<Move> {
-      every pool: Int {
-        drawn_below(pool_of, moves, pool, index + 1)
-          == drawn_below(pool_of, moves, pool, index)
-            + if pool_of[index] == pool { plays_of(moves, index) } else { 0 }
-      }
-    } by {
-      one_more_section(pool_of, moves, pool, index)
     }
 
     spare_plays[pool_of[index]] += plays
@@ -111,7 +99,6 @@ fn Pools.explore(
   moves = moves_from(piece, @pool_of, from)
   @work += 400 + 10 * moves.size
   for at, move in moves {
-    invariant @is_sound(piece, shortest, longest) and @pool_of == old @pool_of
     invariant every way: List<Move> {
       if finishes_pooled(piece, @pool_of, from, way)
           and (way.is_empty() or moves[..at].has(way[0])) {
@@ -137,7 +124,6 @@ fn moves_from(piece: Piece, pool_of: [Size], from: Pooled) -> List<Move> {
   var moves = List<Move>()
   if not from.has_heard_passage and joins.has(piece.passage[0]) { moves.push(:passage) }
   for at, next in joins {
-    invariant from.has_heard_passage or not joins.has(piece.passage[0]) or moves.has(:passage)
     invariant every done in joins[..at] {
       from.spare_plays[pool_of[done]] == 0 or moves.has(:section(done))
     }

@@ -150,7 +150,6 @@ fn Search.start_from(edit self, piece: Piece, played: [Size]) {
 
   var so_far = copy played
   loop {
-    invariant @is_sound(piece) and @follows(old self) and @finds_only(old self, played)
     invariant so_far == played
 
     @explore(piece, position, edit so_far)

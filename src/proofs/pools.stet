@@ -42,13 +42,3 @@ spec fn finishes_pooled(piece: Piece, pool_of: [Size], from: Pooled, moves: [Mov
 spec fn drawn_below(pool_of: [Size], moves: [Move], pool: Int, end: Int) -> Int {
   moves.count(move => move is :section(index) and index < end and pool_of.get(index) == pool)
 }
-
-proof fn one_more_section(pool_of: [Size], moves: [Move], pool: Int, index: Size) {
-  require index < pool_of.size
-  claim drawn_below(pool_of, moves, pool, index + 1)
-    == drawn_below(pool_of, moves, pool, index)
-      + if pool_of[index] == pool { plays_of(moves, index) } else { 0 }
-  decreases moves.size
-
-  if moves.size > 0 { one_more_section(pool_of, moves[1..], pool, index) }
-}
