@@ -1,35 +1,55 @@
 # Notes
 
 ## Open questions about the spec
-- **Must an early ending include the couple's passage?** The spec asks for the quickest ending, and also says that every route includes the passage. Where the quickest ending would skip it, players get both: that ending, and the quickest that still plays it.
-- **What is "the time allowed"?** The expected duration, and 5 seconds either way unless the planner gives other margins.
-- **Is `undecided` acceptable?** The spec allows only a route or "no route", but some scores have too many routes to try in any time. The search gives up after a second or two, and says so. The alternative is a longer wait, which would settle some more of them.
-- **Where may a route begin?** Always at the arrangement's first section.
-- **Who uses one service?** One quartet, with the planners whom it gives accounts.
-- **May a planner know how many processions the others have added?** Ids come from one counter, so the gaps between a planner's own ids tell them that number, though nothing about those weddings. Hiding it would take random ids, which would change the API.
-- **Should a retry show a join that has since been withdrawn?** It does, since it gets its first reply, while a read says `outdated`. The alternative is to work each retry's reply out afresh.
-- **Should the sheet label the procession's name?** It's the first line, as the planner wrote it, so a name such as "Order: A Coda" looks like directions. A label would change every sheet.
-- **Should a planner have a quota?** They have none, so one could fill the database with processions, or keep the server's spare cores busy with hard searches, until an admin replaces their token.
+- **Should a revision bring a saved route back to the marked tempos, if it now fits at them?** It doesn't, since a saved route keeps its pace. Rule 9 is taken to be about planning, so it takes a PUT.
 
 ## Rules that must always hold
 1. We're never asked to make a join that the arranger hasn't approved, or to stop anywhere but at a marked ending. That goes for early endings too.
 2. The couple hear their passage, whole and in order.
 3. No section is played more often than its limit, even if we finish early.
 4. The bar count is exact.
-5. A route fits the time allowed. If none does, I'm told so, and I'm never told so when one does.
-6. The quickest ending really is the quickest.
+5. A route fits the time allowed. If none does, I'm told so, and I'm never told so when one does at some pace.
+6. The quickest ending really is the quickest, at the tempos that we play.
 7. Only arrangers change the music, and no planner sees another's weddings.
+8. We're never asked to play a section at a tempo that the arranger hasn't approved, even in an early ending or after a revision.
+9. We keep the marked tempos whenever a route is found to fit at them.
+10. A nearest length is that of a route we could really play, and if it's called exact, none is nearer.
 
 ## Other rules
-- Rule 5 has one exception: a search that runs out of budget with nothing found says `undecided`. It never says `no_route`.
+The owner has settled these nine:
+- Where the quickest ending would skip the couple's passage, players get both: that ending, and the quickest that still plays it.
+- The time allowed is the expected duration, and 5 seconds either way unless the planner gives other margins.
+- Rule 5 has one exception: if no route is found, and the search at any pace ran out of budget, the outcome is `undecided`. It's never `no_route`.
+- A route always begins at the arrangement's first section.
+- One service is for one quartet, with the planners whom it gives accounts.
+- Ids come from one counter, so the gaps between a planner's own tell them how many processions the others have added, though nothing about those weddings.
+- A retry gets its first reply, even if a join or a tempo has since been withdrawn.
+- The sheet's first line is the procession's name as the planner wrote it, with no label.
+- Planners have no quota.
+
+Tempos:
+- A section's `slowest_tempo` and `fastest_tempo` are whole numbers from 10 to 400. One that's left out, or null, counts as `tempo`, and stays left out when it's read back. A range that doesn't hold `tempo` gets 400.
+- A route is played at one pace, a whole percentage from 80 to 120. A section's tempo is then its `tempo` times that percentage, rounded to the nearest whole number (a half goes up), and held within its range. All lengths, cue times and early endings come from those tempos.
+- The pace is the one nearest 100 at which a route fits, and the slower of two that are equally near. `is_closest` also promises that no route fits at a preferred pace.
+- If the search gives up at one pace, a route found at another is given with `is_closest` false. It's given at the most preferred pace at which that route fits.
+- However many paces there are, an answer takes about three seconds at most. The other paces take nothing from the search at the marked tempos.
+- A route's `tempos` has each section that it or any of its early endings plays, in the arrangement's order. The printed sheet has them on a line under the bars and time, unless the pace is 100.
+
+When nothing fits:
+- `no_route`, and no other outcome, has the nearest lengths below and above the time allowed, among routes that keep every other rule, at any pace. One that doesn't exist is left out.
+- If that search runs out of budget, the lengths are the best found, `nearest_are_exact` is false, and the outcome is still `no_route`. A later read gives the same lengths, without searching.
+- Under its message, the sheet has `Nearest shorter: 1:32` and `Nearest longer: 1:46`, each only if there's such a length, and then `There may be nearer lengths.` if they aren't exact.
+- A route that was saved before there were paces has pace 100. A `no_route` from then has no lengths, and `nearest_are_exact` false, until it's planned again.
+
+The rest:
 - The time allowed applies to the planned route, and not to an early ending. A route's length is judged to the nearest millisecond.
 - An early ending is given for each playing of a section in the route, and counts the plays so far. It begins once that section has been finished.
 - If the search for endings with the passage runs out of budget, they're the best found, and at worst the rest of the route. `passage_endings_are_quickest` is then false.
 - Between routes that are equally close, the search tends to follow joins in the order that the arranger listed them, unless that meets many dead ends. The same question always gets the same route.
 - A passage is one unbroken run of sections, and may be left out. One with an unknown letter or an unapproved join gets 400. One that goes past a repeat limit gets `no_route`.
 - A procession is saved with 201 whatever its outcome.
-- After a revision, a saved route stands if it still keeps every rule, with its bars, times and endings worked out afresh and `is_closest` false. Any other saved answer becomes `outdated`.
+- After a revision, a saved route keeps its pace, and stands if it still keeps every rule, with its tempos, bars, times and endings worked out afresh and `is_closest` false. Any other saved answer becomes `outdated`, with no nearest lengths.
 - A write that's repeated with the same `idempotency-key` gets its first reply, even after a revision. It gets 409 `already_done` if that reply was over 1 MiB, or what it showed has been deleted. The account routes ignore that header.
 - An arrangement may be saved before it has joins or endings. A PUT from a stale revision gets 409, and so does deleting an arrangement that a procession uses. A plan whose arrangement is deleted while it's being searched gets 409 too.
-- An arrangement has 1 to 64 sections. A section has up to 1,000 bars, 32 beats a bar and 16 plays, and one whole-number tempo from 10 to 400. Its letter is 1 to 12 ASCII letters or digits, and case matters.
+- An arrangement has 1 to 64 sections. A section has up to 1,000 bars, 32 beats a bar and 16 plays, and a whole-number `tempo` from 10 to 400. Its letter is 1 to 12 ASCII letters or digits, and case matters.
 - A procession's `seconds` and each margin are whole numbers up to 3,600, and its passage has up to 64 sections. Its name, like an arrangement's title, is one line of up to 200 characters, with no control characters.
