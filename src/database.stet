@@ -78,5 +78,14 @@ pub Migrations is db.Schema {
         where name ~ '[^ -~]' and getdatabaseencoding() <> 'SQL_ASCII'
         """,
     ).ignorable(),
+    // An older build would ignore the ranges, and say that nothing fits when a route does.
+    db.step(
+      "add_tempo_ranges",
+      """
+        alter table section
+          add column slowest_tempo integer check (slowest_tempo <= tempo),
+          add column fastest_tempo integer check (fastest_tempo >= tempo)
+        """,
+    ).block_rollback(),
   ]
 }

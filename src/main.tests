@@ -148,6 +148,40 @@ fn revise(arranger: TestClient, id: Int, revision: Int, sections: [Section]) -> 
   arranger.put("/arrangements/{id}", body.finish())
 }
 
+fn with_range(range: Str) -> Text {
+  arrangement_json("Air", [Section { letter: "A", bars: 8, tempo: 72, is_ending: true }])
+    .replace(`"tempo":72`, `"tempo":72,` + range)
+}
+
+test "a range has to hold its section's tempo, and is read back as it was entered" {
+  with_server(() => {
+    for range in [
+      `"slowest_tempo":73`,
+      `"slowest_tempo":9`,
+      `"slowest_tempo":66.5`,
+      `"fastest_tempo":71`,
+      `"fastest_tempo":401`,
+      `"slowest_tempo":76,"fastest_tempo":66`,
+    ] {
+      expect admin().post("/arrangements", with_range(range)).status() == 400
+    }
+
+    for range in [
+      `"slowest_tempo":72,"fastest_tempo":72`,
+      `"slowest_tempo":10,"fastest_tempo":400`,
+      `"slowest_tempo":66`,
+      `"fastest_tempo":76`,
+    ] {
+      id = admin().post("/arrangements", with_range(range)).int_at("id")
+      expect admin().get("/arrangements/{id}").body.contains("\"tempo\":72,{range},\"max_plays\"")
+    }
+
+    refused = revise(admin(), 1, 1, [Section { ..section("A", 8), slowest_tempo: 61 }])
+    expect refused.status() == 400
+    expect refused.text_at("error") == "The tempo of A is outside its range."
+  })
+}
+
 test "an arranger enters the sections first, and marks joins and endings later" {
   with_server(() => {
     ann = add_account("ann", :arranger)
@@ -622,7 +656,9 @@ test "every procession stays true as it's planned, planned again and revised" (s
 
 fn set_up_planner(name: Str) -> Customer {
   planner = add_account(name, :planner)
-  _ = revise(admin(), add_canon(admin()), 1, without_cut())
+  var revised = without_cut()
+  revised[0] = Section { ..revised[0], slowest_tempo: 56, fastest_tempo: 66 }
+  _ = revise(admin(), add_canon(admin()), 1, revised)
   body = question(add_canon(admin()), 70, "B C", name)
   for _ in 0..2 {
     _ = planner.put("/processions/{planner.post("/processions", body).int_at("id")}", body)

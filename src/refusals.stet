@@ -13,6 +13,11 @@ pub fn of_score(problem: ScoreError) -> error.Error {
       `Two sections have the letter {letter}.`,
       [("letter", letter)],
     )
+    :tempo_outside_range(letter) => error.with_sentence(
+      error.bad_request(code: "tempo_outside_range"),
+      `The tempo of {letter} is outside its range.`,
+      [("letter", letter)],
+    )
     :unknown_letter(letter) => error.with_sentence(
       error.bad_request(code: "unknown_letter"),
       `No section has the letter {letter}.`,

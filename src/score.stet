@@ -20,12 +20,22 @@ pub data Section is Json, Row {
   bars: Bars,
   beats_per_bar: BeatsPerBar = 4,
   tempo: Tempo,
+  // The range that the arranger approves. An end that's left out counts as `tempo`.
+  slowest_tempo: Tempo? = none,
+  fastest_tempo: Tempo? = none,
   // The repeat limit, which counts the first time through.
   max_plays: MaxPlays = 1,
   // The approved joins. A section that may be repeated at once lists itself.
   followed_by: Letters = [],
   is_ending: Bool = false,
 }
+
+pub spec fn Section.approves(self, tempo: Int) -> Bool {
+  (@slowest_tempo else @tempo) <= tempo and tempo <= (@fastest_tempo else @tempo)
+}
+
+fn Section.slowest(self) -> Tempo { @slowest_tempo else @tempo }
+fn Section.fastest(self) -> Tempo { @fastest_tempo else @tempo }
 
 // Lengths of music are in nanoseconds.
 pub const millisecond = 1_000_000
@@ -49,6 +59,7 @@ pub fn to_milliseconds(length: Int) -> Int { (length + millisecond / 2) / millis
 // index, and every route begins with section 0.
 pub type Score { pub readonly sections: List<Section>, pub readonly successors: List<List<Size>> }
   claim 1 <= @sections.size <= max_sections and @successors.size == @sections.size
+  claim every section in @sections { section.approves(section.tempo) }
   // A letter names one section.
   claim every i in 0..@sections.size {
     every j in 0..i { @sections[i].letter != @sections[j].letter }
@@ -68,6 +79,7 @@ pub type Score { pub readonly sections: List<Section>, pub readonly successors: 
 pub type ScoreError =
   | section_count
   | duplicate_letter(Text)
+  | tempo_outside_range(Text)
   | unknown_letter(Text)
   | unapproved_join(Text, Text)
 
@@ -77,6 +89,7 @@ pub fn Score.new(sections: [Section]) -> Score {
   // Any sections that make sense together are accepted.
   claim succeeds
     == (1 <= sections.size <= 64
+      and (every section in sections { section.approves(section.tempo) })
       and (every i in 0..sections.size {
         every j in 0..i { sections[i].letter != sections[j].letter }
       })
@@ -90,6 +103,10 @@ pub fn Score.new(sections: [Section]) -> Score {
   for i, section in sections {
     if sections[..i].any(earlier => earlier.letter == section.letter) {
       fail ScoreError.duplicate_letter(section.letter)
+    }
+
+    if not (section.slowest() <= section.tempo <= section.fastest()) {
+      fail ScoreError.tempo_outside_range(section.letter)
     }
   }
 
