@@ -7,13 +7,16 @@ import ./rules {
   TimeAllowed, fitting, includes, playable, spells, total_bars, total_length, total_milliseconds,
   under_way,
 }
-import ./score { Score, to_milliseconds }
+import ./score { Pace, Score, to_milliseconds }
 import ./search { Budget, Goal, is_candidate }
 
 pub type CueSheet {
   pub readonly order: List<Text>,
   pub readonly bars: Int,
   pub readonly milliseconds: Int,
+  pub readonly pace: Pace,
+  // For each section that the route or an early ending plays, in the arrangement's order.
+  pub readonly tempos: List<SectionTempo>,
   pub readonly cues: List<Cue>,
   // False if the search ran out of budget, so that some `ending_with_passage` may not be the
   // quickest.
@@ -21,6 +24,8 @@ pub type CueSheet {
 }
 
 pub CueSheet is Json
+
+pub data SectionTempo { letter: Text, tempo: Int }
 
 // One playing of a section. A repeat has a cue of its own, since it may have fewer ways out.
 pub data Cue {
@@ -36,16 +41,22 @@ pub data Cue {
 // What to play after finishing a section. If `order` is empty, that section is itself an ending.
 pub data Ending { order: List<Text>, bars: Int, milliseconds: Int, includes_passage: Bool }
 
-// Returns none unless the order is a route that fits.
+// Returns none unless the order is a route that fits at that pace.
 pub fn CueSheet.of(
-  piece: Piece,
+  marked: Piece,
+  pace: Pace,
   order: [Size],
   time: TimeAllowed,
   budget: Budget = Budget {},
 ) -> CueSheet? {
-  claim (result is not none) == fitting(piece.score, order, piece.passage, time)
-  claim if result is some(sheet) { is_sheet_of(piece, order, sheet) }
+  claim (result is not none) == fitting(marked.score.at_pace(pace), order, marked.passage, time)
+  claim if result is some(sheet) {
+    sheet.pace == pace and is_sheet_of(marked.at_pace(pace), order, sheet)
+  }
 
+  claim if result is some(sheet) { has_approved_tempos(marked.score, sheet) }
+
+  piece = marked.at_pace(pace)
   if not rules.fits(piece.score, order, piece.passage, time) { return none }
   var cues = List<Cue>(), budget_left = budget
   for at in 0..order.size { cues.push(cue_at(piece, order, at, edit budget_left)) }
@@ -54,6 +65,8 @@ pub fn CueSheet.of(
     order: letters_of(piece.score, order),
     bars: rules.count_bars(piece.score, order),
     milliseconds: to_milliseconds(rules.length_of(piece.score, order)),
+    pace,
+    tempos: tempos_of(piece.score, cues),
     cues,
     passage_endings_are_quickest: budget_left.work > 0,
   }
@@ -64,11 +77,45 @@ pub spec fn is_sheet_of(piece: Piece, order: [Size], sheet: CueSheet) -> Bool {
   spells(piece.score, order, sheet.order)
     and sheet.bars == total_bars(piece.score, order)
     and sheet.milliseconds == total_milliseconds(piece.score, order)
+    and are_tempos_of(piece.score, sheet.cues, sheet.tempos)
     and sheet.cues.size == order.size
     and (every at, cue in sheet.cues { is_right_cue(piece, order[..at + 1], cue) })
     and if sheet.passage_endings_are_quickest {
       every at, cue in sheet.cues { has_quickest_with_passage(piece, order[..at + 1], cue) }
     }
+}
+
+// Whatever the players may be asked to play has a tempo, and the arranger has approved each.
+pub spec fn has_approved_tempos(marked: Score, sheet: CueSheet) -> Bool {
+  (every section in marked.sections {
+    if sheet.order.has(section.letter) or any cue in sheet.cues { asks_for(cue, section.letter) } {
+      any given in sheet.tempos { given.letter == section.letter }
+    }
+  })
+    and every given in sheet.tempos {
+      any section in marked.sections {
+        section.letter == given.letter and section.approves(given.tempo)
+      }
+    }
+}
+
+// The tempos are the score's, for just the sections that the cues ask for.
+spec fn are_tempos_of(score: Score, cues: [Cue], tempos: [SectionTempo]) -> Bool {
+  (every section in score.sections {
+    (any cue in cues { asks_for(cue, section.letter) })
+      == any given in tempos { given.letter == section.letter }
+  })
+    and every given in tempos {
+      any section in score.sections {
+        section.letter == given.letter and section.tempo == given.tempo
+      }
+    }
+}
+
+spec fn asks_for(cue: Cue, letter: Text) -> Bool {
+  cue.letter == letter
+    or cue.quickest_ending.order.has(letter)
+    or (cue.ending_with_passage is some(ending) and ending.order.has(letter))
 }
 
 // The cue is for the last section of `played`.
@@ -175,6 +222,27 @@ fn describe(piece: Piece, played: [Size], rest: [Size]) -> Ending {
     milliseconds: to_milliseconds(rules.length_of(piece.score, rest)),
     includes_passage: rules.has_passage(played + rest, piece.passage),
   }
+}
+
+fn tempos_of(score: Score, cues: [Cue]) -> List<SectionTempo> {
+  claim are_tempos_of(score, cues, result)
+
+  var tempos = List<SectionTempo>()
+  for section in score.sections {
+    if cues.any(cue => cue.plays(section.letter)) {
+      tempos.push(SectionTempo { letter: section.letter, tempo: section.tempo })
+    }
+  }
+
+  tempos
+}
+
+fn Cue.plays(self, letter: Text) -> Bool {
+  claim result == asks_for(self, letter)
+
+  @letter == letter
+    or @quickest_ending.order.has(letter)
+    or (@ending_with_passage is some(ending) and ending.order.has(letter))
 }
 
 fn letters_of(score: Score, order: [Size]) -> List<Text> {

@@ -1,11 +1,11 @@
 import random
 import ./model
-import ./samples { canon }
+import ./samples { air, canon, section, two_endings }
 
 const any_time = TimeAllowed { seconds: 1, seconds_under: 0, seconds_over: 3_600 }
 
-fn sheet_for(score: Score, passage: [Size], order: [Size]) -> CueSheet {
-  CueSheet.of(samples.piece(score, passage), order, any_time) else panic("it isn't a route")
+fn sheet_for(score: Score, passage: [Size], order: [Size], pace: Pace = 100) -> CueSheet {
+  CueSheet.of(samples.piece(score, passage), pace, order, any_time) else panic("it isn't a route")
 }
 
 test "a sheet has the order, the bar numbers and a way out of each section" {
@@ -20,8 +20,8 @@ test "a sheet has the order, the bar numbers and a way out of each section" {
 }
 
 test "there's no sheet for an order that breaks a rule" {
-  expect CueSheet.of(samples.piece(canon()), [0, 2, 3], any_time) is none
-  expect CueSheet.of(samples.piece(canon(), [2]), [0, 3], any_time) is none
+  expect CueSheet.of(samples.piece(canon()), 100, [0, 2, 3], any_time) is none
+  expect CueSheet.of(samples.piece(canon(), [2]), 100, [0, 3], any_time) is none
 }
 
 test "where the quickest ending skips the passage, there's another that plays it" {
@@ -44,7 +44,7 @@ test "wherever the budget runs out, a sheet doesn't call a slower ending the qui
   best = sheet_for(canon(), piece.passage, order)
   var slower_sheets = 0
   for work in 0..5_000 by 50 {
-    sheet = CueSheet.of(piece, order, any_time, Budget { work }) else panic("it's a route")
+    sheet = CueSheet.of(piece, 100, order, any_time, Budget { work }) else panic("it's a route")
     expect sheet.cues.all(
       cue => (cue.ending_with_passage else cue.quickest_ending).includes_passage
     )
@@ -55,6 +55,39 @@ test "wherever the budget runs out, a sheet doesn't call a slower ending the qui
   }
 
   expect 0 < slower_sheets < 100
+}
+
+fn CueSheet.tempo_list(self) -> Text {
+  @tempos.map(given => "{given.letter} {given.tempo}").join(", ")
+}
+
+test "lengths, cue times and early endings come from the tempos at the sheet's pace" {
+  sheet = sheet_for(air(), [1, 2], [0, 1, 2, 3], pace: 95)
+  expect sheet.pace == 95 and sheet.bars == 30 and sheet.milliseconds == 89_587
+  expect sheet.tempo_list() == "A 68, B 68, C 86, Coda 60"
+  expect sheet.cues.map(cue => cue.starts_at_milliseconds) == [0, 28_235, 56_471, 81_587]
+  expect sheet.cues[0].quickest_ending.milliseconds == 8_000
+  expect sheet.cues[0].ending_with_passage?.milliseconds == 61_352
+}
+
+test "the quickest ending depends on the pace, and has its tempo on the sheet" {
+  marked = sheet_for(two_endings(), [], [0, 1])
+  expect marked.cues[0].quickest_ending.order == ["X"] and marked.tempo_list() == "A 60, X 60"
+
+  slower = sheet_for(two_endings(), [], [0, 1], pace: 84)
+  expect slower.cues[0].quickest_ending.order == ["Y"]
+  expect slower.tempo_list() == "A 50, X 50, Y 60"
+}
+
+test "a section that only an ending with the passage plays has a tempo too" {
+  music = Score([
+    section("A", 1, "Long Short", is_ending: true),
+    section("Passage", 1, is_ending: true),
+    section("Unused", 1),
+    section("Short", 1, "Passage"),
+    section("Long", 2, "Passage"),
+  ])
+  expect sheet_for(music, [1], [0, 4, 1]).tempo_list() == "A 60, Passage 60, Short 60, Long 60"
 }
 
 // The ending leads to one of the routes, and none of them is shorter.

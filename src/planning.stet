@@ -91,7 +91,7 @@ pub fn answer(
 
   piece = Piece(music, passage) catch _ { return :outdated }
   order = score.indexes_of(music.sections, letters) catch _ { return :outdated }
-  sheet = CueSheet.of(piece, order, time) else return :outdated
+  sheet = CueSheet.of(piece, score.marked_pace, order, time) else return :outdated
   :route(sheet, is_closest: plan.is_complete and not is_revised)
 }
 

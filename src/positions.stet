@@ -3,7 +3,7 @@
 // The passage is played as one move. Its plays are set aside from the start, so that no other move
 // can use them up.
 import ./rules { approved, includes, spells, total_length, under_way }
-import ./score { Letter, Score, ScoreError }
+import ./score { Letter, Pace, Score, ScoreError }
 
 // A score, and the passage that a route through it has to include.
 pub type Piece { pub readonly score: Score, pub readonly passage: List<Size> }
@@ -35,6 +35,12 @@ pub fn Piece.new(take music: Score, letters: [Letter]) -> Piece {
   }
 
   Piece { score: music, passage }
+}
+
+pub fn Piece.at_pace(self, pace: Pace) -> Piece {
+  claim result.score == @score.at_pace(pace) and result.passage == @passage
+
+  Piece { score: @score.at_pace(pace), passage: @passage }
 }
 
 // All that matters to the rest of a performance. Many orders lead to the same position.

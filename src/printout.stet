@@ -1,6 +1,7 @@
 // A cue sheet as plain text, to put on a music stand.
 import unicode
 import ./cue_sheet { CueSheet, Ending }
+import ./score { marked_pace }
 
 pub fn of(sheet: CueSheet) -> Text {
   var rows: List<List<Text>> = [["Section", "Bar", "Time", "To end early", "With the passage"]]
@@ -17,9 +18,16 @@ pub fn of(sheet: CueSheet) -> Text {
   """
     Order: {sheet.order.join(" ")}
     {sheet.bars.with_noun("bar", "bars")}, {clock_time(sheet.milliseconds)}
-
+    {tempo_line(sheet)}
     {unicode.format_table(rows, [])}
     """
+}
+
+// With its line break. At the marked tempos there's no such line.
+fn tempo_line(sheet: CueSheet) -> Text {
+  if sheet.pace == marked_pace { return "" }
+  tempos = sheet.tempos.map(each => "{each.letter} {each.tempo}")
+  "Tempos: {tempos.join(", ")}\n"
 }
 
 fn directions(ending: Ending) -> Text {

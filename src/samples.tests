@@ -34,3 +34,29 @@ pub fn canon() -> Score {
 pub fn piece(music: Score, passage: [Size] = []) -> Piece {
   Piece(music, passage.map(index => music.sections[index].letter))
 }
+
+pub fn ranged(section: Section, slowest: score.Tempo, fastest: score.Tempo) -> Section {
+  Section { ..section, slowest_tempo: slowest, fastest_tempo: fastest }
+}
+
+// The README's Air in D, with a range on all but its coda.
+pub fn air() -> Score {
+  a = Section { ..section("A", 8, "B A Coda", max_plays: 2), tempo: 72 }
+  b = Section { ..section("B", 8, "C B", max_plays: 2, is_ending: true), tempo: 72 }
+  c = Section { ..section("C", 12, "Coda A"), tempo: 90, beats_per_bar: 3 }
+  Score([
+    ranged(a, 66, 76),
+    ranged(b, 66, 76),
+    ranged(c, 84, 96),
+    section("Coda", 2, is_ending: true),
+  ])
+}
+
+// X is the quicker ending at the marked tempos, and Y is once X has slowed down.
+pub fn two_endings() -> Score {
+  Score([
+    Section { ..section("A", 8, "X Y"), slowest_tempo: 50 },
+    Section { ..section("X", 2, is_ending: true), slowest_tempo: 50 },
+    Section { ..section("Y", 3, is_ending: true), beats_per_bar: 3 },
+  ])
+}

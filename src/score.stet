@@ -3,6 +3,7 @@ import json { Json }
 import sql { Row }
 
 pub const max_sections = 64
+pub const marked_pace: Pace = 100
 
 // A rehearsal letter, or a short word such as Coda.
 pub type Letter = Text
@@ -12,6 +13,7 @@ pub type Letter = Text
 pub type Bars = Int where 1 <= it <= 1_000
 pub type BeatsPerBar = Int where 1 <= it <= 32
 pub type Tempo = Int where 10 <= it <= 400  // beats a minute
+pub type Pace = Int where 80 <= it <= 120   // a percentage of the marked tempos
 pub type MaxPlays = Int where 1 <= it <= 16
 pub type Letters = List<Letter> where it.size <= max_sections
 
@@ -36,6 +38,16 @@ pub spec fn Section.approves(self, tempo: Int) -> Bool {
 
 fn Section.slowest(self) -> Tempo { @slowest_tempo else @tempo }
 fn Section.fastest(self) -> Tempo { @fastest_tempo else @tempo }
+
+pub fn Section.tempo_at(self, pace: Pace) -> Tempo {
+  claim if @approves(@tempo) { @approves(result) }
+
+  // No approved tempo is nearer to that percentage, and the faster wins a tie.
+  claim if @approves(result + 1) { @tempo * pace < 100 * result + 50 }
+  claim if @approves(result - 1) { @tempo * pace >= 100 * result - 50 }
+
+  max(@slowest(), min((@tempo * pace + 50) / 100, @fastest()))
+}
 
 // Lengths of music are in nanoseconds.
 pub const millisecond = 1_000_000
@@ -113,6 +125,17 @@ pub fn Score.new(sections: [Section]) -> Score {
   var successors = List<List<Size>>()
   for section in sections { successors.push(indexes_of(sections, section.followed_by)) }
   Score { sections, successors }
+}
+
+// The music as it's played at that pace. `self` has to have the marked tempos.
+pub fn Score.at_pace(self, pace: Pace) -> Score {
+  claim result.sections.size == @sections.size and result.successors == @successors
+  claim every index, section in @sections {
+    result.sections[index] == Section { ..section, tempo: section.tempo_at(pace) }
+  }
+
+  sections = @sections.map(section => Section { ..section, tempo: section.tempo_at(pace) })
+  Score { sections, successors: @successors }
 }
 
 // Returns the index of the section that each letter names.

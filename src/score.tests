@@ -19,3 +19,18 @@ test "a score needs sections, each with its own letter, and joins between them" 
   expect Score([section("A", 4), section("A", 8)]) fails :duplicate_letter("A")
   expect Score([section("A", 4, "B")]) fails :unknown_letter("B")
 }
+
+test "a tempo is rounded to a whole number, with a half going up, and then held within its range" {
+  c = Section { letter: "C", bars: 1, tempo: 90, slowest_tempo: 84, fastest_tempo: 96 }
+  expect c.tempo_at(100) == 90 and c.tempo_at(96) == 86 and c.tempo_at(104) == 94
+  expect c.tempo_at(95) == 86 and c.tempo_at(105) == 95
+  expect c.tempo_at(92) == 84 and c.tempo_at(120) == 96
+}
+
+test "an end of a range that's left out counts as the marked tempo" {
+  a = Section { letter: "A", bars: 1, tempo: 72 }
+  pace: Pace = each(80..=120)
+  expect a.tempo_at(pace) == 72
+  expect 66 <= Section { ..a, slowest_tempo: 66 }.tempo_at(pace) <= 72
+  expect 72 <= Section { ..a, fastest_tempo: 76 }.tempo_at(pace) <= 76
+}
