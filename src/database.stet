@@ -87,5 +87,9 @@ pub Migrations is db.Schema {
           add column fastest_tempo integer check (fastest_tempo >= tempo)
         """,
     ).block_rollback(),
+    db.step(
+      "add_pace",
+      "alter table procession add column pace integer not null default 100 check (pace between 80 and 120)",
+    ),
   ]
 }

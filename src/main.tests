@@ -9,7 +9,7 @@ import server/scenarios { Reply, TestClient, anonymous, as_user, kill, start }
 import server/test_db
 import server/two_worlds
 import ./model
-import ./samples { canon, letters, section }
+import ./samples { air, canon, letters, section }
 import ./score { Section }
 
 with scenarios
@@ -109,12 +109,10 @@ test "an arrangement is read back as it was entered, with its defaults filled in
     expect viola.get("/arrangements/99").status() == 404
     expect anonymous().get("/arrangements/{id}").status() == 401
 
-    air = ann.post(
-      "/arrangements",
-      `{"title":"Air","sections":[{"letter":"A","bars":8,"tempo":60}]}`,
-    )
-    expect air.status() == 201
-    expect air.json_at("sections.0")
+    plain =
+      ann.post("/arrangements", `{"title":"Air","sections":[{"letter":"A","bars":8,"tempo":60}]}`)
+    expect plain.status() == 201
+    expect plain.json_at("sections.0")
       == `{"letter":"A","bars":8,"beats_per_bar":4,"tempo":60,"max_plays":1,"followed_by":[],"is_ending":false}`
   })
 }
@@ -263,9 +261,9 @@ const two_questions: List<Text> = [
 test "a procession is read back as it was asked, when it's added and when it's changed" {
   with_server(() => {
     pat = add_account("pat", :planner)
-    air = [section("A", 2, "NULL"), section("NULL", 3, is_ending: true)]
+    revised = [section("A", 2, "NULL"), section("NULL", 3, is_ending: true)]
     expect add_canon(admin()) == 1 and add_canon(admin()) == 2
-    expect revise(admin(), 2, 1, air).status() == 200
+    expect revise(admin(), 2, 1, revised).status() == 200
 
     orders = [`["A","B","C","D"]`, `["A","NULL"]`]
     for first in 0..2 {
@@ -523,6 +521,104 @@ test "a retry doesn't plan twice, even if a reply is lost" {
     expect pat.post("/processions", body).json_at("route.order") == `["A","B","C","D"]`
     expect pat.get("/processions").int_at("items.size") == 1
   })
+}
+
+// ## Paces
+
+fn add_air() -> Int {
+  admin().post("/arrangements", arrangement_json("Air in D", air().sections)).int_at("id")
+}
+
+test "a route that fits at the marked tempos keeps them, and its sheet doesn't list them" {
+  with_server(() => {
+    planned = admin().post("/processions", question(add_air(), 110, "B C"))
+    expect planned.int_at("route.pace") == 100 and planned.int_at("route.milliseconds") == 112_000
+    expect planned.json_at("route.tempos")
+      == `[{"letter":"A","tempo":72},{"letter":"B","tempo":72},{"letter":"C","tempo":90},{"letter":"Coda","tempo":60}]`
+    expect admin().get("/processions/1/sheet").body == """
+      Bride
+      Order: A B C A Coda
+      38 bars, 1:52
+
+      Section  Bar  Time  To end early      With the passage
+      A        1    0:00  then Coda (0:08)  then B C Coda (0:59)
+      B        9    0:27  end here          then C Coda (0:32)
+      C        17   0:53  then Coda (0:08)  then Coda (0:08)
+      A        29   1:17  then Coda (0:08)  then Coda (0:08)
+      Coda     37   1:44  end here          end here
+
+      """
+  })
+}
+
+test "a route at another pace is saved with it, and its sheet lists the tempos" {
+  with_server(() => {
+    air_id = add_air()
+    planned = admin().post("/processions", question(air_id, 94, "B C"))
+    expect planned.int_at("route.pace") == 95 and planned.json_at("is_closest") == "true"
+    expect planned.int_at("route.cues.0.quickest_ending.milliseconds") == 8_000
+    expect planned.int_at("route.cues.0.ending_with_passage.milliseconds") == 61_352
+    expect admin().get("/processions/1").body == planned.body
+    expect admin().get("/processions/1/sheet").body == """
+      Bride
+      Order: A B C Coda
+      30 bars, 1:30
+      Tempos: A 68, B 68, C 86, Coda 60
+
+      Section  Bar  Time  To end early      With the passage
+      A        1    0:00  then Coda (0:08)  then B C Coda (1:01)
+      B        9    0:28  end here          then C Coda (0:33)
+      C        17   0:56  then Coda (0:08)  then Coda (0:08)
+      Coda     29   1:22  end here          end here
+
+      """
+
+    for (seconds, pace) in [(154, 92), (110, 100)] {
+      changed = admin().put("/processions/1", question(air_id, seconds, "B C"))
+      expect changed.int_at("route.pace") == pace
+      expect admin().get("/processions/1").body == changed.body
+    }
+  })
+}
+
+fn air_with_slowest_a(tempo: score.Tempo) -> List<Section> {
+  var sections = air().sections
+  sections[0].slowest_tempo = tempo
+  sections
+}
+
+test "after a revision a route keeps its pace, and its tempos are worked out afresh" {
+  with_server(() => {
+    air_id = add_air()
+    _ = admin().post("/processions", question(air_id, 94, "B C"))
+
+    expect revise(admin(), air_id, 1, air_with_slowest_a(69)).status() == 200
+    standing = admin().get("/processions/1")
+    expect standing.int_at("route.pace") == 95 and standing.int_at("route.tempos.0.tempo") == 69
+    expect standing.int_at("route.milliseconds") == 89_178
+    expect standing.json_at("is_closest") == "false"
+
+    expect revise(admin(), air_id, 2, air_with_slowest_a(70)).status() == 200
+    expect admin().get("/processions/1").text_at("outcome") == "outdated"
+  })
+}
+
+test "a route that was saved before there were paces has pace 100" {
+  test_db.run(
+    main,
+    database.Migrations.steps[..7],
+    inserts: [
+      "insert into arrangement (title) values ('Air')",
+      "insert into section values (1, 0, 'A', 4, 4, 60, 1, array[]::text[], true)",
+      "insert into procession values (1, 1, 'Bride', 1, 16, 0, 0, array[]::text[], 1, array['A'], true)",
+    ],
+    () => {
+      saved = admin().get("/processions/1")
+      expect saved.int_at("route.pace") == 100 and saved.json_at("is_closest") == "true"
+      expect saved.json_at("route.tempos") == `[{"letter":"A","tempo":60}]`
+      expect not admin().get("/arrangements/1").contains("est_tempo")
+    },
+  )
 }
 
 // ## The whole server, against a list of every route

@@ -1,12 +1,14 @@
 // Turns a planner's question into a plan, which is saved, and a plan into the answer that's shown.
-import ./cue_sheet { CueSheet, is_sheet_of }
+import ./cue_sheet { CueSheet, has_approved_tempos, is_sheet_of }
+import ./paces { is_preferred }
 import ./positions { Piece }
 import ./rules { TimeAllowed, fitting, spells, total_length }
-import ./score { Letter, Score, second }
+import ./score { Letter, Pace, Score, marked_pace, second }
 import ./search { Budget, Goal }
 
-// All that's kept of a search. Bars, times and endings are worked out whenever a plan is shown.
-pub data Plan { route: List<Letter>?, is_complete: Bool }
+// All that's kept of a search. Tempos, bars, times and endings are worked out whenever a plan is
+// shown.
+pub data Plan { route: List<Letter>?, is_complete: Bool, pace: Pace = marked_pace }
 
 pub type Answer =
   | route(sheet: CueSheet, is_closest: Bool)
@@ -22,15 +24,43 @@ const on_time = second / 2
 pub fn plan(piece: Piece, time: TimeAllowed, budget: Budget = Budget {}) -> Plan {
   // Nobody is told that no route fits when one does.
   claim if result.is_complete and result.route is none {
-    every order: List<Size> { not fitting(piece.score, order, piece.passage, time) }
+    every pace: Pace { none_fits(piece, pace, time) }
   }
 
   claim if result.route is some(letters) {
-    any order: List<Size> {
-      spells(piece.score, order, letters)
-        and fitting(piece.score, order, piece.passage, time)
-        and if result.is_complete { is_closest_route(piece, time, order) }
-    }
+    is_choice(piece, time, letters, result.pace, result.is_complete)
+  }
+
+  to_try = paces.to_try(piece.score)
+  var budget_left = budget, is_complete = true
+  for at, pace in to_try {
+    // The marked tempos have the whole budget. Each other pace has what's been left over, and an
+    // equal share of a second budget, so a hard one can't starve those after it.
+    if at > 0 { budget_left.work += budget.work / (to_try.size - 1) }
+    found = closest_fit(piece.at_pace(pace), time, edit budget_left)
+    is_complete = is_complete and found.is_complete
+    order = found.order else continue
+
+    // A search that gave up may have missed this very route.
+    preferred = to_try[..at].first_where(earlier => {
+      rules.fits(piece.score.at_pace(earlier), order, piece.passage, time)
+    })
+
+    route = order.map(index => piece.score.sections[index].letter)
+    return Plan { route, is_complete, pace: preferred else pace }
+  }
+
+  Plan { route: none, is_complete }
+}
+
+fn closest_fit(piece: Piece, time: TimeAllowed, edit budget: Budget) -> search.Found {
+  claim if result.is_complete and result.order is none {
+    every order: List<Size> { not fitting(piece.score, order, piece.passage, time) }
+  }
+
+  claim if result.order is some(order) {
+    fitting(piece.score, order, piece.passage, time)
+      and if result.is_complete { is_closest_route(piece, time, order) }
   }
 
   goal = Goal {
@@ -40,13 +70,15 @@ pub fn plan(piece: Piece, time: TimeAllowed, budget: Budget = Budget {}) -> Plan
     close_enough: on_time,
   }
 
-  var budget_left = budget
-  found = search.closest(piece, [0], goal, edit budget_left)
-  order = found.order else return Plan { route: none, is_complete: found.is_complete }
-  Plan {
-    route: order.map(index => piece.score.sections[index].letter),
-    is_complete: found.is_complete,
-  }
+  search.closest(piece, [0], goal, edit budget)
+}
+
+spec fn fits_at(piece: Piece, pace: Pace, order: [Size], time: TimeAllowed) -> Bool {
+  fitting(piece.score.at_pace(pace), order, piece.passage, time)
+}
+
+spec fn none_fits(piece: Piece, pace: Pace, time: TimeAllowed) -> Bool {
+  every order: List<Size> { not fits_at(piece, pace, order, time) }
 }
 
 // No route that fits is closer to the expected time, unless this one is within half a second.
@@ -63,7 +95,7 @@ spec fn miss(piece: Piece, time: TimeAllowed, order: [Size]) -> Int {
 }
 
 // `music` is the arrangement as it is now, and `is_revised` says if the plan is from before that. A
-// route stands for as long as it keeps the rules.
+// route keeps its pace, and stands for as long as it keeps the rules.
 pub fn answer(
   music: Score,
   passage: [Letter],
@@ -76,12 +108,14 @@ pub fn answer(
   claim if result is :route(sheet, is_closest) {
     plan.route is some(letters)
       and sheet.order == letters
+      and sheet.pace == plan.pace
       and is_closest == (plan.is_complete and not is_revised)
       and keeps_the_rules(music, passage, time, sheet)
   }
 
   // A saved route that still fits is shown.
-  claim if plan.route is some(letters) and is_route(music, passage, time, letters) {
+  claim if plan.route is some(letters)
+      and is_route(music.at_pace(plan.pace), passage, time, letters) {
     result is :route(_, _)
   }
 
@@ -91,7 +125,7 @@ pub fn answer(
 
   piece = Piece(music, passage) catch _ { return :outdated }
   order = score.indexes_of(music.sections, letters) catch _ { return :outdated }
-  sheet = CueSheet.of(piece, score.marked_pace, order, time) else return :outdated
+  sheet = CueSheet.of(piece, plan.pace, order, time) else return :outdated
   :route(sheet, is_closest: plan.is_complete and not is_revised)
 }
 
@@ -106,33 +140,52 @@ pub spec fn is_route(music: Score, passage: [Letter], time: TimeAllowed, letters
   }
 }
 
-// The sheet is that of such a route, and its bars, times and endings are right for this music.
+// The sheet is that of such a route, and its tempos, bars, times and endings are right for this
+// music at its pace.
 pub spec fn keeps_the_rules(
   music: Score,
   passage: [Letter],
   time: TimeAllowed,
   sheet: CueSheet,
 ) -> Bool {
-  any piece: Piece {
+  has_approved_tempos(music, sheet) and any piece: Piece {
     piece.score == music and spells(music, piece.passage, passage) and any order: List<Size> {
-      fitting(music, order, piece.passage, time) and is_sheet_of(piece, order, sheet)
+      fits_at(piece, sheet.pace, order, time)
+        and is_sheet_of(piece.at_pace(sheet.pace), order, sheet)
     }
   }
 }
 
 // All that an answer tells a planner is true of this music.
 pub spec fn is_true(music: Score, passage: [Letter], time: TimeAllowed, told: Answer) -> Bool {
-  match told {
-    :route(sheet, is_closest) => keeps_the_rules(music, passage, time, sheet)
-      and if is_closest {
-        any piece: Piece {
-          piece.score == music and spells(music, piece.passage, passage) and any order: List<Size> {
-            spells(music, order, sheet.order) and is_closest_route(piece, time, order)
-          }
+  any piece: Piece {
+    piece.score == music and spells(music, piece.passage, passage) and match told {
+      :route(sheet, is_closest) => keeps_the_rules(music, passage, time, sheet)
+        and is_choice(piece, time, sheet.order, sheet.pace, is_closest)
+      :no_route => every pace: Pace { none_fits(piece, pace, time) }
+      :undecided => true
+      :outdated => false
+    }
+  }
+}
+
+// The route fits at this pace, and at no preferred one. If it's called the closest, it's that at
+// this pace, and no other route fits at a preferred one either.
+spec fn is_choice(
+  piece: Piece,
+  time: TimeAllowed,
+  letters: [Text],
+  chosen: Pace,
+  is_closest: Bool,
+) -> Bool {
+  any order: List<Size> {
+    spells(piece.score, order, letters)
+      and fits_at(piece, chosen, order, time)
+      and (if is_closest { is_closest_route(piece.at_pace(chosen), time, order) })
+      and every pace: Pace {
+        if is_preferred(pace, chosen) {
+          not fits_at(piece, pace, order, time) and if is_closest { none_fits(piece, pace, time) }
         }
       }
-    :no_route => every letters: List<Text> { not is_route(music, passage, time, letters) }
-    :undecided => true
-    :outdated => false
   }
 }

@@ -1,5 +1,5 @@
 import random
-import ./samples { canon, letters, section }
+import ./samples { air, canon, letters, ranged, section, two_endings }
 import ./score { Section }
 
 fn about(seconds: rules.Seconds) -> TimeAllowed {
@@ -69,6 +69,100 @@ test "a route outlasts a revision only if it still keeps every rule" {
   ] {
     expect answer(revised, letters("D"), about(24), made, is_revised: true) is :outdated
   }
+}
+
+fn within_margins(seconds: rules.Seconds, margin: rules.Margin) -> TimeAllowed {
+  TimeAllowed { seconds, seconds_under: margin, seconds_over: margin }
+}
+
+fn closest_sheet(music: Score, passage: Str, time: TimeAllowed) -> CueSheet {
+  made = plan(Piece(music, letters(passage)), time)
+  :route(sheet, true) =
+    answer(music, letters(passage), time, made, is_revised: false) else panic("a route fits")
+  sheet
+}
+
+test "the pace is the one nearest 100 at which a route fits" {
+  for (seconds, pace, order, bars, milliseconds, tempos) in [
+    (110, 100, "A B C A Coda", 38, 112_000, "72 72 90 60"),
+    (94, 95, "A B C Coda", 30, 89_587, "68 68 86 60"),
+    (154, 92, "A B B C A Coda", 46, 150_078, "66 66 84 60"),
+  ] {
+    sheet = closest_sheet(air(), "B C", about(seconds))
+    expect sheet.pace == pace and sheet.order.join(" ") == order
+    expect sheet.bars == bars and sheet.milliseconds == milliseconds
+    expect sheet.tempos.map(given => "{given.tempo}").join(" ") == tempos
+  }
+}
+
+test "of two paces that are equally near 100, the slower is taken" {
+  music = Score([
+    ranged(Section { ..section("A", 24, "B", is_ending: true), tempo: 100 }, 90, 110),
+    ranged(Section { ..section("B", 2, is_ending: true), tempo: 100 }, 90, 110),
+  ])
+  expect rules.fits(music.at_pace(103), [0, 1], [], within_margins(60, 1))
+  sheet = closest_sheet(music, "", within_margins(60, 1))
+  expect sheet.order == ["A"] and sheet.pace == 97 and sheet.milliseconds == 59_381
+}
+
+test "the quickest ending is the quickest at the chosen pace" {
+  sheet = closest_sheet(two_endings(), "", within_margins(48, 0))
+  expect sheet.order == ["A", "X"] and sheet.pace == 84 and sheet.milliseconds == 48_000
+  expect sheet.cues[0].quickest_ending.order == ["Y"]
+  expect sheet.cues[0].quickest_ending.milliseconds == 9_000
+  expect sheet.tempos.map(given => given.tempo) == [50, 50, 60]
+}
+
+test "a section with only a slowest tempo is never played above its marked one" {
+  music = Score([Section { ..section("A", 18, is_ending: true), tempo: 72, slowest_tempo: 66 }])
+  expect plan(Piece(music, []), within_margins(58, 1)).route is none
+  expect closest_sheet(music, "", within_margins(64, 1)).tempos[0].tempo == 68
+}
+
+// The only route that lasts a minute is A B End. A Decoy is just too short at pace 100, where it's
+// tried first, and too long at pace 99, where it's tried last.
+fn with_decoy(end: Section) -> Piece {
+  decoy = Section { ..section("Decoy", 55, is_ending: true), beats_per_bar: 1, tempo: 59 }
+  Piece(Score([section("A", 1, "Decoy B"), ranged(decoy, 58, 59), section("B", 1, "End"), end]), [])
+}
+
+test "a route that's found at another pace keeps the marked tempos, if it fits at them" {
+  piece = with_decoy(section("End", 13, is_ending: true))
+  var found_elsewhere = 0
+  for work in 0..1_000 by 10 {
+    made = plan(piece, within_margins(60, 0), Budget { work })
+    expect made.route is not none or not made.is_complete
+    if made.route is none { continue }
+    expect made.route == letters("A B End") and made.pace == 100
+
+    var budget = Budget { work }
+    if closest_fit(piece, within_margins(60, 0), edit budget).order is none {
+      expect not made.is_complete
+      found_elsewhere += 1
+    }
+  }
+
+  expect found_elsewhere > 0
+}
+
+test "a route isn't called the closest if the search gave up at a preferred pace" {
+  // Here End is marked at 61, so it only fits at pace 99.
+  piece = with_decoy(ranged(Section { ..section("End", 13, is_ending: true), tempo: 61 }, 60, 61))
+  var unsure = 0
+  for work in 0..1_000 by 10 {
+    made = plan(piece, within_margins(60, 0), Budget { work })
+    expect made.route is not none or not made.is_complete
+    if made.route is none { continue }
+    expect made.route == letters("A B End") and made.pace == 99
+
+    var budget = Budget { work }
+    if not closest_fit(piece, within_margins(60, 0), edit budget).is_complete {
+      expect not made.is_complete
+      unsure += 1
+    }
+  }
+
+  expect unsure > 0 and plan(piece, within_margins(60, 0)).is_complete
 }
 
 // Variations of 16 s over one ground bass, so that any may follow any other. The coda lasts 9.6 s.

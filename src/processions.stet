@@ -19,7 +19,7 @@ import ./refusals
 import ./rules { Margin, Seconds, TimeAllowed }
 import ./score { Letter, Letters, Score }
 
-// A search can take a second, so none runs inside a transaction.
+// A search can take seconds, so none runs inside a transaction.
 pub fn add_routes(edit router: http.Router<Text>) {
   router.read("GET /processions", list)
   router.change_after("POST /processions", find_route, add)
@@ -161,11 +161,11 @@ fn add(planner: Planner, edit tx: Tx, planned: Planned) -> Created<Procession> {
   Saved { question, revision, plan } = planned.saved
   id = row.required(tx.execute_one<Id<Processions>>("""
     insert into {access.processions_to_edit(planner)} (planner_id, name, arrangement_id, seconds,
-      seconds_under, seconds_over, passage, revision, route, is_complete)
+      seconds_under, seconds_over, passage, revision, route, is_complete, pace)
     values ({access.account_id(planner.caller)}, {question.name}, {question.arrangement_id},
       {question.seconds}, {question.seconds_under}, {question.seconds_over},
       {question.passage}::text[], {revision}, nullif({plan.route else []}::text[], array[]::text[]),
-      {plan.is_complete})
+      {plan.is_complete}, {plan.pace})
     returning id
     """))
   Created(reply(id, question, planned.answer))
@@ -191,7 +191,7 @@ fn update(planner: Planner, edit tx: Tx, replanned: Replanned) -> Procession {
       seconds = {question.seconds}, seconds_under = {question.seconds_under},
       seconds_over = {question.seconds_over}, passage = {question.passage}::text[],
       revision = {revision}, route = nullif({plan.route else []}::text[], array[]::text[]),
-      is_complete = {plan.is_complete}
+      is_complete = {plan.is_complete}, pace = {plan.pace}
     where id = {replanned.id}
     """)
   reply(replanned.id, question, replanned.planned.answer)
