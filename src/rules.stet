@@ -17,6 +17,9 @@ pub fn TimeAllowed.longest(self) -> Int {
   (@seconds + @seconds_over) * second + millisecond / 2 - 1
 }
 
+// No route is longer than 16 plays each of 64 of the longest sections.
+pub const longest_route = 16 * 64 * 200_000 * second
+
 // ## The rules
 
 // A whole performance, which stops at a marked ending.

@@ -1,0 +1,145 @@
+// When no route fits, finds the lengths that come nearest to the time allowed.
+import ./paces
+import ./positions { Piece }
+import ./rules { TimeAllowed, includes, longest_route, playable, total_milliseconds }
+import ./score { Pace, millisecond, to_milliseconds }
+import ./search { Budget, Goal }
+
+// A length is none if no route was found on that side. The defaults say that nothing is known.
+pub data Nearest {
+  nearest_shorter_milliseconds: Int? = none,
+  nearest_longer_milliseconds: Int? = none,
+  // False if the budget ran out, so that there may be nearer lengths.
+  nearest_are_exact: Bool = false,
+}
+
+type Side = shorter | longer
+
+pub fn lengths(piece: Piece, time: TimeAllowed, budget: Budget = Budget {}) -> Nearest {
+  claim are_true(piece, time, result)
+
+  // If every route is too short, the nearest is at the slowest pace, and finding it first narrows
+  // the other searches. The same goes for the fastest, if every route is too long.
+  slowest_first = paces.to_try(piece.score).sorted()
+  fastest_first = slowest_first.reversed()
+
+  // Half of the budget is handed out in equal shares, so a hard search can't starve the later ones.
+  share = budget.work / 2 / (2 * slowest_first.size)
+  var budget_left = Budget { work: budget.work / 2 }
+  shorter = on_side(piece, time, :shorter, slowest_first, share, edit budget_left)
+  longer = on_side(piece, time, :longer, fastest_first, share, edit budget_left)
+  Nearest {
+    nearest_shorter_milliseconds: shorter.milliseconds,
+    nearest_longer_milliseconds: longer.milliseconds,
+    nearest_are_exact: shorter.is_exact and longer.is_exact,
+  }
+}
+
+data Best { milliseconds: Int?, is_exact: Bool }
+
+fn on_side(
+  piece: Piece,
+  time: TimeAllowed,
+  side: Side,
+  to_try: [Pace],
+  share: Int,
+  edit budget: Budget,
+) -> Best {
+  claim is_real(piece, time, side, result.milliseconds)
+  claim if result.is_exact {
+    every pace in to_try { none_is_nearer(piece, pace, time, side, result.milliseconds) }
+  }
+
+  var best = Best { milliseconds: none, is_exact: true }
+  for pace in to_try {
+    budget.work += share
+    paced = piece.at_pace(pace)
+    found = search.closest(paced, [0], nearer_than(best.milliseconds, time, side), edit budget)
+    best.is_exact = best.is_exact and found.is_complete
+    if found.order is some(order) {
+      best.milliseconds = to_milliseconds(rules.length_of(paced.score, order))
+    }
+  }
+
+  best
+}
+
+// The lengths between the time allowed and the best so far. They're compared as they're shown, to
+// the nearest millisecond.
+fn nearer_than(best: Int?, time: TimeAllowed, side: Side) -> Goal {
+  close_enough = millisecond - 1
+  match side {
+    :shorter => {
+      target = time.shortest() - 1
+      shortest = if best is some(known) { known * millisecond + millisecond / 2 } else { 0 }
+      Goal { target, shortest, longest: target, close_enough }
+    }
+    :longer => {
+      target = time.longest() + 1
+      longest = if best is some(known) {
+        known * millisecond - millisecond / 2 - 1
+      } else {
+        longest_route
+      }
+
+      Goal { target, shortest: target, longest, close_enough }
+    }
+  }
+}
+
+// ## What the lengths mean
+
+// Each length is that of a real route. If they're called exact, no route at any pace is nearer, and
+// none is on a side that has no length.
+pub spec fn are_true(piece: Piece, time: TimeAllowed, told: Nearest) -> Bool {
+  is_real(piece, time, :shorter, told.nearest_shorter_milliseconds)
+    and is_real(piece, time, :longer, told.nearest_longer_milliseconds)
+    and if told.nearest_are_exact {
+      every pace: Pace {
+        none_is_nearer(piece, pace, time, :shorter, told.nearest_shorter_milliseconds)
+          and none_is_nearer(piece, pace, time, :longer, told.nearest_longer_milliseconds)
+      }
+    }
+}
+
+spec fn is_real(piece: Piece, time: TimeAllowed, side: Side, told: Int?) -> Bool {
+  milliseconds = told else return true
+  gap(time, side, milliseconds) > 0 and any pace: Pace {
+    any order: List<Size> {
+      is_route(piece, pace, order)
+        and total_milliseconds(piece.score.at_pace(pace), order) == milliseconds
+    }
+  }
+}
+
+spec fn none_is_nearer(
+  piece: Piece,
+  pace: Pace,
+  time: TimeAllowed,
+  side: Side,
+  told: Int?,
+) -> Bool {
+  every order: List<Size> {
+    if is_route(piece, pace, order) {
+      is_no_nearer(time, side, total_milliseconds(piece.score.at_pace(pace), order), told)
+    }
+  }
+}
+
+spec fn is_no_nearer(time: TimeAllowed, side: Side, milliseconds: Int, told: Int?) -> Bool {
+  gap(time, side, milliseconds) <= 0
+    or (told is some(nearest) and gap(time, side, nearest) <= gap(time, side, milliseconds))
+}
+
+// It keeps every rule but the one about time.
+spec fn is_route(piece: Piece, pace: Pace, order: [Size]) -> Bool {
+  playable(piece.score.at_pace(pace), order) and includes(order, piece.passage)
+}
+
+// How far a length lies beyond that end of the time allowed.
+spec fn gap(time: TimeAllowed, side: Side, milliseconds: Int) -> Int {
+  match side {
+    :shorter => (time.seconds - time.seconds_under) * 1_000 - milliseconds
+    :longer => milliseconds - (time.seconds + time.seconds_over) * 1_000
+  }
+}
