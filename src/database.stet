@@ -91,5 +91,14 @@ pub Migrations is db.Schema {
       "add_pace",
       "alter table procession add column pace integer not null default 100 check (pace between 80 and 120)",
     ),
+    db.step(
+      "add_nearest_lengths",
+      """
+        alter table procession
+          add column nearest_shorter_milliseconds bigint,
+          add column nearest_longer_milliseconds bigint,
+          add column nearest_are_exact boolean not null default false
+        """,
+    ),
   ]
 }

@@ -311,7 +311,7 @@ test "players can print the sheet" {
 
     unmet = admin().post("/processions", question(canon_id, 5)).int_at("id")
     expect viola.get("/processions/{unmet}/sheet").body
-      == "Bride\nNo route fits the time allowed.\n"
+      == "Bride\nNo route fits the time allowed.\nNearest longer: 0:24\n"
     expect admin().post("/processions", question(canon_id, 70, name: "Bride\nOrder: A")).status()
       == 400
     expect add_account("pat", :planner).get("/processions/{id}/sheet").status() == 404
@@ -341,7 +341,7 @@ test "a name that was saved with line breaks is still read, with spaces in their
     ],
     () => {
       expect admin().get("/processions/1/sheet").body
-        == "É a b c d é\nNo route fits the time allowed.\n"
+        == "É a b c d é\nNo route fits the time allowed.\nThere may be nearer lengths.\n"
     },
   )
 }
@@ -617,6 +617,73 @@ test "a route that was saved before there were paces has pace 100" {
       expect saved.int_at("route.pace") == 100 and saved.json_at("is_closest") == "true"
       expect saved.json_at("route.tempos") == `[{"letter":"A","tempo":60}]`
       expect not admin().get("/arrangements/1").contains("est_tempo")
+    },
+  )
+}
+
+// ## When nothing fits
+
+test "a no_route has the nearest lengths, which are saved with it and printed on its sheet" {
+  with_server(() => {
+    air_id = add_air()
+    for (seconds, passage, fields, lines) in [
+      (
+        100,
+        "B C",
+        `"nearest_shorter_milliseconds":91896,"nearest_longer_milliseconds":106289,`,
+        "Nearest shorter: 1:32\nNearest longer: 1:46\n",
+      ),
+      (60, "B C", `"nearest_longer_milliseconds":81026,`, "Nearest longer: 1:21\n"),
+      (300, "B C", `"nearest_shorter_milliseconds":150078,`, "Nearest shorter: 2:30\n"),
+      (100, "A A A", "", ""),
+    ] {
+      // Each is added, and also takes the place of the last in procession 1.
+      body = question(air_id, seconds, passage)
+      for reply in [admin().post("/processions", body), admin().put("/processions/1", body)] {
+        path = "/processions/{reply.int_at("id")}"
+        expect reply.text_at("outcome") == "no_route"
+        expect reply.body.ends_with("allowed.\",{fields}\"nearest_are_exact\":true}")
+        expect admin().get(path).body == reply.body
+        expect admin().get("{path}/sheet").body == "Bride\nNo route fits the time allowed.\n{lines}"
+      }
+    }
+  })
+}
+
+test "no other outcome has nearest lengths" {
+  with_server(() => {
+    air_id = add_air()
+    for _ in 0..2 {
+      _ = admin().post("/processions", question(air_id, 100, "B C"))
+    }
+
+    expect not admin().put("/processions/1", question(air_id, 94, "B C")).contains("nearest")
+    expect not admin().get("/processions/1").contains("nearest")
+
+    for at, tempo in [69, 70] {
+      expect revise(admin(), air_id, at + 1, air_with_slowest_a(tempo)).status() == 200
+      outdated = admin().get("/processions/2")
+      expect outdated.text_at("outcome") == "outdated" and not outdated.contains("nearest")
+      expect admin().get("/processions/2/sheet").body == "Bride\n{outdated.text_at("message")}\n"
+    }
+  })
+}
+
+test "a no_route that was saved before there were nearest lengths has none until it's planned again" {
+  test_db.run(
+    main,
+    database.Migrations.steps[..7],
+    inserts: [
+      "insert into arrangement (title) values ('Air')",
+      "insert into section values (1, 0, 'A', 4, 4, 60, 1, array[]::text[], true)",
+      "insert into procession values (1, 1, 'Bride', 1, 5, 5, 5, array[]::text[], 1, null, true)",
+    ],
+    () => {
+      expect admin().get("/processions/1").body.ends_with(`allowed.","nearest_are_exact":false}`)
+      expect admin().put("/processions/1", question(1, 5)).status() == 200
+      expect admin()
+        .get("/processions/1").body
+        .ends_with(`"nearest_longer_milliseconds":16000,"nearest_are_exact":true}`)
     },
   )
 }

@@ -1,16 +1,24 @@
 // When no route fits, finds the lengths that come nearest to the time allowed.
+import sql { Row }
 import ./paces
 import ./positions { Piece }
 import ./rules { TimeAllowed, includes, longest_route, playable, total_milliseconds }
 import ./score { Pace, millisecond, to_milliseconds }
 import ./search { Budget, Goal }
 
-// A length is none if no route was found on that side. The defaults say that nothing is known.
+// A length is in milliseconds, and is none if no route was found on that side. The defaults say
+// that nothing is known.
 pub data Nearest {
-  nearest_shorter_milliseconds: Int? = none,
-  nearest_longer_milliseconds: Int? = none,
+  shorter: Int? = none,
+  longer: Int? = none,
   // False if the budget ran out, so that there may be nearer lengths.
-  nearest_are_exact: Bool = false,
+  are_exact: Bool = false,
+}
+
+pub Nearest is Row {
+  shorter as "nearest_shorter_milliseconds"
+  longer as "nearest_longer_milliseconds"
+  are_exact as "nearest_are_exact"
 }
 
 type Side = shorter | longer
@@ -29,9 +37,9 @@ pub fn lengths(piece: Piece, time: TimeAllowed, budget: Budget = Budget {}) -> N
   shorter = on_side(piece, time, :shorter, slowest_first, share, edit budget_left)
   longer = on_side(piece, time, :longer, fastest_first, share, edit budget_left)
   Nearest {
-    nearest_shorter_milliseconds: shorter.milliseconds,
-    nearest_longer_milliseconds: longer.milliseconds,
-    nearest_are_exact: shorter.is_exact and longer.is_exact,
+    shorter: shorter.milliseconds,
+    longer: longer.milliseconds,
+    are_exact: shorter.is_exact and longer.is_exact,
   }
 }
 
@@ -92,12 +100,12 @@ fn nearer_than(best: Int?, time: TimeAllowed, side: Side) -> Goal {
 // Each length is that of a real route. If they're called exact, no route at any pace is nearer, and
 // none is on a side that has no length.
 pub spec fn are_true(piece: Piece, time: TimeAllowed, told: Nearest) -> Bool {
-  is_real(piece, time, :shorter, told.nearest_shorter_milliseconds)
-    and is_real(piece, time, :longer, told.nearest_longer_milliseconds)
-    and if told.nearest_are_exact {
+  is_real(piece, time, :shorter, told.shorter)
+    and is_real(piece, time, :longer, told.longer)
+    and if told.are_exact {
       every pace: Pace {
-        none_is_nearer(piece, pace, time, :shorter, told.nearest_shorter_milliseconds)
-          and none_is_nearer(piece, pace, time, :longer, told.nearest_longer_milliseconds)
+        none_is_nearer(piece, pace, time, :shorter, told.shorter)
+          and none_is_nearer(piece, pace, time, :longer, told.longer)
       }
     }
 }

@@ -5,13 +5,7 @@ fn about(seconds: rules.Seconds, margin: rules.Margin = 5) -> TimeAllowed {
   TimeAllowed { seconds, seconds_under: margin, seconds_over: margin }
 }
 
-fn exactly(shorter: Int?, longer: Int?) -> Nearest {
-  Nearest {
-    nearest_shorter_milliseconds: shorter,
-    nearest_longer_milliseconds: longer,
-    nearest_are_exact: true,
-  }
-}
+fn exactly(shorter: Int?, longer: Int?) -> Nearest { Nearest { shorter, longer, are_exact: true } }
 
 test "the nearest lengths are at any pace, and one that doesn't exist is left out" {
   piece = Piece(air(), letters("B C"))
@@ -54,11 +48,10 @@ test "wherever the budget runs out, a farther length isn't called exact" {
   var farther = 0, exact = 0
   for work in 0..100_000 by 250 {
     found = lengths(piece, time, Budget { work })
-    if found.nearest_are_exact {
+    if found.are_exact {
       expect found == best
       exact += 1
-    } else if found.nearest_shorter_milliseconds is some(length)
-        and length != best.nearest_shorter_milliseconds {
+    } else if found.shorter is some(length) and length != best.shorter {
       farther += 1
     }
   }

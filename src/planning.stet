@@ -1,5 +1,6 @@
 // Turns a planner's question into a plan, which is saved, and a plan into the answer that's shown.
 import ./cue_sheet { CueSheet, has_approved_tempos, is_sheet_of }
+import ./nearest { Nearest }
 import ./paces { is_preferred }
 import ./positions { Piece }
 import ./rules { TimeAllowed, fitting, spells, total_length }
@@ -8,11 +9,16 @@ import ./search { Budget, Goal }
 
 // All that's kept of a search. Tempos, bars, times and endings are worked out whenever a plan is
 // shown.
-pub data Plan { route: List<Letter>?, is_complete: Bool, pace: Pace = marked_pace }
+pub data Plan {
+  route: List<Letter>?,
+  is_complete: Bool,
+  pace: Pace = marked_pace,
+  nearest: Nearest = Nearest {},
+}
 
 pub type Answer =
   | route(sheet: CueSheet, is_closest: Bool)
-  | no_route
+  | no_route(Nearest)
   // The budget ran out before a route was found or ruled out.
   | undecided
   // The arrangement has been revised, and what was found before may no longer be true.
@@ -24,7 +30,8 @@ const on_time = second / 2
 pub fn plan(piece: Piece, time: TimeAllowed, budget: Budget = Budget {}) -> Plan {
   // Nobody is told that no route fits when one does.
   claim if result.is_complete and result.route is none {
-    every pace: Pace { none_fits(piece, pace, time) }
+    (every pace: Pace { none_fits(piece, pace, time) })
+      and nearest.are_true(piece, time, result.nearest)
   }
 
   claim if result.route is some(letters) {
@@ -50,7 +57,8 @@ pub fn plan(piece: Piece, time: TimeAllowed, budget: Budget = Budget {}) -> Plan
     return Plan { route, is_complete, pace: preferred else pace }
   }
 
-  Plan { route: none, is_complete }
+  if not is_complete { return Plan { route: none, is_complete } }
+  Plan { route: none, is_complete, nearest: nearest.lengths(piece, time, budget) }
 }
 
 fn closest_fit(piece: Piece, time: TimeAllowed, edit budget: Budget) -> search.Found {
@@ -103,7 +111,8 @@ pub fn answer(
   plan: Plan,
   is_revised: Bool,
 ) -> Answer {
-  claim (result is :no_route) == (plan.route is none and plan.is_complete and not is_revised)
+  claim (result is :no_route(_)) == (plan.route is none and plan.is_complete and not is_revised)
+  claim if result is :no_route(lengths) { lengths == plan.nearest }
   claim (result is :undecided) == (plan.route is none and not plan.is_complete and not is_revised)
   claim if result is :route(sheet, is_closest) {
     plan.route is some(letters)
@@ -120,7 +129,13 @@ pub fn answer(
   }
 
   letters = plan.route else {
-    return if is_revised { :outdated } else if plan.is_complete { :no_route } else { :undecided }
+    return if is_revised {
+      :outdated
+    } else if plan.is_complete {
+      :no_route(plan.nearest)
+    } else {
+      :undecided
+    }
   }
 
   piece = Piece(music, passage) catch _ { return :outdated }
@@ -162,7 +177,8 @@ pub spec fn is_true(music: Score, passage: [Letter], time: TimeAllowed, told: An
     piece.score == music and spells(music, piece.passage, passage) and match told {
       :route(sheet, is_closest) => keeps_the_rules(music, passage, time, sheet)
         and is_choice(piece, time, sheet.order, sheet.pace, is_closest)
-      :no_route => every pace: Pace { none_fits(piece, pace, time) }
+      :no_route(lengths) => nearest.are_true(piece, time, lengths)
+        and every pace: Pace { none_fits(piece, pace, time) }
       :undecided => true
       :outdated => false
     }

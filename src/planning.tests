@@ -17,7 +17,7 @@ test "a passage has to be made of the arrangement's own letters and joins" {
 
 test "no route fits a passage that goes past a repeat limit" {
   expect plan(Piece(canon(), letters("A A A")), about(56))
-    == Plan { route: none, is_complete: true }
+    == Plan { route: none, is_complete: true, nearest: Nearest { are_exact: true } }
 }
 
 test "a search that gave up isn't reported as no route" {
@@ -37,7 +37,7 @@ test "wherever the budget runs out, a worse route isn't called the closest" {
         if is_closest { closest_routes += 1 }
       }
       :undecided => {}
-      :no_route | :outdated => panic("a route fits, and nothing was revised")
+      :no_route(_) | :outdated => panic("a route fits, and nothing was revised")
     }
   }
 
@@ -165,6 +165,20 @@ test "a route isn't called the closest if the search gave up at a preferred pace
   expect unsure > 0 and plan(piece, within_margins(60, 0)).is_complete
 }
 
+test "if only the search for the nearest lengths runs out, the answer is still no route" {
+  var inexact = 0
+  for work in 0..20_000 by 100 {
+    made = plan(Piece(air(), letters("B C")), about(100), Budget { work })
+    match answer(air(), letters("B C"), about(100), made, is_revised: false) {
+      :no_route(lengths) => if not lengths.are_exact { inexact += 1 }
+      :undecided => expect made.nearest == Nearest {}
+      :route(_, _) | :outdated => panic("no route fits, and nothing was revised")
+    }
+  }
+
+  expect inexact > 0
+}
+
 // Variations of 16 s over one ground bass, so that any may follow any other. The coda lasts 9.6 s.
 fn over_a_ground(variations: Int, intro_bars: Int) -> Score {
   joins = List.filled_by(variations, i => "V{i}").join(" ") + " Coda"
@@ -183,7 +197,11 @@ test "a route is found that needs the introduction repeated, whatever the variat
 
 test "no route fits a time that falls between two numbers of variations" {
   music = over_a_ground(variations: 26, intro_bars: 4)
-  expect plan(Piece(music, []), about(130)) == Plan { route: none, is_complete: true }
+  expect plan(Piece(music, []), about(130)) == Plan {
+    route: none,
+    is_complete: true,
+    nearest: Nearest { shorter: 121_600, longer: 137_600, are_exact: true },
+  }
 }
 
 test "a route is found that needs a variation kept back, as the way out of an interlude" {

@@ -23,6 +23,15 @@ pub fn of(sheet: CueSheet) -> Text {
     """
 }
 
+// The lines that go under the message that no route fits.
+pub fn of_nearest(shorter: Int?, longer: Int?, are_exact: Bool) -> Text {
+  var lines = ""
+  if shorter is some(length) { lines.add("Nearest shorter: {clock_time(length)}\n") }
+  if longer is some(length) { lines.add("Nearest longer: {clock_time(length)}\n") }
+  if not are_exact { lines.add("There may be nearer lengths.\n") }
+  lines
+}
+
 // With its line break. At the marked tempos there's no such line.
 fn tempo_line(sheet: CueSheet) -> Text {
   if sheet.pace == marked_pace { return "" }

@@ -67,6 +67,9 @@ data Procession is Json {
   message: Literal,
   is_closest: Bool? = none,
   route: CueSheet? = none,
+  nearest_shorter_milliseconds: Int? = none,
+  nearest_longer_milliseconds: Int? = none,
+  nearest_are_exact: Bool? = none,
 }
 
 Procession is row_ids.Searchable {
@@ -79,20 +82,25 @@ fn reply(id: Id<Processions>, question: Question, answer: Answer) -> Procession 
 
   outcome: Outcome = match answer {
     :route(_, _) => :route
-    :no_route => :no_route
+    :no_route(_) => :no_route
     :undecided => :undecided
     :outdated => :outdated
   }
 
   bare = Procession { id, question: format.Flat(question), outcome, message: outcome.message }
-  if answer is :route(sheet, is_closest) {
-    Procession { ..bare, is_closest, route: sheet }
-  } else {
-    bare
+  match answer {
+    :route(sheet, is_closest) => Procession { ..bare, is_closest, route: sheet }
+    :no_route(lengths) => Procession {
+      ..bare,
+      nearest_shorter_milliseconds: lengths.shorter,
+      nearest_longer_milliseconds: lengths.longer,
+      nearest_are_exact: lengths.are_exact,
+    }
+    :undecided | :outdated => bare
   }
 }
 
-// The reply says what the answer does, and shows no route that the answer doesn't have.
+// The reply says what the answer does, and shows no route or lengths that the answer doesn't have.
 spec fn tells(
   procession: Procession,
   id: Id<Processions>,
@@ -103,9 +111,16 @@ spec fn tells(
     and procession.question.value == question
     and procession.message == procession.outcome.message
     and (procession.outcome is :route) == (procession.route is not none)
+    and (procession.outcome is :no_route) == (answer is :no_route(_))
+    and (procession.outcome is :no_route
+      or (procession.nearest_shorter_milliseconds is none
+        and procession.nearest_longer_milliseconds is none
+        and procession.nearest_are_exact is none))
     and match answer {
       :route(sheet, is_closest) => procession.route == sheet and procession.is_closest == is_closest
-      :no_route => procession.outcome is :no_route
+      :no_route(lengths) => procession.nearest_shorter_milliseconds == lengths.shorter
+        and procession.nearest_longer_milliseconds == lengths.longer
+        and procession.nearest_are_exact == lengths.are_exact
       :undecided => procession.outcome is :undecided
       :outdated => procession.outcome is :outdated
     }
@@ -161,11 +176,13 @@ fn add(planner: Planner, edit tx: Tx, planned: Planned) -> Created<Procession> {
   Saved { question, revision, plan } = planned.saved
   id = row.required(tx.execute_one<Id<Processions>>("""
     insert into {access.processions_to_edit(planner)} (planner_id, name, arrangement_id, seconds,
-      seconds_under, seconds_over, passage, revision, route, is_complete, pace)
+      seconds_under, seconds_over, passage, revision, route, is_complete, pace,
+      nearest_shorter_milliseconds, nearest_longer_milliseconds, nearest_are_exact)
     values ({access.account_id(planner.caller)}, {question.name}, {question.arrangement_id},
       {question.seconds}, {question.seconds_under}, {question.seconds_over},
       {question.passage}::text[], {revision}, nullif({plan.route else []}::text[], array[]::text[]),
-      {plan.is_complete}, {plan.pace})
+      {plan.is_complete}, {plan.pace}, {plan.nearest.shorter},
+      {plan.nearest.longer}, {plan.nearest.are_exact})
     returning id
     """))
   Created(reply(id, question, planned.answer))
@@ -191,7 +208,10 @@ fn update(planner: Planner, edit tx: Tx, replanned: Replanned) -> Procession {
       seconds = {question.seconds}, seconds_under = {question.seconds_under},
       seconds_over = {question.seconds_over}, passage = {question.passage}::text[],
       revision = {revision}, route = nullif({plan.route else []}::text[], array[]::text[]),
-      is_complete = {plan.is_complete}, pace = {plan.pace}
+      is_complete = {plan.is_complete}, pace = {plan.pace},
+      nearest_shorter_milliseconds = {plan.nearest.shorter},
+      nearest_longer_milliseconds = {plan.nearest.longer},
+      nearest_are_exact = {plan.nearest.are_exact}
     where id = {replanned.id}
     """)
   reply(replanned.id, question, replanned.planned.answer)
@@ -256,6 +276,19 @@ fn reply_now(id: Id<Processions>, saved: Saved, arrangement: Arrangement) -> Pro
 
 fn print_sheet(user: SignedIn<Text>, request: http.Request, id: Id<Processions>) -> http.Response {
   procession = show(user, request, id)
-  body = if procession.route is some(sheet) { printout.of(sheet) } else { "{procession.message}\n" }
+  var body = if procession.route is some(sheet) {
+    printout.of(sheet)
+  } else {
+    "{procession.message}\n"
+  }
+
+  if procession.nearest_are_exact is some(are_exact) {
+    body.add(
+      printout.of_nearest(
+        procession.nearest_shorter_milliseconds, procession.nearest_longer_milliseconds, are_exact,
+      )
+    )
+  }
+
   http.text(200, "{procession.question.value.name}\n{body}")
 }

@@ -67,11 +67,18 @@ def check_route(music, asked, route):
         check_totals(quickest)
 
 
+def clock(milliseconds):
+    return "%d:%02d" % divmod((milliseconds + 500) // 1000, 60)
+
+
+def nearest_lines(answer):
+    lines = [f"Nearest {side}: {clock(answer[field])}" for side in ("shorter", "longer")
+             if (field := f"nearest_{side}_milliseconds") in answer]
+    return lines if answer["nearest_are_exact"] else lines + ["There may be nearer lengths."]
+
+
 # The printed sheet says all that the JSON does, however long the route is.
 def check_sheet(name, route, sheet):
-    def clock(milliseconds):
-        return "%d:%02d" % divmod((milliseconds + 500) // 1000, 60)
-
     def directions(ending):
         if not ending["order"]:
             return "end here"
@@ -99,13 +106,15 @@ def plan(name, music, seconds, outcome, passage=(), margin=5, again=None):
     answer = call(method, path, asked)
     print(f"{name}: {answer['outcome']} in {time.monotonic() - began:.2f} s", flush=True)
     assert answer["outcome"] == outcome
+    assert any(field.startswith("nearest") for field in answer) == (outcome == "no_route")
     assert call("GET", f"/processions/{answer['id']}") == answer
     sheet = call("GET", f"/processions/{answer['id']}/sheet")
     if outcome == "route":
         check_route(music, asked, answer["route"])
         check_sheet(name, answer["route"], sheet)
     else:
-        assert sheet == f"{name}\n{answer['message']}\n"
+        lines = [name, answer["message"]] + (nearest_lines(answer) if outcome == "no_route" else [])
+        assert sheet == "".join(f"{line}\n" for line in lines)
         assert ("No route fits" in sheet) == (outcome == "no_route")
     return answer
 
