@@ -699,37 +699,64 @@ data Asked is json.Json {
   passage: List<Text>,
 }
 
-// A procession as its planner last left it. `order` is the route that they were given.
-data Kept { id: Int, asked: Asked, order: List<Text>?, is_revised: Bool = false }
+// A procession as its planner last left it. `order` is the route that they were given, and
+// `verdict` is the model's, from that time.
+data Kept {
+  id: Int,
+  asked: Asked,
+  order: List<Text>?,
+  verdict: model.Verdict,
+  is_revised: Bool = false,
+}
 
 fn random_question(arrangements: [List<Section>], edit rng: random.Rng) -> Asked {
   at = rng.below(arrangements.size)
+  widest = if rng.below(2) == 0 { 20 } else { 2 }  // Narrow margins call for other paces.
   Asked {
     name: "Bride {rng.below(100)}",
     arrangement_id: at + 1,
     seconds: 1 + rng.below(40),
-    seconds_under: rng.below(20),
-    seconds_over: rng.below(20),
+    seconds_under: rng.below(widest),
+    seconds_over: rng.below(widest),
     passage: model.random_passage(arrangements[at], edit rng).map(letter => Text(letter)),
   }
 }
 
+fn Asked.least(self) -> Int { (@seconds - @seconds_under) * 1_000 }
+fn Asked.most(self) -> Int { (@seconds + @seconds_over) * 1_000 }
+
 fn Asked.fitting(self, routes: [model.Route]) -> List<model.Route> {
-  routes.filter(route => {
-    route.has_passage(@passage)
-      and (@seconds - @seconds_under) * 1_000
-        <= route.milliseconds()
-        <= (@seconds + @seconds_over) * 1_000
-  })
+  routes.filter(
+    route => route.has_passage(@passage) and @least() <= route.milliseconds() <= @most()
+  )
+}
+
+data ShownNearest is json.Json {
+  nearest_shorter_milliseconds: Int?,
+  nearest_longer_milliseconds: Int?,
+  nearest_are_exact: Bool,
+}
+
+fn expect_nearest(reply: Reply, kept: Kept) {
+  if kept.verdict is :nothing_fits(shorter, longer) and not kept.is_revised {
+    shown = json.decode<ShownNearest>(reply.body)
+    expect shown.nearest_shorter_milliseconds == shorter
+    expect shown.nearest_longer_milliseconds == longer and shown.nearest_are_exact
+  } else {
+    expect not reply.contains("nearest")
+  }
 }
 
 fn order_at(reply: Reply, path: Str) -> List<Text> {
   json.decode<List<Text>>(reply.json_at("{path}.order"))
 }
 
-fn expect_answer(reply: Reply, kept: Kept, sections: [Section]) {
+fn expect_answer(reply: Reply, kept: Kept, marked: [Section]) {
   expect json.decode<Asked>(reply.body) == kept.asked
+  expect_nearest(reply, kept)
 
+  pace = if kept.verdict is :fits(chosen) { chosen } else { 100 }
+  sections = model.at_pace(marked, pace)
   routes = model.all_routes(sections)
   fitting = kept.asked.fitting(routes)
   route = fitting.first_where(each => kept.order == each.letters) else {
@@ -740,7 +767,7 @@ fn expect_answer(reply: Reply, kept: Kept, sections: [Section]) {
   }
 
   expect reply.text_at("outcome") == "route" and order_at(reply, "route") == route.letters
-  expect reply.int_at("route.bars") == route.bars
+  expect reply.int_at("route.bars") == route.bars and reply.int_at("route.pace") == pace
   expect reply.int_at("route.milliseconds") == route.milliseconds()
   expect reply.json_at("is_closest") == "{not kept.is_revised}"
   if not kept.is_revised {
@@ -748,14 +775,17 @@ fn expect_answer(reply: Reply, kept: Kept, sections: [Section]) {
     expect route.miss(kept.asked.seconds) <= max(least_miss, 0.5) + 1e-6
   }
 
+  var needed = copy route.letters
   for at in 0..route.letters.size {
     played = route.letters[..at + 1]
     ways_on = routes.filter(other => other.letters.first_items(at + 1) == played)
     var ending = order_at(reply, "route.cues.{at}.quickest_ending")
     expect model.is_quickest(ways_on, played + ending)
+    needed.extend(ending)
 
     if reply.json_at("route.cues.{at}.quickest_ending.includes_passage") == "false" {
       ending = order_at(reply, "route.cues.{at}.ending_with_passage")
+      needed.extend(ending)
     }
 
     expect model.is_quickest(
@@ -763,13 +793,19 @@ fn expect_answer(reply: Reply, kept: Kept, sections: [Section]) {
       played + ending,
     )
   }
+
+  tempos = sections.filter(each => needed.has(each.letter)).map(each => {
+    json.object().text("letter", each.letter).int("tempo", each.tempo).finish()
+  })
+
+  expect reply.json_at("route.tempos") == "[{tempos.join(",")}]"
 }
 
 test "every procession stays true as it's planned, planned again and revised" (seed: u32) {
   with_server(() => {
     var rng = random.new(seed)
     (pat, viola) = (add_account("pat", :planner), add_account("viola", :player))
-    var arrangements = List.filled_by(2, _ => model.random_sections(edit rng))
+    var arrangements = List.filled_by(2, _ => model.random_ranged_sections(edit rng))
     var revisions = [1, 1], processions = List<Kept>()
     for sections in arrangements {
       _ = admin().post("/arrangements", arrangement_json("Air", sections))
@@ -799,8 +835,10 @@ test "every procession stays true as it's planned, planned again and revised" (s
           none
         }
 
-        planned = Kept { id: reply.int_at("id"), asked, order }
-        expect_answer(reply, planned, arrangements[planned.asked.arrangement_id - 1])
+        sections = arrangements[asked.arrangement_id - 1]
+        verdict = model.verdict(sections, asked.passage, asked.least(), asked.most())
+        planned = Kept { id: reply.int_at("id"), asked, order, verdict }
+        expect_answer(reply, planned, sections)
         processions.push(planned)
       }
 

@@ -1,4 +1,5 @@
 import random
+import ./model
 import ./samples { air, canon, letters, ranged, section, two_endings }
 import ./score { Section }
 
@@ -177,6 +178,23 @@ test "if only the search for the nearest lengths runs out, the answer is still n
   }
 
   expect inexact > 0
+}
+
+test "the pace and the nearest lengths agree with a list of every route at every pace" (seed: u32) {
+  var rng = random.new(seed)
+  for _ in 0..4 {
+    sections = model.random_ranged_sections(edit rng)
+    passage = model.random_passage(sections, edit rng)
+    (seconds, under, over) = (1 + rng.below(40), rng.below(3), rng.below(3))
+    time = TimeAllowed { seconds, seconds_under: under, seconds_over: over }
+    made = plan(Piece(Score(sections), passage), time)
+    expect made.is_complete
+    match model.verdict(sections, passage, (seconds - under) * 1_000, (seconds + over) * 1_000) {
+      :fits(pace) => expect made.route is not none and made.pace == pace
+      :nothing_fits(shorter, longer) => expect made.route is none
+        and made.nearest == Nearest { shorter, longer, are_exact: true }
+    }
+  }
 }
 
 // Variations of 16 s over one ground bass, so that any may follow any other. The coda lasts 9.6 s.
