@@ -42,8 +42,11 @@ pub fn plan(piece: Piece, time: TimeAllowed, budget: Budget = Budget {}) -> Plan
   var budget_left = budget, is_complete = true
   for at, pace in to_try {
     // The marked tempos have the whole budget. Each other pace has what's been left over, and an
-    // equal share of a second budget, so a hard one can't starve those after it.
-    if at > 0 { budget_left.work += budget.work / (to_try.size - 1) }
+    // equal share of half as much again, so a hard one can't starve those after it.
+    if at > 0 {
+      budget_left.top_up(budget.work / 2 / (to_try.size - 1), budget)
+    }
+
     found = closest_fit(piece.at_pace(pace), time, edit budget_left)
     is_complete = is_complete and found.is_complete
     order = found.order else continue
@@ -58,7 +61,10 @@ pub fn plan(piece: Piece, time: TimeAllowed, budget: Budget = Budget {}) -> Plan
   }
 
   if not is_complete { return Plan { route: none, is_complete } }
-  Plan { route: none, is_complete, nearest: nearest.lengths(piece, time, budget) }
+
+  // That makes two budgets in all, at most.
+  budget_left.top_up(budget.work / 2, budget)
+  Plan { route: none, is_complete, nearest: nearest.lengths(piece, time, budget_left) }
 }
 
 fn closest_fit(piece: Piece, time: TimeAllowed, edit budget: Budget) -> search.Found {

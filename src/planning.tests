@@ -120,17 +120,20 @@ test "a section with only a slowest tempo is never played above its marked one" 
   expect closest_sheet(music, "", within_margins(64, 1)).tempos[0].tempo == 68
 }
 
-// The only route that lasts a minute is A B End. A Decoy is just too short at pace 100, where it's
-// tried first, and too long at pace 99, where it's tried last.
-fn with_decoy(end: Section) -> Piece {
-  decoy = Section { ..section("Decoy", 55, is_ending: true), beats_per_bar: 1, tempo: 59 }
-  Piece(Score([section("A", 1, "Decoy B"), ranged(decoy, 58, 59), section("B", 1, "End"), end]), [])
+// The only route that lasts a minute is A B End. The decoys are just too short at pace 100, where
+// they're tried first, and too long at pace 99, where they're tried last.
+fn with_decoys(end: Section) -> Piece {
+  decoys = List.filled_by(6, i => {
+    ranged(Section { ..section("D{i}", 55, is_ending: true), beats_per_bar: 1, tempo: 59 }, 58, 59)
+  })
+
+  Piece(Score([section("A", 1, "D0 D1 D2 D3 D4 D5 B"), section("B", 1, "End"), end] + decoys), [])
 }
 
 test "a route that's found at another pace keeps the marked tempos, if it fits at them" {
-  piece = with_decoy(section("End", 13, is_ending: true))
+  piece = with_decoys(section("End", 13, is_ending: true))
   var found_elsewhere = 0
-  for work in 0..1_000 by 10 {
+  for work in 0..2_000 by 10 {
     made = plan(piece, within_margins(60, 0), Budget { work })
     expect made.route is not none or not made.is_complete
     if made.route is none { continue }
@@ -148,9 +151,9 @@ test "a route that's found at another pace keeps the marked tempos, if it fits a
 
 test "a route isn't called the closest if the search gave up at a preferred pace" {
   // Here End is marked at 61, so it only fits at pace 99.
-  piece = with_decoy(ranged(Section { ..section("End", 13, is_ending: true), tempo: 61 }, 60, 61))
+  piece = with_decoys(ranged(Section { ..section("End", 13, is_ending: true), tempo: 61 }, 60, 61))
   var unsure = 0
-  for work in 0..1_000 by 10 {
+  for work in 0..2_000 by 10 {
     made = plan(piece, within_margins(60, 0), Budget { work })
     expect made.route is not none or not made.is_complete
     if made.route is none { continue }
@@ -264,6 +267,20 @@ fn random_variations(edit rng: random.Rng) -> Score {
       Section { letter: "Close", bars: 1, tempo: tempo - 20, is_ending: true },
     ]
   )
+}
+
+// Each section may be played up to `spread` slower or faster.
+fn with_ranges(music: Score, spread: Int) -> Score {
+  Score(music.sections.map(each => ranged(each, each.tempo - spread, each.tempo + spread)))
+}
+
+test "with ranges too, every search of a set of variations finishes at the default margins" (
+  seed: u32,
+) {
+  var rng = random.new(seed)
+  music = with_ranges(random_variations(edit rng), spread: 1 + rng.below(20))
+  made = plan(Piece(music, letters(["", "V3", "V5 V6"][rng.below(3)])), about(30 + rng.below(271)))
+  expect made.is_complete and (made.route is not none or made.nearest.are_exact)
 }
 
 // The claims say that a search which finishes is right, and they'd all hold if none ever did.
