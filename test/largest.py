@@ -1,7 +1,7 @@
 #!/usr/bin/env python3
 # Runs the built server on the largest and hardest requests that its limits allow, and checks each
 # answer against the arrangement in exact fractions.
-import json, os, re, subprocess, time, urllib.request
+import json, math, os, re, subprocess, time, urllib.request
 from collections import Counter
 from concurrent.futures import ThreadPoolExecutor
 from fractions import Fraction
@@ -40,13 +40,26 @@ def sections(joins, is_ending, bars=lambda i: 1, tempo=lambda i: 400, max_plays=
     ]
 
 
+# With these, every pace has tempos of its own.
+def with_ranges(music):
+    return [{**section, "slowest_tempo": 10, "fastest_tempo": 400} for section in music]
+
+
+def tempo_at(section, pace):
+    marked = section["tempo"]
+    wanted = math.floor(Fraction(marked * pace, 100) + Fraction(1, 2))
+    return min(max(wanted, section.get("slowest_tempo", marked)), section.get("fastest_tempo", marked))
+
+
 def check_route(music, asked, route):
-    by_letter = {section["letter"]: section for section in music}
+    by_letter = {each["letter"]: {**each, "tempo": tempo_at(each, route["pace"])} for each in music}
+    needed = set()
 
     def check_order(order):
         assert order[0] == letter(0) and by_letter[order[-1]]["is_ending"]
         assert all(b in by_letter[a]["followed_by"] for a, b in zip(order, order[1:]))
         assert all(n <= by_letter[name]["max_plays"] for name, n in Counter(order).items())
+        needed.update(order)
         return " ".join(asked["passage"]) in " ".join(order)
 
     def check_totals(part):
@@ -65,6 +78,8 @@ def check_route(music, asked, route):
         assert check_order(played + quickest["order"]) == quickest["includes_passage"]
         assert check_order(played + cue.get("ending_with_passage", quickest)["order"])
         check_totals(quickest)
+    assert route["tempos"] == [{"letter": name, "tempo": section["tempo"]}
+                               for name, section in by_letter.items() if name in needed]
 
 
 def clock(milliseconds):
@@ -85,6 +100,9 @@ def check_sheet(name, route, sheet):
         return f"then {' '.join(ending['order'])} ({clock(ending['milliseconds'])})"
 
     lines = sheet.splitlines()
+    if route["pace"] != 100:
+        tempos = (f"{each['letter']} {each['tempo']}" for each in route["tempos"])
+        assert lines.pop(3) == "Tempos: " + ", ".join(tempos)
     assert lines[:3] == [name, "Order: " + " ".join(route["order"]),
                          f"{route['bars']:,} bars, {clock(route['milliseconds'])}"]
     assert [re.split("  +", line) for line in lines[5:]] == [
@@ -179,11 +197,46 @@ def try_giving_up():
     assert unsure["is_closest"] and not unsure["route"]["passage_endings_are_quickest"]
 
 
+def nearest(answer):
+    return (answer.get("nearest_shorter_milliseconds"), answer.get("nearest_longer_milliseconds"),
+            answer["nearest_are_exact"])
+
+
+def try_every_pace():
+    # All 1,024 plays take 768 s at pace 80, where a section lasts 0.75 s.
+    everywhere = with_ranges(sections(lambda i: range(64), lambda i: True))
+    route = plan("only the slowest", everywhere, 768, "route", range(64), margin=0)["route"]
+    assert route["pace"] == 80 and len(route["order"]) == 1024
+    assert nearest(plan("too long at any pace", everywhere, 3600, "no_route")) == (768_000, None, True)
+
+    # The shortest route is 64 plays of 160,000 s, which is more milliseconds than 32 bits hold.
+    ring = sections(lambda i: [(i + 1) % 64], lambda i: i == 63, lambda i: 1000, lambda i: 10)
+    for section in ring:
+        section.update(beats_per_bar=32)
+    assert nearest(plan("too short at any pace", with_ranges(ring), 1, "no_route")) == (
+        None, 64 * 160_000_000, True)
+
+    # The search gives up at every pace, since the two endings have no range.
+    plan("hard at any pace", with_ranges(forked()[:62]) + forked()[62:], 1090, "undecided")
+
+    # It gives up at pace 100, and the endings are long enough at a slower one.
+    slow_endings = forked()
+    for section in slow_endings[62:]:
+        section.update(slowest_tempo=10)
+    unsure = plan("gave up on the marked tempos", slow_endings, 660, "route")
+    assert unsure["route"]["pace"] < 100 and not unsure["is_closest"]
+
+    # It's plain that nothing fits, and hard to be sure of the longest route.
+    shorter, longer, are_exact = nearest(plan("gave up on the nearest", with_ranges(forked()), 3600, "no_route"))
+    assert shorter > 600_000 and longer is None and not are_exact
+
+
 server = subprocess.Popen([os.environ["PROGRAM"]], env={**os.environ, "ADMIN_TOKEN": TOKEN})
 try:
     wait_until_up()
     try_largest()
     try_giving_up()
+    try_every_pace()
 finally:
     server.terminate()
     server.wait()
