@@ -2,7 +2,7 @@
 import sql { Row }
 import ./paces
 import ./positions { Piece }
-import ./rules { TimeAllowed, includes, longest_route, playable, total_milliseconds }
+import ./rules { TimeAllowed, includes, longest_route, playable, total_length, total_milliseconds }
 import ./score { Pace, millisecond, to_milliseconds }
 import ./search { Budget, Goal }
 
@@ -59,10 +59,21 @@ fn on_side(
   }
 
   var best = Best { milliseconds: none, is_exact: true }
-  for pace in to_try {
+  for at, pace in to_try {
+    invariant is_real(piece, time, side, best.milliseconds)
+    invariant if best.is_exact {
+      every done in to_try[..at] { none_is_nearer(piece, done, time, side, best.milliseconds) }
+    }
+
     budget.work += share
     paced = piece.at_pace(pace)
     found = search.closest(paced, [0], nearer_than(best.milliseconds, time, side), edit budget)
+    prove every order: List<Size> {
+      if is_route(piece, pace, order) { 0 <= total_length(paced.score, order) <= longest_route }
+    } by {
+      rules.no_route_is_longer(paced.score, order)
+    }
+
     best.is_exact = best.is_exact and found.is_complete
     if found.order is some(order) {
       best.milliseconds = to_milliseconds(rules.length_of(paced.score, order))

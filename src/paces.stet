@@ -18,11 +18,26 @@ pub fn to_try(music: Score) -> List<Pace> {
 
   var paces: List<Pace> = [marked_pace]
   for rank in 1..41 {
+    invariant 1 <= paces.size <= rank and paces[0] == 100
+    invariant every earlier in paces { rank_of(earlier) < rank }
+    invariant every later in 0..paces.size {
+      every earlier in 0..later { is_preferred(paces[earlier], paces[later]) }
+    }
+
+    invariant every done: Pace {
+      if rank_of(done) < rank { is_covered(music, paces, done) }
+    }
+
     pace: Pace = if rank % 2 == 1 { 100 - (rank + 1) / 2 } else { 100 + rank / 2 }
     if not paces.any(earlier => has_same_tempos(music, earlier, pace)) { paces.push(pace) }
   }
 
   paces
+}
+
+// How many paces are preferred to this one.
+spec fn rank_of(pace: Int) -> Int {
+  if pace < 100 { 2 * (100 - pace) - 1 } else { 2 * (pace - 100) }
 }
 
 // One of the paces is this one, or is preferred to it and sounds the same.

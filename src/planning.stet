@@ -41,6 +41,10 @@ pub fn plan(piece: Piece, time: TimeAllowed, budget: Budget = Budget {}) -> Plan
   to_try = paces.to_try(piece.score)
   var budget_left = budget, is_complete = true
   for at, pace in to_try {
+    invariant if is_complete {
+      every done in to_try[..at] { none_fits(piece, done, time) }
+    }
+
     // The marked tempos have the whole budget. Each other pace has what's been left over, and an
     // equal share of half as much again, so a hard one can't starve those after it.
     if at > 0 {

@@ -76,6 +76,42 @@ pub spec fn spells(score: Score, order: [Size], letters: [Text]) -> Bool {
   }
 }
 
+pub proof fn no_route_is_longer(score: Score, order: [Size]) {
+  require playable(score, order)
+  claim 0 <= total_length(score, order) <= longest_route
+
+  plays_are_limited(score, order, score.sections.size)
+  prove order.count(played => played < score.sections.size) == order.size
+  sections_are_limited(score, order)
+}
+
+proof fn sections_are_limited(score: Score, order: [Size]) {
+  claim 0 <= total_length(score, order) <= order.size * 200_000 * second
+  decreases order.size
+
+  if order.size > 0 { sections_are_limited(score, order[..order.size - 1]) }
+}
+
+proof fn plays_are_limited(score: Score, order: [Size], count: Int) {
+  require under_way(score, order) and 0 <= count <= score.sections.size
+  claim order.count(played => played < count) <= 16 * count
+  decreases count
+
+  if count > 0 {
+    plays_are_limited(score, order, count - 1)
+    count_one_more(order, count - 1)
+    prove order.count(played => played == count - 1) <= score.sections[count - 1].max_plays
+  }
+}
+
+proof fn count_one_more(order: [Size], index: Int) {
+  claim order.count(played => played < index + 1)
+    == order.count(played => played < index) + order.count(played => played == index)
+  decreases order.size
+
+  if order.size > 0 { count_one_more(order[..order.size - 1], index) }
+}
+
 // ## Their checks
 
 pub fn is_playable(score: Score, order: [Size]) -> Bool {
