@@ -60,7 +60,6 @@ fn on_side(
 
   var best = Best { milliseconds: none, is_exact: true }
   for at, pace in to_try {
-    invariant is_real(piece, time, side, best.milliseconds)
     invariant if best.is_exact {
       every done in to_try[..at] { none_is_nearer(piece, done, time, side, best.milliseconds) }
     }

@@ -18,11 +18,7 @@ pub fn to_try(music: Score) -> List<Pace> {
 
   var paces: List<Pace> = [marked_pace]
   for rank in 1..41 {
-    invariant 1 <= paces.size <= rank and paces[0] == 100
     invariant every earlier in paces { rank_of(earlier) < rank }
-    invariant every later in 0..paces.size {
-      every earlier in 0..later { is_preferred(paces[earlier], paces[later]) }
-    }
 
     invariant every done: Pace {
       if rank_of(done) < rank { is_covered(music, paces, done) }

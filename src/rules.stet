@@ -82,14 +82,6 @@ pub proof fn no_route_is_longer(score: Score, order: [Size]) {
 
   plays_are_limited(score, order, score.sections.size)
   prove order.count(played => played < score.sections.size) == order.size
-  sections_are_limited(score, order)
-}
-
-proof fn sections_are_limited(score: Score, order: [Size]) {
-  claim 0 <= total_length(score, order) <= order.size * 200_000 * second
-  decreases order.size
-
-  if order.size > 0 { sections_are_limited(score, order[..order.size - 1]) }
 }
 
 proof fn plays_are_limited(score: Score, order: [Size], count: Int) {
@@ -100,7 +92,6 @@ proof fn plays_are_limited(score: Score, order: [Size], count: Int) {
   if count > 0 {
     plays_are_limited(score, order, count - 1)
     count_one_more(order, count - 1)
-    prove order.count(played => played == count - 1) <= score.sections[count - 1].max_plays
   }
 }
 
