@@ -226,6 +226,11 @@ def try_every_pace():
     unsure = plan("gave up on the marked tempos", slow_endings, 660, "route")
     assert unsure["route"]["pace"] < 100 and not unsure["is_closest"]
 
+    # Ranges change nothing about a route that's found at the marked tempos, even by giving up.
+    marked, ranged = (plan("gave up on a closer route", music, 1090, "route", margin=600)
+                      for music in (forked(), with_ranges(forked())))
+    assert ranged["route"] == marked["route"] and not ranged["is_closest"]
+
     # It's plain that nothing fits, and hard to be sure of the longest route.
     shorter, longer, are_exact = nearest(plan("gave up on the nearest", with_ranges(forked()), 3600, "no_route"))
     assert shorter > 600_000 and longer is None and not are_exact
