@@ -1,6 +1,6 @@
 # Music for the Aisle
 
-An HTTP service on Postgres that links the sections of a quartet's arrangement, through its repeats and cuts, into a route that lasts as long as a wedding procession. Players get the order in rehearsal letters, and the quickest ending from each section.
+An HTTP service on Postgres that links the sections of a quartet's arrangement, through its repeats and cuts, into a route that lasts as long as a wedding procession. If none does at the marked tempos, it leans on them as far as the arranger allows. Players get the order in rehearsal letters, and the quickest ending from each section.
 
 ## Running it
 It needs Postgres 14 or later. Build it with `stet build`, and start it:
@@ -12,9 +12,12 @@ That uses a development database, unless DATABASE_URL names another. It listens 
 
     api() { curl -s "127.0.0.1:8080$1" -H "Authorization: Bearer $ADMIN_TOKEN" ${2:+--json "$2"}; }
     api /arrangements '{"title": "Air in D", "sections": [
-      {"letter": "A", "bars": 8, "tempo": 72, "max_plays": 2, "followed_by": ["B", "A", "Coda"]},
-      {"letter": "B", "bars": 8, "tempo": 72, "max_plays": 2, "followed_by": ["C", "B"], "is_ending": true},
-      {"letter": "C", "bars": 12, "beats_per_bar": 3, "tempo": 90, "followed_by": ["Coda", "A"]},
+      {"letter": "A", "bars": 8, "tempo": 72, "slowest_tempo": 66, "fastest_tempo": 76,
+       "max_plays": 2, "followed_by": ["B", "A", "Coda"]},
+      {"letter": "B", "bars": 8, "tempo": 72, "slowest_tempo": 66, "fastest_tempo": 76,
+       "max_plays": 2, "followed_by": ["C", "B"], "is_ending": true},
+      {"letter": "C", "bars": 12, "beats_per_bar": 3, "tempo": 90, "slowest_tempo": 84, "fastest_tempo": 96,
+       "followed_by": ["Coda", "A"]},
       {"letter": "Coda", "bars": 2, "tempo": 60, "is_ending": true}]}'
     api /processions '{"name": "Bride", "arrangement_id": 1, "seconds": 110, "passage": ["B", "C"]}'
     api /processions/1/sheet
@@ -32,6 +35,10 @@ The sheet is:
     A        29   1:17  then Coda (0:08)  then Coda (0:08)
     Coda     37   1:44  end here          end here
 
+For 94 seconds the pace is 95, and the sheet gains a line under the bars and time: `Tempos: A 68, B 68, C 86, Coda 60`. For 100 seconds nothing fits, and it has `Nearest shorter: 1:32` and `Nearest longer: 1:46`.
+
+When you upgrade from a build that has no tempo ranges, stop it first, since it would ignore them. It won't start again on the upgraded database.
+
 ## The API
 Each request has a bearer token. The roles are `player`, `planner`, `arranger` and `admin`. Planners reach only the processions that they added, and the other roles see them all.
 
@@ -45,29 +52,31 @@ Each request has a bearer token. The roles are `player`, `planner`, `arranger` a
 | `POST /processions`, `PUT`, `DELETE /processions/:id` | any but player | `name`, `arrangement_id` and `seconds`, and optionally `passage`, `seconds_under` and `seconds_over` (5 each) |
 | `GET /processions`, `/processions/:id`, `/processions/:id/sheet` | any role | |
 
-A section's `tempo` is in beats a minute, and it has 4 `beats_per_bar` unless you say otherwise. `max_plays` counts the first time through, and is 1 unless you raise it. A list has `items`, and a `next` to pass as `?after=`. `GET /healthz` needs no token.
+A section's `tempo` is in beats a minute, and it has 4 `beats_per_bar` unless you say otherwise. It may be played from its `slowest_tempo` to its `fastest_tempo`, and either counts as `tempo` if it's left out. `max_plays` counts the first time through, and is 1 unless you raise it. A list has `items`, and a `next` to pass as `?after=`. `GET /healthz` needs no token.
 
 A procession's `outcome` is one of these, and its `message` says the same in words:
 
 | Outcome | Meaning |
 |-|-|
-| `route` | `route` has the `order`, its `bars` and `milliseconds`, and `cues` with the early endings. If `is_closest` is true, no route that fits is closer to `seconds`, or this one is within half a second |
-| `no_route` | No route fits the time allowed |
-| `undecided` | The search gave up, after about a second, with no route found and some untried. That's likeliest with narrow margins, and many repeats or cuts among sections of different lengths. Wider margins may help |
+| `route` | `route` has the `order`, its `bars` and `milliseconds`, its `pace` and `tempos`, and `cues` with the early endings. The pace is a percentage of the marked tempos, from 80 to 120. The one nearest 100 is preferred, and then the slower. If `is_closest` is true, no route fits at a preferred pace, and at this pace none that fits is closer to `seconds`, or this one is within half a second |
+| `no_route` | No route fits the time allowed, at any pace. `nearest_shorter_milliseconds` and `nearest_longer_milliseconds` are the nearest lengths on each side, where there are any. If `nearest_are_exact` is false, they're only the best found |
+| `undecided` | The search gave up, after a second or two, with no route found and some untried. That's likeliest with narrow margins, and many repeats or cuts among sections of different lengths. Wider margins may help |
 | `outdated` | The arrangement was revised, and the earlier answer can't be relied on. PUT the procession to plan it again |
 
 ## What's proved, and what's tested
 **Proved,** for every arrangement, passage and time:
 - Whatever the search finds begins at the first section, uses only approved joins, has the passage unbroken, stops at a marked ending, keeps each repeat limit and fits the time allowed.
-- A new plan's answer is true of the arrangement that was loaded for it. If it's `no_route`, none fits. If it's a route with `is_closest`, none that fits is closer, or it's within half a second. It's never `outdated`.
-- A saved route is shown exactly when it keeps those rules for its passage and time, and for its arrangement as that was loaded for the request. They're checked on every read, and the check is proved to test exactly them.
-- A saved plan is read as `no_route`, or with `is_closest`, only if its row says that the search finished, and has the arrangement's present revision.
+- A new plan's answer is true of the arrangement that was loaded for it. If it's `no_route`, none fits at any pace. If it's a route, that route fits at no preferred pace, so it keeps the marked tempos if it fits at them. With `is_closest`, no other route fits at a preferred pace either, and at its own none that fits is closer, or it's within half a second. It's never `outdated`.
+- In a new plan, each nearest length is that of a route at some pace that keeps every rule but the time, and is on the side that it says. If they're called exact, no such route is nearer, and there's none on a side that has no length.
+- A saved route is shown exactly when it keeps those rules for its passage, time and saved pace, and for its arrangement as that was loaded for the request. They're checked on every read, and the check is proved to test exactly them.
+- A saved plan is read as `no_route`, or with `is_closest`, only if its row says that the search finished, and has the arrangement's present revision. Only a `no_route` has nearest lengths, and they're its row's.
+- A sheet has a tempo for just the sections that its route or an early ending plays. Each is the marked tempo at the sheet's pace, rounded and held as NOTES.md says, and is within the range that the arrangement has now. The sheet's times and endings are all worked out at those tempos.
 - A sheet's letters, bar counts and bar numbers are exactly those of its route. Its times are right to the nearest millisecond, given that each beat is rounded to a nanosecond.
 - Each quickest ending uses only approved joins, keeps the repeat limits and stops at a marked ending, and no other way to finish is quicker.
 - Where that ending skips the passage, there's another that has it and keeps the same rules. If `passage_endings_are_quickest` is true, no other way to finish with the passage is quicker.
-- The checks that an arrangement's and a passage's letters and joins make sense refuse none that do.
+- The checks that an arrangement's and a passage's letters, joins and ranges make sense refuse none that do.
 
-These proofs begin with the rows that were loaded, and end at the reply's record, before it's written as JSON or as a sheet. They cover the calls that return, so they don't rule out a panic. Nor do they say how often a search gives up.
+These proofs begin with the rows that were loaded, and end at the reply's record, before it's written as JSON or as a sheet. They cover the calls that return, so they don't rule out a panic. Nor do they say how often a search gives up, or that any nearest length is found when they aren't exact.
 
 **Who may do what** is partly proved:
 - Each statement takes the music or the processions from one of five functions in src/access.stet. The compiler refuses a statement that names those tables, and any other function that asks for their `rows()`.
@@ -75,8 +84,9 @@ These proofs begin with the rows that were loaded, and end at the reply's record
 - It's proved that the one for processions always narrows a planner's rows by a condition on their account's id. That this condition hides the others' rows is only tested, and so is finding the caller's account and role from their token.
 
 **Only tested:**
-- Saving and loading, and that each change to the music raises its revision. The whole server is compared with a list of every route, through random plans and revisions of small arrangements. test/largest.py reads back the searches that give up.
-- That the search doesn't panic, and finishes within its budget on small arrangements, and on sets of up to 28 variations that may come in almost any order, for a procession of up to five minutes. test/largest.py checks that the largest requests are answered.
+- Saving and loading, and that each change to the music raises its revision. The whole server is compared with a list of every route at every pace, through random plans and revisions of small arrangements. test/largest.py reads back the searches that give up.
+- That the search doesn't panic, and finishes within its budget on small arrangements, and on sets of up to 28 variations that may come in almost any order, for a procession of up to five minutes. With ranges, those sets are only tested at the default margins. test/largest.py checks that the largest requests are answered, and prints how long each took.
+- That a route which the search finds at the marked tempos is kept even if that search then gives up, and that `tempos` is in the arrangement's order.
 - That the handlers send the reply that was worked out, and its JSON and printed sheet.
 - That no reply to a planner depends on what another has planned, apart from the id of a new procession (see NOTES.md). That's tested on every route, and so is what each role may change. How long a reply takes isn't compared.
 - That a new token ends the last one, and that a name is one line.
