@@ -1,7 +1,7 @@
 # Notes
 
 ## Open questions about the spec
-- **Should a revision bring a saved route back to the marked tempos, if it now fits at them?** It doesn't, since a saved route keeps its pace. Rule 9 is taken to be about planning, so it takes a PUT.
+- **Should a spare repeat be offered where the route could take it, but one of the sheet's early endings then couldn't?** It isn't, since the players carry on from the same sheet, and rules 2 and 3 still bind them. So the spare repeat may be earlier than the route alone would allow, or there may be none.
 
 ## Rules that must always hold
 1. We're never asked to make a join that the arranger hasn't approved, or to stop anywhere but at a marked ending. That goes for early endings too.
@@ -14,9 +14,11 @@
 8. We're never asked to play a section at a tempo that the arranger hasn't approved, even in an early ending or after a revision.
 9. We keep the marked tempos whenever a route is found to fit at them.
 10. A nearest length is that of a route we could really play, and if it's called exact, none is nearer.
+11. The printed sheet and the JSON name the same spare repeat, and what it adds is exact.
+12. A spare repeat has no say in the outcome, the route, its pace or its cues.
 
 ## Other rules
-The owner has settled these nine:
+The owner has settled these ten:
 - Where the quickest ending would skip the couple's passage, players get both: that ending, and the quickest that still plays it.
 - The time allowed is the expected duration, and 5 seconds either way unless the planner gives other margins.
 - Rule 5 has one exception: if no route is found, and the search at any pace ran out of budget, the outcome is `undecided`. It's never `no_route`.
@@ -26,6 +28,7 @@ The owner has settled these nine:
 - A retry gets its first reply, even if a join or a tempo has since been withdrawn.
 - The sheet's first line is the procession's name as the planner wrote it, with no label.
 - Planners have no quota.
+- A saved route keeps its pace after a revision, even if it would now fit at the marked tempos, since that's what was rehearsed. Rule 9 is about planning, so it takes a PUT.
 
 Tempos:
 - A section's `slowest_tempo` and `fastest_tempo` are whole numbers from 10 to 400. One that's left out, or null, counts as `tempo`, and stays left out when it's read back. A range that doesn't hold `tempo` gets 400.
@@ -34,6 +37,12 @@ Tempos:
 - If the search gives up at one pace, a route found at another is given with `is_closest` false. It's given at the most preferred pace at which that route fits.
 - However many paces there are, an answer takes about three seconds at most. The other paces take nothing from the search at the marked tempos.
 - A route's `tempos` has each section that it or any of its early endings plays, in the arrangement's order. The printed sheet has them on a line under the bars and time, unless the pace is 100.
+
+The spare repeat:
+- It's the last place in the route where a section that may follow itself can be played once more, straight away, with the players carrying on from the same sheet. That may be the final section. The time allowed doesn't apply to it, and the route's bars, times and cues don't count it.
+- Rules 1 to 3 count the extra playing. So the section needs a play to spare, both in the route and in each early ending from that cue on. The route, and each of those endings that has the passage, must still have it unbroken.
+- Its time is rounded once, from the section's beats and its tempo at the route's pace. The sheet's other times round each beat to a nanosecond first, so for a section of over six minutes they can differ from it by a millisecond.
+- It's worked out on each read, so a route that's already saved has one, and a revision can move it or take it away.
 
 When nothing fits:
 - `no_route`, and no other outcome, has the nearest lengths below and above the time allowed, among routes that keep every other rule, at any pace. One that doesn't exist is left out.
