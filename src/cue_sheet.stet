@@ -9,6 +9,7 @@ import ./rules {
 }
 import ./score { Pace, Score, to_milliseconds }
 import ./search { Budget, Goal, is_candidate }
+import ./spare_repeat { SpareRepeat }
 
 pub type CueSheet {
   pub readonly order: List<Text>,
@@ -17,6 +18,7 @@ pub type CueSheet {
   pub readonly pace: Pace,
   // For each section that the route or an early ending plays, in the arrangement's order.
   pub readonly tempos: List<SectionTempo>,
+  pub readonly spare_repeat: SpareRepeat?,
   pub readonly cues: List<Cue>,
   // False if the search ran out of budget, so that some `ending_with_passage` may not be the
   // quickest.
@@ -67,6 +69,7 @@ pub fn CueSheet.of(
     milliseconds: to_milliseconds(rules.length_of(piece.score, order)),
     pace,
     tempos: tempos_of(piece.score, cues),
+    spare_repeat: spare_repeat.last_place(piece, order, cues),
     cues,
     passage_endings_are_quickest: budget_left.work > 0,
   }

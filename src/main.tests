@@ -621,6 +621,107 @@ test "a route that was saved before there were paces has pace 100" {
   )
 }
 
+// ## The spare repeat
+
+fn spare_json(letter: Str, first_bar: Int, bars: Int, milliseconds: Int) -> Text {
+  json.object()
+    .text("letter", letter)
+    .int("first_bar", first_bar)
+    .int("bars", bars)
+    .int("milliseconds", milliseconds)
+    .finish()
+}
+
+test "a route has a spare repeat, which its bars and time don't count" {
+  with_server(() => {
+    planned = admin().post("/processions", question(add_air(), 85))
+    expect planned.json_at("route.order") == `["A","B","C","Coda"]`
+    expect planned.int_at("route.pace") == 100 and planned.int_at("route.cues.size") == 4
+    expect planned.int_at("route.bars") == 30 and planned.int_at("route.milliseconds") == 85_333
+    expect planned.json_at("route.spare_repeat") == spare_json("B", 9, 8, 26_667)
+  })
+}
+
+test "a spare repeat is timed at the route's pace" {
+  with_server(() => {
+    planned = admin().post("/processions", question(add_air(), 94))
+    expect planned.json_at("route.order") == `["A","B","C","Coda"]`
+    expect planned.int_at("route.pace") == 95
+    expect planned.json_at("route.spare_repeat") == spare_json("B", 9, 8, 28_235)
+  })
+}
+
+test "a revision can move the spare repeat, or take it away" {
+  with_server(() => {
+    air_id = add_air()
+    _ = admin().post("/processions", question(air_id, 85))
+    var sections = air().sections
+
+    sections[1].followed_by = letters("C")
+    expect revise(admin(), air_id, 1, sections).status() == 200
+    moved = admin().get("/processions/1")
+    expect moved.json_at("route.order") == `["A","B","C","Coda"]`
+    expect moved.json_at("route.spare_repeat") == spare_json("A", 1, 8, 26_667)
+
+    sections[0].followed_by = letters("B Coda")
+    expect revise(admin(), air_id, 2, sections).status() == 200
+    without = admin().get("/processions/1")
+    expect without.json_at("route.order") == `["A","B","C","Coda"]`
+    expect not without.contains("spare_repeat")
+  })
+}
+
+fn plan_through(sections: [Section], seconds: Int) -> Reply {
+  id = admin().post("/arrangements", arrangement_json("Air", sections)).int_at("id")
+  admin().post("/processions", question(id, seconds))
+}
+
+test "the spare repeat can be the route's final section" {
+  with_server(() => {
+    planned = plan_through([section("A", 4, "A", max_plays: 4, is_ending: true)], 32)
+    expect planned.json_at("route.order") == `["A","A"]`
+    expect planned.json_at("route.spare_repeat") == spare_json("A", 5, 4, 16_000)
+  })
+}
+
+test "there's no spare repeat if no section may follow itself" {
+  with_server(() => {
+    planned = plan_through(
+      [section("A", 8, "B", max_plays: 2), section("B", 2, max_plays: 2, is_ending: true)],
+      40,
+    )
+    expect planned.json_at("route.order") == `["A","B"]` and not planned.contains("spare_repeat")
+  })
+}
+
+test "a no_route has no spare repeat" {
+  with_server(() => {
+    expect admin()
+      .post("/processions", question(add_air(), 300)).body
+      .ends_with(
+        `"outcome":"no_route","message":"No route fits the time allowed.","nearest_shorter_milliseconds":150078,"nearest_are_exact":true}`
+      )
+    expect admin().get("/processions/1/sheet").body
+      == "Bride\nNo route fits the time allowed.\nNearest shorter: 2:30\n"
+  })
+}
+
+test "a route that was saved before there were spare repeats has one" {
+  test_db.run(
+    main,
+    database.Migrations.steps[..7],
+    inserts: [
+      "insert into arrangement (title) values ('Air')",
+      "insert into section values (1, 0, 'A', 4, 4, 60, 2, array['A'], true)",
+      "insert into procession values (1, 1, 'Bride', 1, 16, 0, 0, array[]::text[], 1, array['A'], true)",
+    ],
+    () => {
+      expect admin().get("/processions/1").json_at("route.spare_repeat")
+        == spare_json("A", 1, 4, 16_000)
+    },
+  )
+}
+
 // ## When nothing fits
 
 test "a no_route has the nearest lengths, which are saved with it and printed on its sheet" {
