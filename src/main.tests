@@ -300,6 +300,7 @@ test "players can print the sheet" {
       Bride
       Order: A B C D
       18 bars, 1:12
+      If running late: repeat B at bar 5 (adds 0:16)
 
       Section  Bar  Time  To end early   With the passage
       A        1    0:00  then D (0:08)  then B C D (0:56)
@@ -539,6 +540,7 @@ test "a route that fits at the marked tempos keeps them, and its sheet doesn't l
       Bride
       Order: A B C A Coda
       38 bars, 1:52
+      If running late: repeat B at bar 9 (adds 0:27)
 
       Section  Bar  Time  To end early      With the passage
       A        1    0:00  then Coda (0:08)  then B C Coda (0:59)
@@ -564,6 +566,7 @@ test "a route at another pace is saved with it, and its sheet lists the tempos" 
       Order: A B C Coda
       30 bars, 1:30
       Tempos: A 68, B 68, C 86, Coda 60
+      If running late: repeat B at bar 9 (adds 0:28)
 
       Section  Bar  Time  To end early      With the passage
       A        1    0:00  then Coda (0:08)  then B C Coda (1:01)
@@ -639,6 +642,19 @@ test "a route has a spare repeat, which its bars and time don't count" {
     expect planned.int_at("route.pace") == 100 and planned.int_at("route.cues.size") == 4
     expect planned.int_at("route.bars") == 30 and planned.int_at("route.milliseconds") == 85_333
     expect planned.json_at("route.spare_repeat") == spare_json("B", 9, 8, 26_667)
+    expect admin().get("/processions/1/sheet").body == """
+      Bride
+      Order: A B C Coda
+      30 bars, 1:25
+      If running late: repeat B at bar 9 (adds 0:27)
+
+      Section  Bar  Time  To end early      With the passage
+      A        1    0:00  then Coda (0:08)  then Coda (0:08)
+      B        9    0:27  end here          end here
+      C        17   0:53  then Coda (0:08)  then Coda (0:08)
+      Coda     29   1:17  end here          end here
+
+      """
   })
 }
 
@@ -648,6 +664,8 @@ test "a spare repeat is timed at the route's pace" {
     expect planned.json_at("route.order") == `["A","B","C","Coda"]`
     expect planned.int_at("route.pace") == 95
     expect planned.json_at("route.spare_repeat") == spare_json("B", 9, 8, 28_235)
+    expect admin().get("/processions/1/sheet").body.lines()[3..6]
+      == ["Tempos: A 68, B 68, C 86, Coda 60", "If running late: repeat B at bar 9 (adds 0:28)", ""]
   })
 }
 
@@ -662,12 +680,15 @@ test "a revision can move the spare repeat, or take it away" {
     moved = admin().get("/processions/1")
     expect moved.json_at("route.order") == `["A","B","C","Coda"]`
     expect moved.json_at("route.spare_repeat") == spare_json("A", 1, 8, 26_667)
+    expect admin().get("/processions/1/sheet").body.lines()[3]
+      == "If running late: repeat A at bar 1 (adds 0:27)"
 
     sections[0].followed_by = letters("B Coda")
     expect revise(admin(), air_id, 2, sections).status() == 200
     without = admin().get("/processions/1")
     expect without.json_at("route.order") == `["A","B","C","Coda"]`
     expect not without.contains("spare_repeat")
+    expect not admin().get("/processions/1/sheet").contains("If running late")
   })
 }
 
@@ -691,6 +712,16 @@ test "there's no spare repeat if no section may follow itself" {
       40,
     )
     expect planned.json_at("route.order") == `["A","B"]` and not planned.contains("spare_repeat")
+    expect admin().get("/processions/1/sheet").body == """
+      Bride
+      Order: A B
+      10 bars, 0:40
+
+      Section  Bar  Time  To end early   With the passage
+      A        1    0:00  then B (0:08)  then B (0:08)
+      B        9    0:32  end here       end here
+
+      """
   })
 }
 

@@ -18,7 +18,7 @@ pub fn of(sheet: CueSheet) -> Text {
   """
     Order: {sheet.order.join(" ")}
     {sheet.bars.with_noun("bar", "bars")}, {clock_time(sheet.milliseconds)}
-    {tempo_line(sheet)}
+    {tempo_line(sheet)}{spare_repeat_line(sheet)}
     {unicode.format_table(rows, [])}
     """
 }
@@ -37,6 +37,13 @@ fn tempo_line(sheet: CueSheet) -> Text {
   if sheet.pace == marked_pace { return "" }
   tempos = sheet.tempos.map(each => "{each.letter} {each.tempo}")
   "Tempos: {tempos.join(", ")}\n"
+}
+
+// With its line break, if there's a spare repeat.
+fn spare_repeat_line(sheet: CueSheet) -> Text {
+  spare = sheet.spare_repeat else return ""
+  added = clock_time(spare.milliseconds)
+  "If running late: repeat {spare.letter} at bar {spare.first_bar} (adds {added})\n"
 }
 
 fn directions(ending: Ending) -> Text {

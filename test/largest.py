@@ -103,6 +103,9 @@ def check_sheet(name, route, sheet):
     if route["pace"] != 100:
         tempos = (f"{each['letter']} {each['tempo']}" for each in route["tempos"])
         assert lines.pop(3) == "Tempos: " + ", ".join(tempos)
+    if spare := route.get("spare_repeat"):
+        assert lines.pop(3) == (f"If running late: repeat {spare['letter']} at bar {spare['first_bar']}"
+                                f" (adds {clock(spare['milliseconds'])})")
     assert lines[:3] == [name, "Order: " + " ".join(route["order"]),
                          f"{route['bars']:,} bars, {clock(route['milliseconds'])}"]
     assert [re.split("  +", line) for line in lines[5:]] == [
