@@ -907,16 +907,18 @@ fn expect_answer(reply: Reply, kept: Kept, marked: [Section]) {
     expect route.miss(kept.asked.seconds) <= max(least_miss, 0.5) + 1e-6
   }
 
-  var needed = copy route.letters
+  var needed = copy route.letters, endings = List<List<List<Text>>>()
   for at in 0..route.letters.size {
     played = route.letters[..at + 1]
     ways_on = routes.filter(other => other.letters.first_items(at + 1) == played)
     var ending = order_at(reply, "route.cues.{at}.quickest_ending")
     expect model.is_quickest(ways_on, played + ending)
+    endings.push([ending])
     needed.extend(ending)
 
     if reply.json_at("route.cues.{at}.quickest_ending.includes_passage") == "false" {
       ending = order_at(reply, "route.cues.{at}.ending_with_passage")
+      endings[at].push(ending)
       needed.extend(ending)
     }
 
@@ -931,6 +933,30 @@ fn expect_answer(reply: Reply, kept: Kept, marked: [Section]) {
   })
 
   expect reply.json_at("route.tempos") == "[{tempos.join(",")}]"
+
+  place = model.last_spare_place(routes, kept.asked.passage, route.letters, endings)
+  in_order = route.letters.flat_map(letter => sections.filter(each => each.letter == letter))
+  expect_spare_repeat(reply, in_order, place)
+}
+
+fn expect_spare_repeat(reply: Reply, played: [Section], place: Int?) {
+  lines = admin()
+    .get("/processions/{reply.int_at("id")}/sheet").body
+    .lines()
+    .filter(line => line.starts_with("If running late"))
+  at = place else {
+    expect not reply.contains("spare_repeat") and lines.is_empty()
+    return
+  }
+
+  Section { letter, bars, .. } = played[at]
+  first_bar = 1 + played[..at].sum(each => each.bars)
+  added = model.milliseconds_of(played[at])
+  expect reply.json_at("route.spare_repeat") == spare_json(letter, first_bar, bars, added)
+
+  // No drawn section lasts a minute.
+  seconds = ((added + 500) / 1_000).zero_pad(2)
+  expect lines == ["If running late: repeat {letter} at bar {first_bar} (adds 0:{seconds})"]
 }
 
 test "every procession stays true as it's planned, planned again and revised" (seed: u32) {

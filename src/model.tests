@@ -32,6 +32,10 @@ pub fn Route.has_passage(self, passage: [Text]) -> Bool {
 // nanosecond, as README.md says.
 pub fn Route.milliseconds(self) -> Int { rounded(F64(@nanoseconds) / 1e6) }
 
+pub fn milliseconds_of(section: Section) -> Int {
+  rounded(F64(section.bars * section.beats_per_bar) * 60_000.0 / F64(section.tempo))
+}
+
 fn rounded(number: F64) -> Int { number.round().to_int() else panic("the numbers are small") }
 
 pub fn Route.miss(self, seconds: Int) -> F64 { (@seconds - F64(seconds)).abs() }
@@ -40,6 +44,33 @@ pub fn Route.miss(self, seconds: Int) -> F64 { (@seconds - F64(seconds)).abs() }
 pub fn is_quickest(routes: [Route], letters: [Text]) -> Bool {
   chosen = routes.first_where(route => route.letters == letters) else return false
   routes.all(route => chosen.seconds <= route.seconds + 1e-6)
+}
+
+// The last place in `order` where its section can be played twice running, and the sheet followed
+// from there. `endings` has, for each place, the early endings that the sheet gives.
+pub fn last_spare_place(
+  routes: [Route],
+  passage: [Text],
+  order: [Text],
+  endings: [List<List<Text>>],
+) -> Int? {
+  for at in reverse 0..order.size {
+    var ways: List<List<Text>> = [copy order]
+    for later in at..order.size {
+      for ending in endings[later] { ways.push(order[..later + 1] + ending) }
+    }
+
+    if ways.all(way => survives_repeat(routes, passage, way, at)) { return at }
+  }
+
+  none
+}
+
+fn survives_repeat(routes: [Route], passage: [Text], way: [Text], at: Int) -> Bool {
+  var letters = copy way
+  letters.insert(at, way[at])
+  longer = routes.first_where(route => route.letters == letters) else return false
+  longer.has_passage(passage) or not way.join("").contains(passage.join(""))
 }
 
 // The sections with the tempos that they have at that pace.

@@ -1,17 +1,18 @@
+import random
 import ./cue_sheet { CueSheet }
+import ./model
 import ./samples { letters, section }
 
-fn spare_for(sections: [Section], order: Str, passage: Str = "") -> SpareRepeat? {
+fn sheet_for(sections: [Section], order: Str, passage: Str = "") -> CueSheet {
   piece = Piece(Score(sections), letters(passage))
   any_time = rules.TimeAllowed { seconds: 3_600, seconds_under: 3_600, seconds_over: 3_600 }
-  sheet = CueSheet.of(piece, 100, score.indexes_of(sections, letters(order)), any_time)
+  CueSheet.of(piece, 100, score.indexes_of(sections, letters(order)), any_time)
     else panic("it isn't a route")
-  sheet.spare_repeat
 }
 
 fn place(sections: [Section], order: Str, passage: Str = "") -> Text {
-  spare_for(sections, order, passage).map(spare => "{spare.letter} at {spare.first_bar}")
-    else "none"
+  spare = sheet_for(sections, order, passage).spare_repeat else return "none"
+  "{spare.letter} at {spare.first_bar}"
 }
 
 // Each section has one bar, may follow itself, and may be played twice. C is the only ending.
@@ -84,5 +85,27 @@ test "a repeat may split the passage if it has already been heard whole" {
 // These 3,836 beats last 588,644.5013 ms.
 test "what a repeat adds is the nearest millisecond, however long the section is" {
   long = Section { ..section("A", 959, "A", max_plays: 2, is_ending: true), tempo: 391 }
-  expect spare_for([long], "A")?.milliseconds == 588_645
+  expect sheet_for([long], "A").spare_repeat?.milliseconds == 588_645
+}
+
+test "each spare repeat agrees with a list of every route" (seed: u32) {
+  var rng = random.new(seed)
+  for _ in 0..20 {
+    var sections = model.random_sections(edit rng)
+    passage = model.random_passage(sections, edit rng)
+
+    // More repeats are approved, so that the limits and the passage often decide.
+    for edit each in sections { each.followed_by.push_unique(each.letter) }
+    routes = model.all_routes(sections)
+    route = rng.choice(routes.filter(each => each.has_passage(passage))) else continue
+
+    sheet = sheet_for(sections, route.letters.join(" "), passage.join(" "))
+    endings: List<List<List<Text>>> = sheet.cues.map(cue => [
+      cue.quickest_ending.order,
+      (cue.ending_with_passage else cue.quickest_ending).order,
+    ])
+
+    expected = model.last_spare_place(routes, passage, route.letters, endings)
+    expect sheet.spare_repeat?.first_bar == expected.map(at => sheet.cues[at].first_bar)
+  }
 }
