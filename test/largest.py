@@ -80,6 +80,27 @@ def check_route(music, asked, route):
         check_totals(quickest)
     assert route["tempos"] == [{"letter": name, "tempo": section["tempo"]}
                                for name, section in by_letter.items() if name in needed]
+    assert route.get("spare_repeat") == spare_repeat(by_letter, asked["passage"], route)
+
+
+def spare_repeat(by_letter, passage, route):
+    order, run = route["order"], " ".join(passage)
+    most_plays, with_passage = Counter(order), [order]
+    for at, cue in reversed(list(enumerate(route["cues"]))):
+        for ending in filter(None, (cue["quickest_ending"], cue.get("ending_with_passage"))):
+            way = order[: at + 1] + ending["order"]
+            most_plays |= Counter(way)
+            if ending["includes_passage"]:
+                with_passage.append(way)
+        name = cue["letter"]
+        section = by_letter[name]
+        if (name in section["followed_by"] and most_plays[name] < section["max_plays"]
+                and all(run in " ".join(way[: at + 1] + way[at:]) for way in reversed(with_passage))):
+            exact = Fraction(section["bars"] * 4 * 60_000, section["tempo"])
+            return {"letter": name, "bars": section["bars"],
+                    "first_bar": 1 + sum(by_letter[before]["bars"] for before in order[:at]),
+                    "milliseconds": math.floor(exact + Fraction(1, 2))}
+    return None
 
 
 def clock(milliseconds):
@@ -239,12 +260,43 @@ def try_every_pace():
     assert shorter > 600_000 and longer is None and not are_exact
 
 
+# Plans a route, and then lets each section in `repeatable` follow itself and be played 16 times.
+def spare_after_revision(name, music, seconds, repeatable, passage=()):
+    planned = plan(name, music, seconds, "route", passage, margin=1)
+    for section in (music[i] for i in repeatable):
+        section.update(max_plays=16, followed_by=section["followed_by"] + [section["letter"]])
+    call("PUT", f"/arrangements/{planned['arrangement_id']}",
+         {"title": name, "revision": 1, "sections": music})
+    began = time.monotonic()
+    answer = call("GET", f"/processions/{planned['id']}")
+    print(f"{name}: read in {time.monotonic() - began:.2f} s", flush=True)
+    assert answer["route"]["order"] == planned["route"]["order"] and len(answer["route"]["order"]) > 900
+    check_route(music, answer, answer["route"])
+    check_sheet(name, answer["route"], call("GET", f"/processions/{planned['id']}/sheet"))
+    return answer["route"].get("spare_repeat")
+
+
+# Hundreds of places could be repeated in the route itself, and only an early ending rules them out.
+def try_spare_repeats():
+    # The route goes round 15 times before it finishes the passage, and any lap might be the last.
+    laps = sections(lambda i: {62: [0, 63], 63: []}.get(i, [i + 1]), lambda i: i == 63, max_plays=15)
+    spare = spare_after_revision("inside the passage", laps, 568, range(2, 63), range(1, 64))
+    assert spare is None
+
+    # It goes 15 times round sections 0 to 30, and then 15 times round 32 to 62. Between the two, at
+    # 31, the quickest ending takes one more lap of the first ring.
+    joins = {30: [0, 31], 31: [32, 0], 62: [32, 63], 63: []}
+    rings = sections(lambda i: joins.get(i, [i + 1]), lambda i: i in (30, 63), max_plays=15)
+    assert spare_after_revision("needed by an ending", rings, 559, range(31)) is None
+
+
 server = subprocess.Popen([os.environ["PROGRAM"]], env={**os.environ, "ADMIN_TOKEN": TOKEN})
 try:
     wait_until_up()
     try_largest()
     try_giving_up()
     try_every_pace()
+    try_spare_repeats()
 finally:
     server.terminate()
     server.wait()
