@@ -62,6 +62,7 @@ pub fn CueSheet.of(
   if not rules.fits(piece.score, order, piece.passage, time) { return none }
   var cues = List<Cue>(), budget_left = budget
   for at in 0..order.size { cues.push(cue_at(piece, order, at, edit budget_left)) }
+  prove every at, index in order { cues[at].letter == marked.score.sections[index].letter }
 
   CueSheet {
     order: letters_of(piece.score, order),
@@ -75,7 +76,8 @@ pub fn CueSheet.of(
   }
 }
 
-// The sheet says truly what the order is, and how to end early from each of its sections.
+// The sheet says truly what the order is, how to end early from each of its sections, and where to
+// take a spare repeat.
 pub spec fn is_sheet_of(piece: Piece, order: [Size], sheet: CueSheet) -> Bool {
   spells(piece.score, order, sheet.order)
     and sheet.bars == total_bars(piece.score, order)
@@ -83,6 +85,7 @@ pub spec fn is_sheet_of(piece: Piece, order: [Size], sheet: CueSheet) -> Bool {
     and are_tempos_of(piece.score, sheet.cues, sheet.tempos)
     and sheet.cues.size == order.size
     and (every at, cue in sheet.cues { is_right_cue(piece, order[..at + 1], cue) })
+    and spare_repeat.is_right(piece, order, sheet.cues, sheet.spare_repeat)
     and if sheet.passage_endings_are_quickest {
       every at, cue in sheet.cues { has_quickest_with_passage(piece, order[..at + 1], cue) }
     }
@@ -122,7 +125,7 @@ spec fn asks_for(cue: Cue, letter: Text) -> Bool {
 }
 
 // The cue is for the last section of `played`.
-spec fn is_right_cue(piece: Piece, played: [Size], cue: Cue) -> Bool {
+pub spec fn is_right_cue(piece: Piece, played: [Size], cue: Cue) -> Bool {
   under_way(piece.score, played)
     and cue.letter == piece.score.sections[played[played.size - 1]].letter
     and cue.first_bar == 1 + total_bars(piece.score, played[..played.size - 1])
@@ -138,7 +141,7 @@ spec fn is_right_cue(piece: Piece, played: [Size], cue: Cue) -> Bool {
 }
 
 // Playing `rest` after `played` keeps the rules, and the ending says truly what that is.
-spec fn describes(piece: Piece, played: [Size], rest: [Size], ending: Ending) -> Bool {
+pub spec fn describes(piece: Piece, played: [Size], rest: [Size], ending: Ending) -> Bool {
   playable(piece.score, played + rest)
     and spells(piece.score, rest, ending.order)
     and ending.bars == total_bars(piece.score, rest)
