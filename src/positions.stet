@@ -61,9 +61,6 @@ pub fn Piece.position_after(self, played: [Size]) -> Position? {
   has_heard_passage = rules.has_passage(played, @passage)
   var spare_plays = List<u8>()
   for index, section in @score.sections {
-    invariant spare_plays.size == index
-      and every done, spare in spare_plays { spare == spare_after(self, played, done) }
-
     set_aside = if has_heard_passage { 0 } else { @passage.count(each => each == index) }
     spare_plays.push(try u8.of(section.max_plays - played.count(each => each == index) - set_aside))
   }

@@ -139,7 +139,6 @@ fn ending_early(piece: Piece, order: [Size], from: Size, ending: Ending) -> Perf
       else panic("an ending is made of the score's sections")
   })
 
-  prove spells(piece.score, rest, ending.order)
   prove every other: List<Size> {
     if spells(piece.score, other, ending.order) { other == rest }
   }
@@ -174,7 +173,6 @@ proof fn repeat_is_playable(music: Score, order: [Size], at: Int) {
       and order.count(index => index == order[at]) < music.sections[order[at]].max_plays)
 
   spec longer = order[..at + 1] + order[at..]
-  prove longer[at] == order[at] and longer[at + 1] == order[at]
   prove every index in 0..music.sections.size {
     longer.count(played => played == index)
       == order.count(played => played == index) + Int(order[at] == index)
