@@ -1,6 +1,6 @@
 # Music for the Aisle
 
-An HTTP service on Postgres that links the sections of a quartet's arrangement, through its repeats and cuts, into a route that lasts as long as a wedding procession. If none does at the marked tempos, it leans on them as far as the arranger allows. Players get the order in rehearsal letters, and the quickest ending from each section.
+An HTTP service on Postgres that links the sections of a quartet's arrangement, through its repeats and cuts, into a route that lasts as long as a wedding procession. If none does at the marked tempos, it leans on them as far as the arranger allows. Players get the order in rehearsal letters, the quickest ending from each section, and a spare repeat for when the procession is late.
 
 ## Running it
 It needs Postgres 14 or later. Build it with `stet build`, and start it:
@@ -27,6 +27,7 @@ The sheet is:
     Bride
     Order: A B C A Coda
     38 bars, 1:52
+    If running late: repeat B at bar 9 (adds 0:27)
 
     Section  Bar  Time  To end early      With the passage
     A        1    0:00  then Coda (0:08)  then B C Coda (0:59)
@@ -34,6 +35,8 @@ The sheet is:
     C        17   0:53  then Coda (0:08)  then Coda (0:08)
     A        29   1:17  then Coda (0:08)  then Coda (0:08)
     Coda     37   1:44  end here          end here
+
+The spare repeat is the last place where the players can take a section once more and carry on from the same sheet. Here it isn't the second A, since A may only be played twice. If there's no such place, there's no such line.
 
 For 94 seconds the pace is 95, and the sheet gains a line under the bars and time: `Tempos: A 68, B 68, C 86, Coda 60`. For 100 seconds nothing fits, and it has `Nearest shorter: 1:32` and `Nearest longer: 1:46`.
 
@@ -58,7 +61,7 @@ A procession's `outcome` is one of these, and its `message` says the same in wor
 
 | Outcome | Meaning |
 |-|-|
-| `route` | `route` has the `order`, its `bars` and `milliseconds`, its `pace` and `tempos`, and `cues` with the early endings. The pace is a percentage of the marked tempos, from 80 to 120. The one nearest 100 is preferred, and then the slower. If `is_closest` is true, no route fits at a preferred pace, and at this pace none that fits is closer to `seconds`, or this one is within half a second |
+| `route` | `route` has the `order`, its `bars` and `milliseconds`, its `pace` and `tempos`, and `cues` with the early endings. Its `spare_repeat`, if it has one, gives the `letter` and `first_bar` of the cue to repeat, and the `bars` and `milliseconds` that this adds. The pace is a percentage of the marked tempos, from 80 to 120. The one nearest 100 is preferred, and then the slower. If `is_closest` is true, no route fits at a preferred pace, and at this pace none that fits is closer to `seconds`, or this one is within half a second |
 | `no_route` | No route fits the time allowed, at any pace. `nearest_shorter_milliseconds` and `nearest_longer_milliseconds` are the nearest lengths on each side, where there are any. If `nearest_are_exact` is false, they're only the best found |
 | `undecided` | The search gave up, after a second or two, with no route found and some untried. That's likeliest with narrow margins, and many repeats or cuts among sections of different lengths. Wider margins may help |
 | `outdated` | The arrangement was revised, and the earlier answer can't be relied on. PUT the procession to plan it again |
@@ -74,6 +77,8 @@ A procession's `outcome` is one of these, and its `message` says the same in wor
 - A sheet's letters, bar counts and bar numbers are exactly those of its route. Its times are right to the nearest millisecond, given that each beat is rounded to a nanosecond.
 - Each quickest ending uses only approved joins, keeps the repeat limits and stops at a marked ending, and no other way to finish is quicker.
 - Where that ending skips the passage, there's another that has it and keeps the same rules. If `passage_endings_are_quickest` is true, no other way to finish with the passage is quicker.
+- With the spare repeat taken, the route and each early ending from that cue on still use only approved joins, keep the repeat limits and stop at a marked ending. The route still has the passage unbroken, and so does each of those endings that had it. The repeat opens up no quicker way to finish, though it isn't claimed that an ending with the passage is still the quickest of those.
+- No later place would do as a spare repeat, and a sheet has none only if no place would. Its letter and first bar are its cue's, its bars are its section's, and its time is that section's exact length at the sheet's pace, to the nearest millisecond.
 - The checks that an arrangement's and a passage's letters, joins and ranges make sense refuse none that do.
 
 These proofs begin with the rows that were loaded, and end at the reply's record, before it's written as JSON or as a sheet. They cover the calls that return, so they don't rule out a panic. Nor do they say how often a search gives up, or that any nearest length is found when they aren't exact.
@@ -87,7 +92,7 @@ These proofs begin with the rows that were loaded, and end at the reply's record
 - Saving and loading, and that each change to the music raises its revision. The whole server is compared with a list of every route at every pace, through random plans and revisions of small arrangements. test/largest.py reads back the searches that give up.
 - That the search doesn't panic, and finishes within its budget on small arrangements, and on sets of up to 28 variations that may come in almost any order, for a procession of up to five minutes. With ranges, those sets are only tested at the default margins. test/largest.py checks that the largest requests are answered, and prints how long each took.
 - That a route which the search finds at the marked tempos is kept even if that search then gives up, and that `tempos` is in the arrangement's order.
-- That the handlers send the reply that was worked out, and its JSON and printed sheet.
+- That the handlers send the reply that was worked out, and its JSON and printed sheet, including that the two name the same spare repeat.
 - That no reply to a planner depends on what another has planned, apart from the id of a new procession (see NOTES.md). That's tested on every route, and so is what each role may change. How long a reply takes isn't compared.
 - That a new token ends the last one, and that a name is one line.
 - Retries, and callers who act at once.

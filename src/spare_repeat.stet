@@ -186,7 +186,7 @@ fn has_spare_play(music: Score, index: Size, performances: [Performance]) -> Boo
 }
 
 // A repeat can only split a passage that's under way, which is likeliest in the nearest cues'
-// endings. Those come last, so starting there saves seconds on a long route.
+// endings. Those come last, so starting there can save over a second on a long route.
 fn keeps_passage(passage: [Size], at: Size, performances: [Performance]) -> Bool {
   for each in reverse performances {
     if each.includes_passage
