@@ -67,30 +67,46 @@ A procession's `outcome` is one of these, and its `message` says the same in wor
 | `outdated` | The arrangement was revised, and the earlier answer can't be relied on. PUT the procession to plan it again |
 
 ## What's proved, and what's tested
-**Proved,** for every arrangement, passage and time:
-- Whatever the search finds begins at the first section, uses only approved joins, has the passage unbroken, stops at a marked ending, keeps each repeat limit and fits the time allowed.
-- A new plan's answer is true of the arrangement that was loaded for it. If it's `no_route`, none fits at any pace. If it's a route, that route fits at no preferred pace, so it keeps the marked tempos if it fits at them. With `is_closest`, no other route fits at a preferred pace either, and at its own none that fits is closer, or it's within half a second. It's never `outdated`.
-- In a new plan, each nearest length is that of a route at some pace that keeps every rule but the time, and is on the side that it says. If they're called exact, no such route is nearer, and there's none on a side that has no length.
-- A saved route is shown exactly when it keeps those rules for its passage, time and saved pace, and for its arrangement as that was loaded for the request. They're checked on every read, and the check is proved to test exactly them.
-- A saved plan is read as `no_route`, or with `is_closest`, only if its row says that the search finished, and has the arrangement's present revision. Only a `no_route` has nearest lengths, and they're its row's.
-- A sheet has a tempo for just the sections that its route or an early ending plays. Each is the marked tempo at the sheet's pace, rounded and held as NOTES.md says, and is within the range that the arrangement has now. The sheet's times and endings are all worked out at those tempos.
-- A sheet's letters, bar counts and bar numbers are exactly those of its route. Its times are right to the nearest millisecond, given that each beat is rounded to a nanosecond.
-- Each quickest ending uses only approved joins, keeps the repeat limits and stops at a marked ending, and no other way to finish is quicker.
-- Where that ending skips the passage, there's another that has it and keeps the same rules. If `passage_endings_are_quickest` is true, no other way to finish with the passage is quicker.
-- With the spare repeat taken, the route and each early ending from that cue on still use only approved joins, keep the repeat limits and stop at a marked ending. The route still has the passage unbroken, and so does each of those endings that had it. The repeat opens up no quicker way to finish, though it isn't claimed that an ending with the passage is still the quickest of those.
-- No later place would do as a spare repeat, and a sheet has none only if no place would. Its letter and first bar are its cue's, its bars are its section's, and its time is that section's exact length at the sheet's pace, to the nearest millisecond.
-- The checks that an arrangement's and a passage's letters, joins and ranges make sense refuse none that do.
+The proofs hold for every arrangement, passage and time. They're about the answer that's worked out from what the database gave. Saving and loading it, and writing it as JSON or as a printed sheet, are only tested. The proofs don't rule out a panic, or say how often a search gives up.
 
-These proofs begin with the rows that were loaded, and end at the reply's record, before it's written as JSON or as a sheet. They cover the calls that return, so they don't rule out a panic. Nor do they say how often a search gives up, or that any nearest length is found when they aren't exact.
+**Proved of a route:**
+- It begins at the first section, uses only approved joins, has the passage unbroken, keeps each repeat limit, stops at a marked ending and fits the time allowed.
+- Its letters, bar counts and bar numbers are exact. Its times are right to the nearest millisecond, after each beat is rounded to a nanosecond.
+- Each section that it or an early ending plays has a tempo, within the range that the arrangement has now. That's the marked tempo at the route's pace, rounded as NOTES.md says. All of its times and endings use those tempos.
+
+**Proved of a new plan:**
+- If it says `no_route`, no route fits at any pace. It never says `outdated`.
+- Its route is played at the pace nearest 100 at which that route fits, and the slower of two that are equally near.
+- If `is_closest` is true, no other route fits at a preferred pace. The route is also the closest to `seconds` at its own pace, or within half a second of it. If `is_closest` is false, another route may be closer, or may fit at the marked tempos.
+- Each nearest length is shorter or longer than the time allowed, as it says, and belongs to a route that keeps every other rule. If `nearest_are_exact` is true, none is nearer, and a length is left out only if there's none on that side. If it's false, a nearer one may have been missed, or the only one.
+
+**Proved of a saved plan,** each time that it's read:
+- Its route is shown if it still keeps every rule of a route, at its saved pace and for the arrangement as it is now. Otherwise it isn't shown.
+- It says `no_route`, or that `is_closest` is true, only if its search finished and the arrangement still has the same revision.
+- Only a `no_route` has nearest lengths, and they're the ones that were saved.
+
+**Proved of the early endings:**
+- Each uses only approved joins, keeps the repeat limits and stops at a marked ending.
+- No way to finish is quicker than the quickest ending.
+- Where that one skips the passage, there's another that plays it. It's the quickest that does, if `passage_endings_are_quickest` is true. The printed sheet doesn't say when that's false.
+
+**Proved of the spare repeat:**
+- It's safe to take. The route, and each early ending from that cue on, still use only approved joins, keep the repeat limits and stop at a marked ending. Each of them that had the passage still has it unbroken.
+- It's the last safe place, and it's left out only if no place is safe. A place that suits the route, but not one of those endings, doesn't count as safe.
+- Its letter, first bar and bars are exact. The time that it adds is at the route's pace, to the nearest millisecond.
+- After it's taken, each quickest ending from that cue on is still the quickest. That isn't proved of the endings with the passage.
+
+**Proved of what's entered:** the checks on letters, joins and tempo ranges never refuse an arrangement or a passage that makes sense.
 
 **Who may do what** is partly proved:
-- Each statement takes the music or the processions from one of five functions in src/access.stet. The compiler refuses a statement that names those tables, and any other function that asks for their `rows()`.
-- The two that can write the music take an `Arranger`. The caller's role is checked on every call to make one, and it's proved that only an arranger or an admin passes.
-- It's proved that the one for processions always narrows a planner's rows by a condition on their account's id. That this condition hides the others' rows is only tested, and so is finding the caller's account and role from their token.
+- Only an arranger or an admin can change the music. The caller's role is checked on every call, and it's proved that no other role passes.
+- A planner's access to processions always carries a condition on their account. That this condition hides the other planners' weddings is only tested.
+- Both rules rest on five functions in src/access.stet, from which each SQL statement takes the music or the processions. The compiler refuses a statement that names those tables, and any other function that asks for their `rows()`.
+- Finding the caller's account and role from their token is only tested.
 
 **Only tested:**
 - Saving and loading, and that each change to the music raises its revision. The whole server is compared with a list of every route at every pace, through random plans and revisions of small arrangements. test/largest.py reads back the searches that give up.
-- That the search doesn't panic, and finishes within its budget on small arrangements, and on sets of up to 28 variations that may come in almost any order, for a procession of up to five minutes. With ranges, those sets are only tested at the default margins. test/largest.py checks that the largest requests are answered, and prints how long each took.
+- That the search doesn't panic, and finishes within its budget on arrangements of up to six sections, and on sets of up to 28 variations that may come in almost any order, for a procession of up to five minutes. With ranges, those sets are only tested at the default margins. test/largest.py checks that the largest requests are answered, and prints how long each took.
 - That a route which the search finds at the marked tempos is kept even if that search then gives up, and that `tempos` is in the arrangement's order.
 - That the handlers send the reply that was worked out, and its JSON and printed sheet, including that the two name the same spare repeat.
 - That no reply to a planner depends on what another has planned, apart from the id of a new procession (see NOTES.md). That's tested on every route, and so is what each role may change. How long a reply takes isn't compared.
