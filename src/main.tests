@@ -820,6 +820,33 @@ test "a no_route that was saved before there were nearest lengths has none until
   )
 }
 
+// ## Older copies
+
+// The body of a PUT that began from that revision.
+fn from_revision(revision: Int, body: Str) -> Text { "\{\"revision\":{revision},{body[1..]}" }
+
+test "a PUT from an older copy is refused, and the couple keep their passage" {
+  with_server(() => {
+    air_id = add_air()
+    planned = admin().post("/processions", question(air_id, 85))
+    expect planned.json_at("route.order") == `["A","B","C","Coda"]`
+    expect planned.int_at("revision") == 1
+
+    with_passage = admin().put("/processions/1", from_revision(1, question(air_id, 85, "B C")))
+    expect with_passage.status() == 200 and with_passage.int_at("revision") == 2
+    expect with_passage.int_at("seconds") == 85 and with_passage.json_at("passage") == `["B","C"]`
+
+    shorter = question(air_id, 60)
+    stale = admin().put("/processions/1", from_revision(1, shorter))
+    expect stale.status() == 409 and stale.text_at("code") == "stale_revision"
+    expect admin().put("/processions/1", shorter).status() == 400
+    expect admin().get("/processions/1").body == with_passage.body
+
+    current = admin().put("/processions/1", from_revision(2, shorter))
+    expect current.json_at("route.order") == `["A","A","Coda"]` and current.int_at("revision") == 3
+  })
+}
+
 // ## The whole server, against a list of every route
 
 data Asked is json.Json {
