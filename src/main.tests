@@ -847,6 +847,45 @@ test "a PUT from an older copy is refused, and the couple keep their passage" {
   })
 }
 
+// What a client keeps of a procession, and sends back with its change.
+data HeldCopy is json.Json { name: Text, arrangement_id: Int, seconds: Int, revision: Int? }
+
+fn read_copy(client: TestClient) -> HeldCopy {
+  json.decode<HeldCopy>(client.get("/processions/1").body)
+}
+
+// Each change adds a word to the name, so the name lists the changes that its copy has.
+test "no change is lost, whoever saves from whichever copy, alone or at once" (seed: u32) {
+  with_server(() => {
+    var rng = random.new(seed)
+    people = [add_account("pat", :planner), add_account("ann", :arranger), admin()]
+    _ = people[0].post("/processions", question(add_air(), 85))
+    var copies: List<HeldCopy> = [read_copy(people[0])], name = "Bride"
+    for step in 0..8 {
+      held =
+        List.filled_by(1 + rng.below(3), _ => copy copies[max(copies.size - 1 - rng.below(3), 0)])
+      bodies = List.filled_by(held.size, i => {
+        json.encode(HeldCopy {
+          ..held[i],
+          name: "{held[i].name} {step}{i}",
+          seconds: 1 + rng.below(160),
+        })
+      })
+
+      statuses =
+        tasks.map_index(held.size, i => people[i].put("/processions/1", bodies[i]).status())
+      was_current = held.any(each => each.name == name)
+      for i, status in statuses {
+        if status == 200 { name.add(" {step}{i}") } else { expect status == 409 }
+      }
+
+      now = read_copy(people[0])
+      expect now.name == name and statuses.has(200) == was_current
+      copies.push(now)
+    }
+  })
+}
+
 // ## The whole server, against a list of every route
 
 data Asked is json.Json {
