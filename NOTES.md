@@ -16,6 +16,7 @@
 10. A nearest length is that of a route we could really play, and if it's called exact, none is nearer.
 11. The printed sheet and the JSON name the same spare repeat, and what it adds is exact.
 12. A spare repeat has no say in the outcome, the route, its pace or its cues.
+13. A change to a procession is never overwritten from a copy that didn't have it.
 
 ## Other rules
 The owner has settled these ten:
@@ -56,6 +57,7 @@ The rest:
 - If the search for endings with the passage runs out of budget, they're the best found, and at worst the rest of the route. `passage_endings_are_quickest` is then false.
 - Between routes that are equally close, the search tends to follow joins in the order that the arranger listed them, unless that meets many dead ends. The same question always gets the same route.
 - A passage is one unbroken run of sections, and may be left out. One with an unknown letter or an unapproved join gets 400. One that goes past a repeat limit gets `no_route`.
+- A procession has its own `revision`. It begins at 1, also for one that was saved before it had any, and only a successful PUT raises it, by one. A PUT with no `revision` gets 400. One whose `revision` isn't the procession's, by the time that its plan would be saved, gets 409 `stale_revision` and changes nothing. Another planner's gets 404, and a question that makes no sense gets 400, whichever revision they give.
 - A procession is saved with 201 whatever its outcome.
 - After a revision, a saved route keeps its pace, and stands if it still keeps every rule, with its tempos, bars, times and endings worked out afresh and `is_closest` false. Any other saved answer becomes `outdated`, with no nearest lengths.
 - A write that's repeated with the same `idempotency-key` gets its first reply, even after a revision. It gets 409 `already_done` if that reply was over 1 MiB, or what it showed has been deleted. The account routes ignore that header.

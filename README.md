@@ -40,7 +40,7 @@ The spare repeat is the last place where the players can take a section once mor
 
 For 94 seconds the pace is 95, and the sheet gains a line under the bars and time: `Tempos: A 68, B 68, C 86, Coda 60`. For 100 seconds nothing fits, and it has `Nearest shorter: 1:32` and `Nearest longer: 1:46`.
 
-When you upgrade from a build that has no tempo ranges, stop it first, since it would ignore them. It won't start again on the upgraded database.
+When you upgrade from a build that has no tempo ranges, or no revisions of processions, stop it first, since it would ignore them. It won't start again on the upgraded database.
 
 ## The API
 Each request has a bearer token. The roles are `player`, `planner`, `arranger` and `admin`. Planners reach only the processions that they added, and the other roles see them all.
@@ -52,7 +52,7 @@ Each request has a bearer token. The roles are `player`, `planner`, `arranger` a
 | `POST /arrangements` | arranger, admin | `title` and `sections`, as above |
 | `PUT`, `DELETE /arrangements/:id` | arranger, admin | A PUT has those, and the `revision` that it began from |
 | `GET /arrangements`, `/arrangements/:id` | any role | |
-| `POST /processions`, `PUT`, `DELETE /processions/:id` | any but player | `name`, `arrangement_id` and `seconds`, and optionally `passage`, `seconds_under` and `seconds_over` (5 each) |
+| `POST /processions`, `PUT`, `DELETE /processions/:id` | any but player | `name`, `arrangement_id` and `seconds`, and optionally `passage`, `seconds_under` and `seconds_over` (5 each). A PUT also has the procession's `revision` that it began from, and gets 409 `stale_revision` if there's been another since |
 | `GET /processions`, `/processions/:id`, `/processions/:id/sheet` | any role | |
 
 A section's `tempo` is in beats a minute, and it has 4 `beats_per_bar` unless you say otherwise. It may be played from its `slowest_tempo` to its `fastest_tempo`, and either counts as `tempo` if it's left out. `max_plays` counts the first time through, and is 1 unless you raise it. A list has `items`, and a `next` to pass as `?after=`. `GET /healthz` needs no token.
@@ -111,4 +111,5 @@ The proofs hold for every arrangement, passage and time. They're about the answe
 - That the handlers send the reply that was worked out, and its JSON and printed sheet, including that the two name the same spare repeat.
 - That no reply to a planner depends on what another has planned, apart from the id of a new procession (see NOTES.md). That's tested on every route, and so is what each role may change. How long a reply takes isn't compared.
 - That a new token ends the last one, and that a name is one line.
+- That a PUT from an older copy of a procession is refused, and no change is lost.
 - Retries, and callers who act at once.

@@ -100,5 +100,10 @@ pub Migrations is db.Schema {
           add column nearest_are_exact boolean not null default false
         """,
     ),
+    // An older build would save a PUT from any copy, and leave this as it was.
+    db.step(
+      "add_own_revision",
+      "alter table procession add column own_revision bigint not null default 1",
+    ).block_rollback(),
   ]
 }

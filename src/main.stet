@@ -31,6 +31,14 @@ claim never uses tables.Shared.rows except [
 // changed its sections would have to raise that too.
 claim never uses access.sections_to_edit except [arrangements.add, arrangements.revise]
 
+// Any other code that changed a procession would have to compare its revision and raise it, as
+// `update` does.
+claim never uses access.processions_to_edit except [
+  processions.add,
+  processions.update,
+  processions.remove,
+]
+
 fn add_routes(edit router: http.Router<Text>) {
   accounts.add_routes(edit router)
   arrangements.add_routes(edit router)

@@ -233,6 +233,14 @@ fn question(arrangement_id: Int, seconds: Int, passage: Str = "", name: Str = "B
     .finish()
 }
 
+// The body of a PUT that began from that revision.
+fn from_revision(revision: Int, body: Str) -> Text { "\{\"revision\":{revision},{body[1..]}" }
+
+// A PUT from the procession as it is now.
+fn replan(client: TestClient, path: Str, body: Str) -> Reply {
+  client.put(path, from_revision(client.get(path).int_at("revision"), body))
+}
+
 test "a planner gets a route, and players read the same one after a restart" {
   with_server(() => {
     (pat, viola) = (add_account("pat", :planner), add_account("viola", :player))
@@ -273,7 +281,7 @@ test "a procession is read back as it was asked, when it's added and when it's c
       expect added.json_at("route.order") == orders[first] and added.json_at("is_closest") == "true"
       expect pat.get(path).body == added.body
 
-      changed = pat.put(path, "\{{two_questions[1 - first]}}")
+      changed = replan(pat, path, "\{{two_questions[1 - first]}}")
       expect changed.contains(two_questions[1 - first])
       expect changed.json_at("route.order") == orders[1 - first]
       expect pat.get(path).body == changed.body
@@ -286,7 +294,7 @@ test "changing or deleting a procession leaves the others alone" {
     (pat, canon_id) = (add_account("pat", :planner), add_canon(admin()))
     kept = pat.post("/processions", question(canon_id, 70, "B C"))
     other = "/processions/{pat.post("/processions", question(canon_id, 40)).int_at("id")}"
-    expect pat.put(other, question(canon_id, 24, name: "Groom")).status() == 200
+    expect replan(pat, other, question(canon_id, 24, name: "Groom")).status() == 200
     expect pat.delete(other).status() == 204
     expect pat.get("/processions/{kept.int_at("id")}").body == kept.body
   })
@@ -405,7 +413,8 @@ test "only its planner, an arranger or an admin changes a procession" {
       (Role.admin, 200, 204),
     ] {
       (client, id) = (add_account(role.name, role), pat.post("/processions", body).int_at("id"))
-      expect client.put("/processions/{id}", body.replace("70", "24")).status() == changed
+      expect client.put("/processions/{id}", from_revision(1, body.replace("70", "24"))).status()
+        == changed
       expect pat.get("/processions/{id}").int_at("seconds") == if changed == 200 { 24 } else { 70 }
       expect client.delete("/processions/{id}").status() == deleted
       expect pat.get("/processions/{id}").status() == if deleted == 204 { 404 } else { 200 }
@@ -445,9 +454,9 @@ test "a withdrawn join is never shown, in a route or in an early ending" {
     expect pat.get(long).json_at("route.cues.0.quickest_ending.order") == `["B"]`
     expect pat.get(unmet).text_at("outcome") == "outdated"
 
-    expect pat.put(short, question(canon_id, 24)).text_at("outcome") == "no_route"
+    expect replan(pat, short, question(canon_id, 24)).text_at("outcome") == "no_route"
     expect pat.get(short).text_at("outcome") == "no_route"
-    expect pat.put(short, question(canon_id, 30)).json_at("route.order") == `["A","B"]`
+    expect replan(pat, short, question(canon_id, 30)).json_at("route.order") == `["A","B"]`
     expect pat.get(short).json_at("route.order") == `["A","B"]`
   })
 }
@@ -477,7 +486,7 @@ test "a player who reads during a revision and a new plan sees each of them whol
     path = "/processions/{pat.post("/processions", question(canon_id, 24)).int_at("id")}"
     replies = simulate(only: [], () => tasks.map_index(3, i => match i {
       0 => viola.get(path)
-      1 => pat.put(path, question(canon_id, 72, "C"))
+      1 => pat.put(path, from_revision(1, question(canon_id, 72, "C")))
       else => revise(admin(), canon_id, 1, without_cut())
     }))
 
@@ -577,7 +586,7 @@ test "a route at another pace is saved with it, and its sheet lists the tempos" 
       """
 
     for (seconds, pace) in [(154, 92), (110, 100)] {
-      changed = admin().put("/processions/1", question(air_id, seconds, "B C"))
+      changed = replan(admin(), "/processions/1", question(air_id, seconds, "B C"))
       expect changed.int_at("route.pace") == pace
       expect admin().get("/processions/1").body == changed.body
     }
@@ -771,7 +780,13 @@ test "a no_route has the nearest lengths, which are saved with it and printed on
     ] {
       // Each is added, and also takes the place of the last in procession 1.
       body = question(air_id, seconds, passage)
-      for reply in [admin().post("/processions", body), admin().put("/processions/1", body)] {
+      for is_new in [true, false] {
+        reply = if is_new {
+          admin().post("/processions", body)
+        } else {
+          replan(admin(), "/processions/1", body)
+        }
+
         path = "/processions/{reply.int_at("id")}"
         expect reply.text_at("outcome") == "no_route"
         expect reply.body.ends_with("allowed.\",{fields}\"nearest_are_exact\":true}")
@@ -789,7 +804,7 @@ test "no other outcome has nearest lengths" {
       _ = admin().post("/processions", question(air_id, 100, "B C"))
     }
 
-    expect not admin().put("/processions/1", question(air_id, 94, "B C")).contains("nearest")
+    expect not replan(admin(), "/processions/1", question(air_id, 94, "B C")).contains("nearest")
     expect not admin().get("/processions/1").contains("nearest")
 
     for at, tempo in [69, 70] {
@@ -812,7 +827,7 @@ test "a no_route that was saved before there were nearest lengths has none until
     ],
     () => {
       expect admin().get("/processions/1").body.ends_with(`allowed.","nearest_are_exact":false}`)
-      expect admin().put("/processions/1", question(1, 5)).status() == 200
+      expect replan(admin(), "/processions/1", question(1, 5)).status() == 200
       expect admin()
         .get("/processions/1").body
         .ends_with(`"nearest_longer_milliseconds":16000,"nearest_are_exact":true}`)
@@ -821,9 +836,6 @@ test "a no_route that was saved before there were nearest lengths has none until
 }
 
 // ## Older copies
-
-// The body of a PUT that began from that revision.
-fn from_revision(revision: Int, body: Str) -> Text { "\{\"revision\":{revision},{body[1..]}" }
 
 test "a PUT from an older copy is refused, and the couple keep their passage" {
   with_server(() => {
@@ -845,6 +857,78 @@ test "a PUT from an older copy is refused, and the couple keep their passage" {
     current = admin().put("/processions/1", from_revision(2, shorter))
     expect current.json_at("route.order") == `["A","A","Coda"]` and current.int_at("revision") == 3
   })
+}
+
+test "a retried PUT gets its first reply, and another planner's gets 404 from any revision" {
+  with_server(() => {
+    (pat, sam) = (add_account("pat", :planner), add_account("sam", :planner))
+    (body, with_key) = (question(add_air(), 85), pat.with_header("idempotency-key", "k"))
+    _ = pat.post("/processions", body)
+    first = with_key.put("/processions/1", from_revision(1, body))
+    expect first.status() == 200 and first.int_at("revision") == 2
+
+    retried = with_key.put("/processions/1", from_revision(1, body))
+    expect retried.status() == 200 and retried.body == first.body
+    for revision in [1, 2] {
+      expect sam.put("/processions/1", from_revision(revision, body)).status() == 404
+    }
+
+    expect pat.get("/processions/1").body == first.body
+  })
+}
+
+test "of two PUTs from one revision, one is saved and the other refused, in any order" {
+  with_server(() => {
+    (air_id, seconds) = (add_air(), [110, 60])
+    _ = admin().post("/processions", question(air_id, 85))
+    replies = simulate(only: [], () => tasks.map_index(2, i => {
+      admin().put("/processions/1", from_revision(1, question(air_id, seconds[i])))
+    }))
+
+    expect replies.map(reply => reply.status()).sorted() == [200, 409]
+    saved = replies[if replies[0].status() == 200 { 0 } else { 1 }]
+    expect admin().get("/processions/1").body == saved.body and saved.int_at("revision") == 2
+  })
+}
+
+test "a PUT that's refused doesn't raise the revision, and a POST can't choose one" {
+  with_server(() => {
+    air_id = add_air()
+    body = question(air_id, 85)
+    planned = admin().post("/processions", body)
+    for (bad, status) in [
+      (from_revision(1, question(air_id, 85, "A C")), 400),
+      (from_revision(1, question(air_id, 0)), 400),
+      (from_revision(1, body.replace("passage", "pasage")), 400),
+      (from_revision(1, body).replace(`"revision":1`, `"revision":null`), 400),
+      (from_revision(1, question(99, 85)), 404),
+      (from_revision(0, body), 409),
+      (from_revision(2, body), 409),
+    ] {
+      expect admin().put("/processions/1", bad).status() == status
+    }
+
+    expect admin().get("/processions/1").body == planned.body
+    expect admin().post("/processions", from_revision(1, body)).status() == 400
+  })
+}
+
+test "a procession that was saved before it had a revision has 1, whatever its arrangement's is" {
+  test_db.run(
+    main,
+    database.Migrations.steps[..10],
+    inserts: [
+      "insert into arrangement (title, revision) values ('Air', 3)",
+      "insert into section values (1, 0, 'A', 4, 4, 60, 1, array[]::text[], true)",
+      "insert into procession values (1, 1, 'Bride', 1, 16, 0, 0, array[]::text[], 3, array['A'], true)",
+    ],
+    () => {
+      saved = admin().get("/processions/1")
+      expect saved.int_at("revision") == 1 and saved.json_at("is_closest") == "true"
+      expect admin().put("/processions/1", from_revision(1, question(1, 16))).int_at("revision")
+        == 2
+    },
+  )
 }
 
 // What a client keeps of a procession, and sends back with its change.
@@ -901,6 +985,7 @@ data Asked is json.Json {
 // `verdict` is the model's, from that time.
 data Kept {
   id: Int,
+  revision: Int,
   asked: Asked,
   order: List<Text>?,
   verdict: model.Verdict,
@@ -950,7 +1035,7 @@ fn order_at(reply: Reply, path: Str) -> List<Text> {
 }
 
 fn expect_answer(reply: Reply, kept: Kept, marked: [Section]) {
-  expect json.decode<Asked>(reply.body) == kept.asked
+  expect json.decode<Asked>(reply.body) == kept.asked and reply.int_at("revision") == kept.revision
   expect_nearest(reply, kept)
 
   pace = if kept.verdict is :fits(chosen) { chosen } else { 100 }
@@ -1047,10 +1132,12 @@ test "every procession stays true as it's planned, planned again and revised" (s
       } else {
         // Once there are three, one of them is planned again.
         asked = random_question(arrangements, edit rng)
-        reply = if processions.size < 3 {
-          pat.post("/processions", json.encode(asked))
+        (reply, revision) = if processions.size < 3 {
+          (pat.post("/processions", json.encode(asked)), 1)
         } else {
-          pat.put("/processions/{processions.remove(rng.below(3)).id}", json.encode(asked))
+          last = processions.remove(rng.below(3))
+          body = from_revision(last.revision, json.encode(asked))
+          (pat.put("/processions/{last.id}", body), last.revision + 1)
         }
 
         order = if reply.text_at("outcome") == "route" {
@@ -1061,7 +1148,7 @@ test "every procession stays true as it's planned, planned again and revised" (s
 
         sections = arrangements[asked.arrangement_id - 1]
         verdict = model.verdict(sections, asked.passage, asked.least(), asked.most())
-        planned = Kept { id: reply.int_at("id"), asked, order, verdict }
+        planned = Kept { id: reply.int_at("id"), revision, asked, order, verdict }
         expect_answer(reply, planned, sections)
         processions.push(planned)
       }
@@ -1086,7 +1173,7 @@ fn set_up_planner(name: Str) -> Customer {
   _ = revise(admin(), add_canon(admin()), 1, revised)
   body = question(add_canon(admin()), 70, "B C", name)
   for _ in 0..2 {
-    _ = planner.put("/processions/{planner.post("/processions", body).int_at("id")}", body)
+    _ = replan(planner, "/processions/{planner.post("/processions", body).int_at("id")}", body)
   }
 
   _ = planner.get("/processions?after={planner.get("/processions?limit=1").text_at("next")}")
@@ -1130,7 +1217,11 @@ test "a planner can't tell what another has planned" {
     )
 
     _ = sam.post("/processions", question(air_id, 24))
-    _ = sam.put("/processions/{secret.int_at("id")}", question(canon_id, 70, "B C", "Groom"))
+    for revision in [1, 2] {
+      body = from_revision(revision, question(canon_id, 70, "B C", "Groom"))
+      _ = sam.put("/processions/{secret.int_at("id")}", body)
+    }
+
     worlds.also_get(["/processions?limit=1", "/processions?limit=2"])
   })
 }
@@ -1146,7 +1237,9 @@ test "a planner can't tell whether an id is another's or nobody's" {
     _ = worlds.secretly(owner: pat, outsiders: [sam, anonymous()], () => pat.delete(path))
 
     _ = sam.put(path, body)
-    _ = sam.put(path, body.replace(`"B"`, `"Z"`))
+    _ = sam.put(path, from_revision(1, body))
+    _ = sam.put(path, from_revision(2, body))
+    _ = sam.put(path, from_revision(1, body.replace(`"B"`, `"Z"`)))
     worlds.also_get([path, "{path}/sheet", "/processions?limit=1"])
   })
 }

@@ -48,8 +48,13 @@ fn Question.time(self) -> TimeAllowed {
   TimeAllowed { seconds: @seconds, seconds_under: @seconds_under, seconds_over: @seconds_over }
 }
 
-// `revision` is that of the arrangement that was searched.
-data Saved is Row { question: Question, revision: Int, plan: planning.Plan }
+// `searched_revision` is that of the arrangement, when the plan was made.
+data Saved { question: Question, searched_revision: Int, plan: planning.Plan }
+Saved is Row { searched_revision as "revision" }
+
+// `revision` is the procession's own, which each PUT raises.
+data Stored { revision: Int, saved: Saved }
+Stored is Row { revision as "own_revision" }
 
 // ## Replies
 
@@ -62,6 +67,7 @@ table Outcome | message: Literal {
 
 data Procession is Json {
   id: Id<Processions>,
+  revision: Int,
   question: format.Flat<Question>,
   outcome: Outcome,
   message: Literal,
@@ -77,8 +83,8 @@ Procession is row_ids.Searchable {
   skip route
 }
 
-fn reply(id: Id<Processions>, question: Question, answer: Answer) -> Procession {
-  claim tells(result, id, question, answer)
+fn reply(id: Id<Processions>, revision: Int, question: Question, answer: Answer) -> Procession {
+  claim tells(result, id, revision, question, answer)
 
   outcome: Outcome = match answer {
     :route(_, _) => :route
@@ -87,7 +93,14 @@ fn reply(id: Id<Processions>, question: Question, answer: Answer) -> Procession 
     :outdated => :outdated
   }
 
-  bare = Procession { id, question: format.Flat(question), outcome, message: outcome.message }
+  bare = Procession {
+    id,
+    revision,
+    question: format.Flat(question),
+    outcome,
+    message: outcome.message,
+  }
+
   match answer {
     :route(sheet, is_closest) => Procession { ..bare, is_closest, route: sheet }
     :no_route(lengths) => Procession {
@@ -104,10 +117,12 @@ fn reply(id: Id<Processions>, question: Question, answer: Answer) -> Procession 
 spec fn tells(
   procession: Procession,
   id: Id<Processions>,
+  revision: Int,
   question: Question,
   answer: Answer,
 ) -> Bool {
   procession.id == id
+    and procession.revision == revision
     and procession.question.value == question
     and procession.message == procession.outcome.message
     and (procession.outcome is :route) == (procession.route is not none)
@@ -156,7 +171,7 @@ fn plan_for(question: Question, arrangement: Arrangement) -> Planned {
   // What's to be saved gives that same answer, until the arrangement is revised.
   claim if succeeds {
     result.saved.question == question
-      and result.saved.revision == arrangement.revision
+      and result.saved.searched_revision == arrangement.revision
       and result.answer == planning.answer(
         arrangement.score(),
         question.passage,
@@ -169,52 +184,66 @@ fn plan_for(question: Question, arrangement: Arrangement) -> Planned {
   piece = Piece(arrangement.score(), question.passage) catch e { fail refusals.of_score(e) }
   plan = planning.plan(piece, question.time())
   answer = planning.answer(piece.score, question.passage, question.time(), plan, is_revised: false)
-  Planned { saved: Saved { question, revision: arrangement.revision, plan }, answer }
+  Planned { saved: Saved { question, searched_revision: arrangement.revision, plan }, answer }
 }
 
 fn add(planner: Planner, edit tx: Tx, planned: Planned) -> Created<Procession> {
-  Saved { question, revision, plan } = planned.saved
+  Saved { question, searched_revision, plan } = planned.saved
   id = row.required(tx.execute_one<Id<Processions>>("""
     insert into {access.processions_to_edit(planner)} (planner_id, name, arrangement_id, seconds,
       seconds_under, seconds_over, passage, revision, route, is_complete, pace,
       nearest_shorter_milliseconds, nearest_longer_milliseconds, nearest_are_exact)
     values ({access.account_id(planner.caller)}, {question.name}, {question.arrangement_id},
       {question.seconds}, {question.seconds_under}, {question.seconds_over},
-      {question.passage}::text[], {revision}, nullif({plan.route else []}::text[], array[]::text[]),
-      {plan.is_complete}, {plan.pace}, {plan.nearest.shorter},
-      {plan.nearest.longer}, {plan.nearest.are_exact})
+      {question.passage}::text[], {searched_revision},
+      nullif({plan.route else []}::text[], array[]::text[]), {plan.is_complete}, {plan.pace},
+      {plan.nearest.shorter}, {plan.nearest.longer}, {plan.nearest.are_exact})
     returning id
     """))
-  Created(reply(id, question, planned.answer))
+  Created(reply(id, revision: 1, question, planned.answer))
 }
 
-data Replanned { id: Id<Processions>, planned: Planned }
+// `revision` is the one that the planner began from. Without it, a colleague's older copy could
+// drop the couple's passage.
+data Revised is Json { revision: Int, question: format.Flat<Question> }
+
+data Replanned { id: Id<Processions>, began_from: Int, planned: Planned }
 
 fn find_route_again(
   planner: Planner,
   take key: http.CallKey,
   request: http.Request,
   id: Id<Processions>,
-  question: Question,
+  revised: Revised,
 ) -> Replanned {
-  Replanned { id, planned: find_route(planner, key, request, question) }
+  planned = find_route(planner, key, request, revised.question.value)
+  Replanned { id, began_from: revised.revision, planned }
 }
 
+// The revision is compared here, since another PUT may be saved while this one is being searched.
 fn update(planner: Planner, edit tx: Tx, replanned: Replanned) -> Procession {
-  Saved { question, revision, plan } = replanned.planned.saved
+  current = load(planner.caller, edit tx, replanned.id)
+  if current.revision != replanned.began_from {
+    fail error.conflict("The procession has changed since that revision.", code: "stale_revision")
+  }
+
+  revision = current.revision + 1
+  Saved { question, searched_revision, plan } = replanned.planned.saved
   tx.must_change("""
     update {access.processions_to_edit(planner)}
-    set name = {question.name}, arrangement_id = {question.arrangement_id},
+    set own_revision = {revision},
+      name = {question.name}, arrangement_id = {question.arrangement_id},
       seconds = {question.seconds}, seconds_under = {question.seconds_under},
       seconds_over = {question.seconds_over}, passage = {question.passage}::text[],
-      revision = {revision}, route = nullif({plan.route else []}::text[], array[]::text[]),
+      revision = {searched_revision},
+      route = nullif({plan.route else []}::text[], array[]::text[]),
       is_complete = {plan.is_complete}, pace = {plan.pace},
       nearest_shorter_milliseconds = {plan.nearest.shorter},
       nearest_longer_milliseconds = {plan.nearest.longer},
       nearest_are_exact = {plan.nearest.are_exact}
     where id = {replanned.id}
     """)
-  reply(replanned.id, question, replanned.planned.answer)
+  reply(replanned.id, revision, question, replanned.planned.answer)
 }
 
 fn remove(planner: Planner, edit tx: Tx, id: Id<Processions>) {
@@ -229,33 +258,34 @@ fn list(user: SignedIn<Text>, paging: owned.Wanted<100>) -> Page<Heading> {
   db.page<Heading>(access.visible_processions(user), "id", paging.page())
 }
 
-fn load(user: SignedIn<Text>, edit tx: Tx, id: Id<Processions>) -> Saved {
-  error.found(tx.one<Saved>("select * from {access.visible_processions(user)} where id = {id}"))
+fn load(user: SignedIn<Text>, edit tx: Tx, id: Id<Processions>) -> Stored {
+  error.found(tx.one<Stored>("select * from {access.visible_processions(user)} where id = {id}"))
 }
 
 fn show(user: SignedIn<Text>, request: http.Request, id: Id<Processions>) -> Procession {
   // A plan is judged by its own arrangement, as that was read for this request.
-  claim before reply_now(shown_id, saved, arrangement) {
+  claim before reply_now(shown_id, stored, arrangement) {
     shown_id == id
-      and (any load(_, _, loaded_id) returned loaded { loaded_id == id and loaded == saved })
+      and (any load(_, _, loaded_id) returned loaded { loaded_id == id and loaded == stored })
       and any arrangements.load(_, loaded_id) returned loaded {
-        loaded_id == saved.question.arrangement_id and loaded == arrangement
+        loaded_id == stored.saved.question.arrangement_id and loaded == arrangement
       }
   }
 
-  (saved, arrangement) = db.snapshot(tx => {
+  (stored, arrangement) = db.snapshot(tx => {
     found = load(user, edit tx, id)
-    arrangement = arrangements.load(edit tx, found.question.arrangement_id)
+    arrangement = arrangements.load(edit tx, found.saved.question.arrangement_id)
     (found, arrangement)
   })
 
-  request.compute(() => reply_now(id, saved, arrangement))
+  request.compute(() => reply_now(id, stored, arrangement))
 }
 
-fn reply_now(id: Id<Processions>, saved: Saved, arrangement: Arrangement) -> Procession {
+fn reply_now(id: Id<Processions>, stored: Stored, arrangement: Arrangement) -> Procession {
   spec music = arrangement.score()
-  spec passage = saved.question.passage
-  spec time = saved.question.time()
+  spec passage = stored.saved.question.passage
+  spec time = stored.saved.question.time()
+  spec was_revised = stored.saved.searched_revision != arrangement.revision
 
   // Whatever was saved, a route that's shown keeps the rules of the music as it is now.
   claim if result.route is some(sheet) { planning.keeps_the_rules(music, passage, time, sheet) }
@@ -263,15 +293,15 @@ fn reply_now(id: Id<Processions>, saved: Saved, arrangement: Arrangement) -> Pro
   claim tells(
     result,
     id,
-    saved.question,
-    planning.answer(music, passage, time, saved.plan, saved.revision != arrangement.revision),
+    stored.revision,
+    stored.saved.question,
+    planning.answer(music, passage, time, stored.saved.plan, was_revised),
   )
 
-  question = saved.question
-  is_revised = saved.revision != arrangement.revision
-  answer =
-    planning.answer(arrangement.score(), question.passage, question.time(), saved.plan, is_revised)
-  reply(id, question, answer)
+  Saved { question, searched_revision, plan } = stored.saved
+  is_revised = searched_revision != arrangement.revision
+  answer = planning.answer(arrangement.score(), question.passage, question.time(), plan, is_revised)
+  reply(id, stored.revision, question, answer)
 }
 
 fn print_sheet(user: SignedIn<Text>, request: http.Request, id: Id<Processions>) -> http.Response {

@@ -144,6 +144,8 @@ def plan(name, music, seconds, outcome, passage=(), margin=5, again=None):
              "seconds_under": margin, "seconds_over": margin,
              "passage": [letter(i) for i in passage]}
     method, path = ("PUT", f"/processions/{again['id']}") if again else ("POST", "/processions")
+    if again:
+        asked["revision"] = call("GET", path)["revision"]
     began = time.monotonic()
     answer = call(method, path, asked)
     print(f"{name}: {answer['outcome']} in {time.monotonic() - began:.2f} s", flush=True)
