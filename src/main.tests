@@ -141,8 +141,14 @@ test "an arrangement that makes no sense is refused, and the reply says why" {
   })
 }
 
-fn revise(arranger: TestClient, id: Int, revision: Int, sections: [Section]) -> Reply {
-  body = json.object().text("title", "Revised").int("revision", revision).put("sections", sections)
+fn revise(
+  arranger: TestClient,
+  id: Int,
+  revision: Int,
+  sections: [Section],
+  title: Str = "Revised",
+) -> Reply {
+  body = json.object().text("title", title).int("revision", revision).put("sections", sections)
   arranger.put("/arrangements/{id}", body.finish())
 }
 
@@ -967,6 +973,62 @@ test "no change is lost, whoever saves from whichever copy, alone or at once" (s
       expect now.name == name and statuses.has(200) == was_current
       copies.push(now)
     }
+  })
+}
+
+// ## Older sheets
+
+fn last_line(sheet: Str) -> Text { sheet.lines().last() else panic("a sheet has a name") }
+
+data Listed is json.Json { id: Int, music_changed: Bool }
+
+fn music_changed(client: TestClient) -> List<Bool> {
+  json.decode<List<Listed>>(client.get("/processions").json_at("items"))
+    .map(each => each.music_changed)
+}
+
+test "after a revision the sheet's last line is another, and the list says that the music changed" {
+  with_server(() => {
+    air_id = add_air()
+    _ = admin().post("/processions", question(air_id, 110, "B C"))
+    expect admin().post("/processions", question(air_id, 53)).json_at("route.order") == `["A","B"]`
+    _ = admin().post("/processions", question(add_air(), 53))
+    printed = admin().get("/processions/1/sheet").body
+    expect printed.ends_with("end here\n\nPlan 1, for revision 1 of Air in D\n")
+    expect music_changed(admin()) == [false, false, false]
+
+    var sections = air().sections
+    sections[1].is_ending = false
+    expect revise(admin(), air_id, 1, sections, title: "Air in D").status() == 200
+    expect music_changed(admin()) == [true, true, false]
+    for id in [1, 2] {
+      expect admin().get("/processions/{id}").int_at("revision") == 1
+    }
+
+    expect admin().get("/processions/1/sheet").body == """
+      Bride
+      Order: A B C A Coda
+      38 bars, 1:52
+      If running late: repeat B at bar 9 (adds 0:27)
+
+      Section  Bar  Time  To end early        With the passage
+      A        1    0:00  then Coda (0:08)    then B C Coda (0:59)
+      B        9    0:27  then C Coda (0:32)  then C Coda (0:32)
+      C        17   0:53  then Coda (0:08)    then Coda (0:08)
+      A        29   1:17  then Coda (0:08)    then Coda (0:08)
+      Coda     37   1:44  end here            end here
+
+      Plan 1, for revision 2 of Air in D
+
+      """
+    expect admin().get("/processions/2/sheet").body
+      == "Bride\nThe arrangement has changed, so this procession has to be planned again.\n"
+
+    expect admin().put("/processions/1", from_revision(1, question(air_id, 110, "B C"))).status()
+      == 200
+    expect music_changed(admin()) == [false, true, false]
+    expect last_line(admin().get("/processions/1/sheet").body)
+      == "Plan 2, for revision 2 of Air in D"
   })
 }
 
