@@ -1032,6 +1032,41 @@ test "after a revision the sheet's last line is another, and the list says that 
   })
 }
 
+// The margins are wide, so that the route outlasts most revisions.
+fn loose_question(edit rng: random.Rng) -> Text {
+  question(1 + rng.below(2), 30 + rng.below(120), ["", "B C"][rng.below(2)], "Bride {rng.below(2)}")
+    .replace(`"passage"`, `"seconds_under":100,"seconds_over":100,"passage"`)
+}
+
+// Two arrangements begin alike, and have one title, and the procession moves between them.
+test "two sheets of a procession that differ anywhere differ in their last line" (seed: u32) {
+  with_server(() => {
+    var rng = random.new(seed), printed = List<Text>(), revisions = [1, 1]
+    expect add_air() == 1 and add_air() == 2
+    _ = admin().post("/processions", loose_question(edit rng))
+    for _ in 0..20 {
+      sheet = admin().get("/processions/1/sheet").body
+      if sheet.contains("Order:") {
+        for earlier in printed {
+          expect earlier == sheet or last_line(earlier) != last_line(sheet)
+        }
+
+        printed.push(sheet)
+      }
+
+      if rng.below(3) == 0 {
+        _ = replan(admin(), "/processions/1", loose_question(edit rng))
+      } else {
+        var sections = air().sections
+        model.revise_at_random(edit sections, edit rng)
+        at = rng.below(2)
+        expect revise(admin(), at + 1, revisions[at], sections, title: "Air in D").status() == 200
+        revisions[at] += 1
+      }
+    }
+  })
+}
+
 // ## The whole server, against a list of every route
 
 data Asked is json.Json {
@@ -1222,6 +1257,9 @@ test "every procession stays true as it's planned, planned again and revised" (s
           arrangements[kept.asked.arrangement_id - 1],
         )
       }
+
+      expect music_changed(pat)
+        == processions.sorted_by(kept => kept.id).map(kept => kept.is_revised)
     }
   })
 }
