@@ -17,6 +17,7 @@
 11. The printed sheet and the JSON name the same spare repeat, and what it adds is exact.
 12. A spare repeat has no say in the outcome, the route, its pace or its cues.
 13. A change to a procession is never overwritten from a copy that didn't have it.
+14. Two sheets of one procession's route that differ anywhere also differ in their last line.
 
 ## Other rules
 The owner has settled these ten:
@@ -50,6 +51,11 @@ When nothing fits:
 - If that search runs out of budget, the lengths are the best found, `nearest_are_exact` is false, and the outcome is still `no_route`. A later read gives the same lengths, without searching.
 - Under its message, the sheet has `Nearest shorter: 1:32` and `Nearest longer: 1:46`, each only if there's such a length, and then `There may be nearer lengths.` if they aren't exact.
 - A route that was saved before there were paces has pace 100. A `no_route` from then has no lengths, and `nearest_are_exact` false, until it's planned again.
+
+Telling that a sheet is old:
+- A sheet with a route ends with a blank line, and then a line such as `Plan 1, for revision 2 of Air in D`. That's the procession's revision, and the arrangement's present revision and title. A line break or control in a title that an early build saved is printed as a space.
+- An item of `GET /processions` has `music_changed` true exactly when its arrangement has been revised since it was last planned. Any revision counts, even one of the title alone, or one that came during the search.
+- An item has no `revision`. It has no passage either, so a PUT has to begin from a read of the procession itself.
 
 The rest:
 - The time allowed applies to the planned route, and not to an early ending. A route's length is judged to the nearest millisecond.

@@ -36,7 +36,11 @@ The sheet is:
     A        29   1:17  then Coda (0:08)  then Coda (0:08)
     Coda     37   1:44  end here          end here
 
+    Plan 1, for revision 1 of Air in D
+
 The spare repeat is the last place where the players can take a section once more and carry on from the same sheet. Here it isn't the second A, since A may only be played twice. If there's no such place, there's no such line.
+
+The last line has the procession's revision and the arrangement's. If a printed copy has another last line, print it again.
 
 For 94 seconds the pace is 95, and the sheet gains a line under the bars and time: `Tempos: A 68, B 68, C 86, Coda 60`. For 100 seconds nothing fits, and it has `Nearest shorter: 1:32` and `Nearest longer: 1:46`.
 
@@ -53,7 +57,7 @@ Each request has a bearer token. The roles are `player`, `planner`, `arranger` a
 | `PUT`, `DELETE /arrangements/:id` | arranger, admin | A PUT has those, and the `revision` that it began from |
 | `GET /arrangements`, `/arrangements/:id` | any role | |
 | `POST /processions`, `PUT`, `DELETE /processions/:id` | any but player | `name`, `arrangement_id` and `seconds`, and optionally `passage`, `seconds_under` and `seconds_over` (5 each). A PUT also has the procession's `revision` that it began from, and gets 409 `stale_revision` if there's been another since |
-| `GET /processions`, `/processions/:id`, `/processions/:id/sheet` | any role | |
+| `GET /processions`, `/processions/:id`, `/processions/:id/sheet` | any role | None. Each item of the list has `music_changed`, which is true if its arrangement has been revised since it was last planned |
 
 A section's `tempo` is in beats a minute, and it has 4 `beats_per_bar` unless you say otherwise. It may be played from its `slowest_tempo` to its `fastest_tempo`, and either counts as `tempo` if it's left out. `max_plays` counts the first time through, and is 1 unless you raise it. A list has `items`, and a `next` to pass as `?after=`. `GET /healthz` needs no token.
 
@@ -112,4 +116,5 @@ The proofs hold for every arrangement, passage and time. They're about the answe
 - That no reply to a planner depends on what another has planned, apart from the id of a new procession (see NOTES.md). That's tested on every route, and so is what each role may change. How long a reply takes isn't compared.
 - That a new token ends the last one, and that a name is one line.
 - That a PUT from an older copy of a procession is refused, and no change is lost.
+- That two sheets of a procession which differ have different last lines, and the list's `music_changed`.
 - Retries, and callers who act at once.

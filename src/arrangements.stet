@@ -46,6 +46,16 @@ pub fn Arrangement.score(self) -> Score {
   Score(@sections) catch _ { panic("only a Score's sections are saved") }
 }
 
+// An early build let a title have some line breaks and controls. Each becomes a space.
+pub fn Arrangement.title_on_one_line(self) -> Text {
+  var line = ""
+  for c in @title.chars {
+    line.push_char(if is_break_or_control(c) { ' ' } else { c })
+  }
+
+  line
+}
+
 fn list(_: SignedIn<Text>, paging: owned.Wanted<100>) -> Page<Heading> {
   db.page<Heading>(access.arrangements(), "id", paging.page())
 }

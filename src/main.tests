@@ -322,6 +322,8 @@ test "players can print the sheet" {
       C        9    0:32  then D (0:08)  then D (0:08)
       D        17   1:04  end here       end here
 
+      Plan 1, for revision 1 of Canon
+
       """
 
     unmet = admin().post("/processions", question(canon_id, 5)).int_at("id")
@@ -564,6 +566,8 @@ test "a route that fits at the marked tempos keeps them, and its sheet doesn't l
       A        29   1:17  then Coda (0:08)  then Coda (0:08)
       Coda     37   1:44  end here          end here
 
+      Plan 1, for revision 1 of Air in D
+
       """
   })
 }
@@ -588,6 +592,8 @@ test "a route at another pace is saved with it, and its sheet lists the tempos" 
       B        9    0:28  end here          then C Coda (0:33)
       C        17   0:56  then Coda (0:08)  then Coda (0:08)
       Coda     29   1:22  end here          end here
+
+      Plan 1, for revision 1 of Air in D
 
       """
 
@@ -669,6 +675,8 @@ test "a route has a spare repeat, which its bars and time don't count" {
       C        17   0:53  then Coda (0:08)  then Coda (0:08)
       Coda     29   1:17  end here          end here
 
+      Plan 1, for revision 1 of Air in D
+
       """
   })
 }
@@ -735,6 +743,8 @@ test "there's no spare repeat if no section may follow itself" {
       Section  Bar  Time  To end early   With the passage
       A        1    0:00  then B (0:08)  then B (0:08)
       B        9    0:32  end here       end here
+
+      Plan 1, for revision 1 of Air
 
       """
   })
@@ -1029,6 +1039,56 @@ test "after a revision the sheet's last line is another, and the list says that 
     expect music_changed(admin()) == [false, true, false]
     expect last_line(admin().get("/processions/1/sheet").body)
       == "Plan 2, for revision 2 of Air in D"
+  })
+}
+
+test "a sheet that's printed during a revision and a new plan is named for what it shows" {
+  with_server(() => {
+    canon_id = add_canon(admin())
+    _ = admin().post("/processions", question(canon_id, 72, "C"))
+    replies = simulate(only: [], () => tasks.map_index(3, i => match i {
+      0 => admin().get("/processions/1/sheet")
+      1 => admin().put("/processions/1", from_revision(1, question(canon_id, 72, "C", "Groom")))
+      else => revise(admin(), canon_id, 1, without_cut())
+    }))
+
+    sheet = replies[0].body
+    plan = if sheet.starts_with("Bride") { 1 } else { 2 }
+    music = if sheet.contains("0:00  then D") { "1 of Canon" } else { "2 of Revised" }
+    expect last_line(sheet) == "Plan {plan}, for revision {music}"
+  })
+}
+
+test "a title that was saved with line breaks doesn't split the sheet's last line" {
+  test_db.run(
+    main,
+    database.Migrations.steps[..6],
+    inserts: [
+      "insert into arrangement (title) values (U&'É\\2028a\\2029b\\0085c\\007fd\\009fé')",
+      "insert into section values (1, 0, 'A', 4, 4, 60, 1, array[]::text[], true)",
+      "insert into procession values (1, 1, 'Bride', 1, 16, 0, 0, array[]::text[], 1, array['A'], true)",
+    ],
+    () => {
+      expect last_line(admin().get("/processions/1/sheet").body)
+        == "Plan 1, for revision 1 of É a b c d é"
+    },
+  )
+}
+
+test "each page of a planner's list has their own processions, and whether the music changed" {
+  with_server(() => {
+    pat = add_account("pat", :planner)
+    expect add_air() == 1 and add_air() == 2
+    expect revise(admin(), 1, 1, air().sections).status() == 200
+    for client in [pat, admin()] { _ = client.post("/processions", question(2, 85)) }
+    _ = pat.post("/processions", question(1, 5))
+    expect revise(admin(), 2, 1, air().sections).status() == 200
+
+    first = pat.get("/processions?limit=1")
+    expect first.json_at("items")
+      == `[{"id":1,"name":"Bride","arrangement_id":2,"seconds":85,"music_changed":true}]`
+    expect pat.get("/processions?after={first.text_at("next")}").json_at("items")
+      == `[{"id":3,"name":"Bride","arrangement_id":1,"seconds":5,"music_changed":false}]`
   })
 }
 

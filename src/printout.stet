@@ -3,7 +3,11 @@ import unicode
 import ./cue_sheet { CueSheet, Ending }
 import ./score { marked_pace }
 
-pub fn of(sheet: CueSheet) -> Text {
+// What a sheet was worked out from: the procession's revision, and the arrangement's. Whatever
+// changes a sheet raises one of them, so its last line tells it from any other.
+pub data Edition { plan: Int, revision: Int, title: Text }
+
+pub fn of(sheet: CueSheet, edition: Edition) -> Text {
   var rows: List<List<Text>> = [["Section", "Bar", "Time", "To end early", "With the passage"]]
   for cue in sheet.cues {
     rows.push([
@@ -20,6 +24,8 @@ pub fn of(sheet: CueSheet) -> Text {
     {sheet.bars.with_noun("bar", "bars")}, {clock_time(sheet.milliseconds)}
     {tempo_line(sheet)}{spare_repeat_line(sheet)}
     {unicode.format_table(rows, [])}
+    Plan {edition.plan}, for revision {edition.revision} of {edition.title}
+
     """
 }
 

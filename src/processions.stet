@@ -14,7 +14,7 @@ import ./arrangements { Arrangement, Title }
 import ./cue_sheet { CueSheet }
 import ./planning { Answer }
 import ./positions { Piece }
-import ./printout
+import ./printout { Edition }
 import ./refusals
 import ./rules { Margin, Seconds, TimeAllowed }
 import ./score { Letter, Letters, Score }
@@ -252,10 +252,22 @@ fn remove(planner: Planner, edit tx: Tx, id: Id<Processions>) {
 
 // ## Reading
 
-data Heading is Json, Row { id: Id<Processions>, name: Text, arrangement_id: Int, seconds: Int }
+data Heading is Json, Row {
+  id: Id<Processions>,
+  name: Text,
+  arrangement_id: Int,
+  seconds: Int,
+  music_changed: Bool,
+}
 
 fn list(user: SignedIn<Text>, paging: owned.Wanted<100>) -> Page<Heading> {
-  db.page<Heading>(access.visible_processions(user), "id", paging.page())
+  headings: sql.Rows<Heading> = """
+    select procession.id, name, arrangement_id, seconds,
+      procession.revision <> arrangement.revision as music_changed
+    from {access.visible_processions(user)}
+    join {access.arrangements()} on arrangement.id = arrangement_id
+    """
+  db.page<Heading>(headings, "id", paging.page())
 }
 
 fn load(user: SignedIn<Text>, edit tx: Tx, id: Id<Processions>) -> Stored {
@@ -263,6 +275,16 @@ fn load(user: SignedIn<Text>, edit tx: Tx, id: Id<Processions>) -> Stored {
 }
 
 fn show(user: SignedIn<Text>, request: http.Request, id: Id<Processions>) -> Procession {
+  (procession, _) = look_up(user, request, id)
+  procession
+}
+
+// Returns the procession as it stands, and the arrangement that this was worked out from.
+fn look_up(
+  user: SignedIn<Text>,
+  request: http.Request,
+  id: Id<Processions>,
+) -> (Procession, Arrangement) {
   // A plan is judged by its own arrangement, as that was read for this request.
   claim before reply_now(shown_id, stored, arrangement) {
     shown_id == id
@@ -278,7 +300,8 @@ fn show(user: SignedIn<Text>, request: http.Request, id: Id<Processions>) -> Pro
     (found, arrangement)
   })
 
-  request.compute(() => reply_now(id, stored, arrangement))
+  procession = request.compute(() => reply_now(id, stored, arrangement))
+  (procession, arrangement)
 }
 
 fn reply_now(id: Id<Processions>, stored: Stored, arrangement: Arrangement) -> Procession {
@@ -305,9 +328,13 @@ fn reply_now(id: Id<Processions>, stored: Stored, arrangement: Arrangement) -> P
 }
 
 fn print_sheet(user: SignedIn<Text>, request: http.Request, id: Id<Processions>) -> http.Response {
-  procession = show(user, request, id)
+  (procession, arrangement) = look_up(user, request, id)
   var body = if procession.route is some(sheet) {
-    printout.of(sheet)
+    printout.of(sheet, Edition {
+      plan: procession.revision,
+      revision: arrangement.revision,
+      title: arrangement.title_on_one_line(),
+    })
   } else {
     "{procession.message}\n"
   }

@@ -114,13 +114,16 @@ def nearest_lines(answer):
 
 
 # The printed sheet says all that the JSON does, however long the route is.
-def check_sheet(name, route, sheet):
+def check_sheet(answer, arrangement, sheet):
     def directions(ending):
         if not ending["order"]:
             return "end here"
         return f"then {' '.join(ending['order'])} ({clock(ending['milliseconds'])})"
 
-    lines = sheet.splitlines()
+    name, route, lines = answer["name"], answer["route"], sheet.splitlines()
+    assert lines.pop() == (f"Plan {answer['revision']}, for revision {arrangement['revision']}"
+                           f" of {arrangement['title']}")
+    assert lines.pop() == ""
     if route["pace"] != 100:
         tempos = (f"{each['letter']} {each['tempo']}" for each in route["tempos"])
         assert lines.pop(3) == "Tempos: " + ", ".join(tempos)
@@ -155,7 +158,7 @@ def plan(name, music, seconds, outcome, passage=(), margin=5, again=None):
     sheet = call("GET", f"/processions/{answer['id']}/sheet")
     if outcome == "route":
         check_route(music, asked, answer["route"])
-        check_sheet(name, answer["route"], sheet)
+        check_sheet(answer, arrangement, sheet)
     else:
         lines = [name, answer["message"]] + (nearest_lines(answer) if outcome == "no_route" else [])
         assert sheet == "".join(f"{line}\n" for line in lines)
@@ -267,14 +270,14 @@ def spare_after_revision(name, music, seconds, repeatable, passage=()):
     planned = plan(name, music, seconds, "route", passage, margin=1)
     for section in (music[i] for i in repeatable):
         section.update(max_plays=16, followed_by=section["followed_by"] + [section["letter"]])
-    call("PUT", f"/arrangements/{planned['arrangement_id']}",
-         {"title": name, "revision": 1, "sections": music})
+    arrangement = call("PUT", f"/arrangements/{planned['arrangement_id']}",
+                       {"title": name, "revision": 1, "sections": music})
     began = time.monotonic()
     answer = call("GET", f"/processions/{planned['id']}")
     print(f"{name}: read in {time.monotonic() - began:.2f} s", flush=True)
     assert answer["route"]["order"] == planned["route"]["order"] and len(answer["route"]["order"]) > 900
     check_route(music, answer, answer["route"])
-    check_sheet(name, answer["route"], call("GET", f"/processions/{planned['id']}/sheet"))
+    check_sheet(answer, arrangement, call("GET", f"/processions/{planned['id']}/sheet"))
     return answer["route"].get("spare_repeat")
 
 
