@@ -9,7 +9,7 @@ import server/scenarios { Reply, TestClient, anonymous, as_user, kill, start }
 import server/test_db
 import server/two_worlds
 import ./model
-import ./samples { air, canon, letters, section }
+import ./samples { air, canon, letters, rondo, section }
 import ./score { Section }
 
 with scenarios
@@ -810,6 +810,29 @@ test "a no_route has the nearest lengths, which are saved with it and printed on
         expect admin().get("{path}/sheet").body == "Bride\nNo route fits the time allowed.\n{lines}"
       }
     }
+  })
+}
+
+test "an undecided has the nearest lengths that were found, until the music is revised" {
+  set_time_limit(120s)
+  with_server(() => {
+    planned = plan_through(rondo().sections, 495)
+    expect planned.text_at("outcome") == "undecided"
+    shorter = planned.int_at("nearest_shorter_milliseconds")
+    expect 465_000 <= shorter <= 472_782 and not planned.contains("nearest_longer")
+    expect planned.json_at("nearest_are_exact") == "false"
+    expect admin().get("/processions/1").body == planned.body
+    expect admin().get("/processions/1/sheet").body == """
+      Bride
+      {planned.text_at("message")}
+      Nearest shorter: 7:{(shorter + 500) / 1_000 - 420}
+      There may be nearer lengths.
+
+      """
+
+    expect revise(admin(), 1, 1, rondo().sections).status() == 200
+    outdated = admin().get("/processions/1")
+    expect outdated.text_at("outcome") == "outdated" and not outdated.contains("nearest")
   })
 }
 

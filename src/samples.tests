@@ -60,3 +60,19 @@ pub fn two_endings() -> Score {
     Section { ..section("Y", 3, is_ending: true), beats_per_bar: 3 },
   ])
 }
+
+// The search gives up on this for 495 s, though its longest route at any pace lasts 472,782 ms.
+pub fn rondo() -> Score {
+  Score([
+    ranged(Section { ..section("A", 4, "B C D E F G H I J", 6), tempo: 116 }, 109, 121),
+    ranged(Section { ..section("B", 12, "C D G A", 2), tempo: 120 }, 116, 125),
+    ranged(Section { ..section("C", 16, "C D E I A", 3, is_ending: true), tempo: 120 }, 114, 128),
+    ranged(Section { ..section("D", 12, "D E F H J A", 2, is_ending: true), tempo: 120 }, 113, 124),
+    ranged(Section { ..section("E", 4, "E F A", 2), tempo: 108 }, 105, 111),
+    ranged(Section { ..section("F", 8, "G J A", 3), tempo: 116 }, 113, 122),
+    ranged(Section { ..section("G", 12, "G H I A", 3), tempo: 112 }, 110, 120),
+    ranged(Section { ..section("H", 8, "I A", 1, is_ending: true), tempo: 108 }, 102, 115),
+    ranged(Section { ..section("I", 8, "J A", 2), tempo: 116 }, 114, 122),
+    ranged(Section { ..section("J", 8, "", 3, is_ending: true), tempo: 112 }, 107, 115),
+  ])
+}
