@@ -183,6 +183,31 @@ test "if only the search for the nearest lengths runs out, the answer is still n
   expect inexact > 0
 }
 
+// Five to ten sections of under 30 s, each at a tempo of its own. Any may follow any other or end a
+// route, so there are routes near every time up to ten minutes, and too many to try.
+fn random_medley(edit rng: random.Rng) -> Score {
+  count = 5 + rng.below(6)
+  joins = List.filled_by(count, i => "S{i}").join(" ")
+  medley = Score(List.filled_by(count, i => Section {
+    ..section("S{i}", 4 + rng.below(3), joins, max_plays: 16, is_ending: true),
+    tempo: 55 + rng.below(40),
+  }))
+
+  with_ranges(medley, spread: rng.below(3))
+}
+
+test "a planner whose search gives up is still told of a route close by on each side" (seed: u32) {
+  var rng = random.new(seed)
+  (music, time) = (random_medley(edit rng), within_margins(100 + rng.below(400), 0))
+  made =
+    plan(Piece(music, letters(["", "S3", "S1 S4"][rng.below(3)])), time, Budget { work: 1_000_000 })
+  if made.route is not none { return }
+
+  wanted = time.seconds * 1_000
+  expect made.nearest.shorter is some(shorter) and wanted - 30_000 < shorter < wanted
+  expect made.nearest.longer is some(longer) and wanted < longer < wanted + 30_000
+}
+
 test "the pace and the nearest lengths agree with a list of every route at every pace" (seed: u32) {
   var rng = random.new(seed)
   for _ in 0..4 {
