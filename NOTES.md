@@ -46,11 +46,11 @@ The spare repeat:
 - Its time is rounded once, from the section's beats and its tempo at the route's pace. The sheet's other times round each beat to a nanosecond first, so for a section of over six minutes they can differ from it by a millisecond.
 - It's worked out on each read, so a route that's already saved has one, and a revision can move it or take it away.
 
-When nothing fits:
-- `no_route`, and no other outcome, has the nearest lengths below and above the time allowed, among routes that keep every other rule, at any pace. One that doesn't exist is left out.
-- If that search runs out of budget, the lengths are the best found, `nearest_are_exact` is false, and the outcome is still `no_route`. A later read gives the same lengths, without searching.
+When no route is found:
+- `no_route` and `undecided`, and no other outcomes, have the nearest lengths below and above the time allowed, among routes that keep every other rule, at any pace. One that doesn't exist is left out.
+- If that search runs out of budget, the lengths are the best found, `nearest_are_exact` is false, and a `no_route` is still a `no_route`. An `undecided`'s are only the best found too, and its `nearest_are_exact` is always false. A later read gives the same lengths, without searching.
 - Under its message, the sheet has `Nearest shorter: 1:32` and `Nearest longer: 1:46`, each only if there's such a length, and then `There may be nearer lengths.` if they aren't exact.
-- A route that was saved before there were paces has pace 100. A `no_route` from then has no lengths, and `nearest_are_exact` false, until it's planned again.
+- A route that was saved before there were paces has pace 100. A `no_route` or an `undecided` from before it had nearest lengths has none, and `nearest_are_exact` false, until it's planned again.
 
 Telling that a sheet is old:
 - A sheet with a route ends with a blank line, and then a line such as `Plan 1, for revision 2 of Air in D`. That's the procession's revision, and the arrangement's present revision and title. A line break or control in a title that an early build saved is printed as a space.

@@ -67,7 +67,7 @@ A procession's `outcome` is one of these, and its `message` says the same in wor
 |-|-|
 | `route` | `route` has the `order`, its `bars` and `milliseconds`, its `pace` and `tempos`, and `cues` with the early endings. Its `spare_repeat`, if it has one, gives the `letter` and `first_bar` of the cue to repeat, and the `bars` and `milliseconds` that this adds. The pace is a percentage of the marked tempos, from 80 to 120. The one nearest 100 is preferred, and then the slower. If `is_closest` is true, no route fits at a preferred pace, and at this pace none that fits is closer to `seconds`, or this one is within half a second |
 | `no_route` | No route fits the time allowed, at any pace. `nearest_shorter_milliseconds` and `nearest_longer_milliseconds` are the nearest lengths on each side, where there are any. If `nearest_are_exact` is false, they're only the best found |
-| `undecided` | The search gave up, after a second or two, with no route found and some untried. That's likeliest with narrow margins, and many repeats or cuts among sections of different lengths. Wider margins may help |
+| `undecided` | The search gave up, after a second or two, with no route found and some untried. That's likeliest with narrow margins, and many repeats or cuts among sections of different lengths. Wider margins may help. It has the nearest lengths that were found, as `no_route` does, and `nearest_are_exact` is always false |
 | `outdated` | The arrangement was revised, and the earlier answer can't be relied on. PUT the procession to plan it again |
 
 ## What's proved, and what's tested
@@ -87,7 +87,7 @@ The proofs hold for every arrangement, passage and time. They're about the answe
 **Proved of a saved plan,** each time that it's read:
 - Its route is shown if it still keeps every rule of a route, at its saved pace and for the arrangement as it is now. Otherwise it isn't shown.
 - It says `no_route`, or that `is_closest` is true, only if its search finished and the arrangement still has the same revision.
-- Only a `no_route` has nearest lengths, and they're the ones that were saved.
+- Only a `no_route` or an `undecided` has nearest lengths, and they're the ones that were saved. An `undecided`'s are never called exact.
 
 **Proved of the early endings:**
 - Each uses only approved joins, keeps the repeat limits and stops at a marked ending.
@@ -111,6 +111,7 @@ The proofs hold for every arrangement, passage and time. They're about the answe
 **Only tested:**
 - Saving and loading, and that each change to the music raises its revision. The whole server is compared with a list of every route at every pace, through random plans and revisions of small arrangements. test/largest.py reads back the searches that give up.
 - That the search doesn't panic, and finishes within its budget on arrangements of up to six sections, and on sets of up to 28 variations that may come in almost any order, for a procession of up to five minutes. With ranges, those sets are only tested at the default margins. test/largest.py checks that the largest requests are answered, and prints how long each took.
+- That a search which gives up still finds lengths near the time allowed.
 - That a route which the search finds at the marked tempos is kept even if that search then gives up, and that `tempos` is in the arrangement's order.
 - That the handlers send the reply that was worked out, and its JSON and printed sheet, including that the two name the same spare repeat.
 - That no reply to a planner depends on what another has planned, apart from the id of a new procession (see NOTES.md). That's tested on every route, and so is what each role may change. How long a reply takes isn't compared.

@@ -836,7 +836,7 @@ test "an undecided has the nearest lengths that were found, until the music is r
   })
 }
 
-test "no other outcome has nearest lengths" {
+test "a route or an outdated answer has no nearest lengths" {
   with_server(() => {
     air_id = add_air()
     for _ in 0..2 {
@@ -870,6 +870,27 @@ test "a no_route that was saved before there were nearest lengths has none until
       expect admin()
         .get("/processions/1").body
         .ends_with(`"nearest_longer_milliseconds":16000,"nearest_are_exact":true}`)
+    },
+  )
+}
+
+test "an undecided that was saved with no lengths has none until it's planned again" {
+  test_db.run(
+    main,
+    database.Migrations.steps[..10],
+    inserts: [
+      "insert into arrangement (title) values ('Air')",
+      "insert into section values (1, 0, 'A', 4, 4, 60, 1, array[]::text[], true)",
+      "insert into procession values (1, 1, 'Bride', 1, 5, 5, 5, array[]::text[], 1, null, false)",
+    ],
+    () => {
+      saved = admin().get("/processions/1")
+      expect saved.text_at("outcome") == "undecided"
+      expect saved.body.ends_with(`margins.","nearest_are_exact":false}`)
+      expect admin().get("/processions/1/sheet").body
+        == "Bride\n{saved.text_at("message")}\nThere may be nearer lengths.\n"
+      expect replan(admin(), "/processions/1", question(1, 5)).int_at("nearest_longer_milliseconds")
+        == 16_000
     },
   )
 }

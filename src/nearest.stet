@@ -1,4 +1,4 @@
-// When no route fits, finds the lengths that come nearest to the time allowed.
+// When no route is found to fit, finds the lengths that come nearest to the time allowed.
 import sql { Row }
 import ./paces
 import ./positions { Piece }

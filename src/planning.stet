@@ -19,8 +19,8 @@ pub data Plan {
 pub type Answer =
   | route(sheet: CueSheet, is_closest: Bool)
   | no_route(Nearest)
-  // The budget ran out before a route was found or ruled out.
-  | undecided
+  // The budget ran out before a route was found or ruled out, so the lengths are never exact.
+  | undecided(Nearest)
   // The arrangement has been revised, and what was found before may no longer be true.
   | outdated
 
@@ -30,9 +30,10 @@ const on_time = second / 2
 pub fn plan(piece: Piece, time: TimeAllowed, budget: Budget = Budget {}) -> Plan {
   // Nobody is told that no route fits when one does.
   claim if result.is_complete and result.route is none {
-    (every pace: Pace { none_fits(piece, pace, time) })
-      and nearest.are_true(piece, time, result.nearest)
+    every pace: Pace { none_fits(piece, pace, time) }
   }
+
+  claim if result.route is none { nearest.are_true(piece, time, result.nearest) }
 
   claim if result.route is some(letters) {
     is_choice(piece, time, letters, result.pace, result.is_complete)
@@ -63,8 +64,6 @@ pub fn plan(piece: Piece, time: TimeAllowed, budget: Budget = Budget {}) -> Plan
     route = order.map(index => piece.score.sections[index].letter)
     return Plan { route, is_complete, pace: preferred else pace }
   }
-
-  if not is_complete { return Plan { route: none, is_complete } }
 
   // That makes two budgets in all, at most.
   budget_left.top_up(budget.work / 2, budget)
@@ -123,7 +122,14 @@ pub fn answer(
 ) -> Answer {
   claim (result is :no_route(_)) == (plan.route is none and plan.is_complete and not is_revised)
   claim if result is :no_route(lengths) { lengths == plan.nearest }
-  claim (result is :undecided) == (plan.route is none and not plan.is_complete and not is_revised)
+  claim (result is :undecided(_))
+    == (plan.route is none and not plan.is_complete and not is_revised)
+  claim if result is :undecided(lengths) {
+    lengths.shorter == plan.nearest.shorter
+      and lengths.longer == plan.nearest.longer
+      and not lengths.are_exact
+  }
+
   claim if result is :route(sheet, is_closest) {
     plan.route is some(letters)
       and sheet.order == letters
@@ -144,7 +150,7 @@ pub fn answer(
     } else if plan.is_complete {
       :no_route(plan.nearest)
     } else {
-      :undecided
+      :undecided(Nearest { ..plan.nearest, are_exact: false })
     }
   }
 
@@ -189,7 +195,7 @@ pub spec fn is_true(music: Score, passage: [Letter], time: TimeAllowed, told: An
         and is_choice(piece, time, sheet.order, sheet.pace, is_closest)
       :no_route(lengths) => nearest.are_true(piece, time, lengths)
         and every pace: Pace { none_fits(piece, pace, time) }
-      :undecided => true
+      :undecided(lengths) => nearest.are_true(piece, time, lengths) and not lengths.are_exact
       :outdated => false
     }
   }

@@ -23,7 +23,7 @@ test "no route fits a passage that goes past a repeat limit" {
 
 test "a search that gave up isn't reported as no route" {
   given_up = plan(Piece(canon(), []), about(120), Budget { work: 1 })
-  expect answer(canon(), [], about(120), given_up, is_revised: false) is :undecided
+  expect answer(canon(), [], about(120), given_up, is_revised: false) is :undecided(_)
 }
 
 test "wherever the budget runs out, a worse route isn't called the closest" {
@@ -37,7 +37,7 @@ test "wherever the budget runs out, a worse route isn't called the closest" {
         if sheet.milliseconds < 120_000 { worse_routes += 1 }
         if is_closest { closest_routes += 1 }
       }
-      :undecided => {}
+      :undecided(_) => {}
       :no_route(_) | :outdated => panic("a route fits, and nothing was revised")
     }
   }
@@ -175,12 +175,23 @@ test "if only the search for the nearest lengths runs out, the answer is still n
     made = plan(Piece(air(), letters("B C")), about(100), Budget { work })
     match answer(air(), letters("B C"), about(100), made, is_revised: false) {
       :no_route(lengths) => if not lengths.are_exact { inexact += 1 }
-      :undecided => expect made.nearest == Nearest {}
+      :undecided(lengths) => expect not lengths.are_exact
       :route(_, _) | :outdated => panic("no route fits, and nothing was revised")
     }
   }
 
   expect inexact > 0
+}
+
+test "an undecided's lengths aren't called exact, even if the search for them finished" {
+  given_up = Plan {
+    route: none,
+    is_complete: false,
+    nearest: Nearest { shorter: 24_000, are_exact: true },
+  }
+
+  expect answer(canon(), [], about(30), given_up, is_revised: false)
+    == :undecided(Nearest { shorter: 24_000 })
 }
 
 // Five to ten sections of under 30 s, each at a tempo of its own. Any may follow any other or end a

@@ -29,7 +29,7 @@ pub fn of(sheet: CueSheet, edition: Edition) -> Text {
     """
 }
 
-// The lines that go under the message that no route fits.
+// The lines that go under the message that no route was found.
 pub fn of_nearest(shorter: Int?, longer: Int?, are_exact: Bool) -> Text {
   var lines = ""
   if shorter is some(length) { lines.add("Nearest shorter: {clock_time(length)}\n") }

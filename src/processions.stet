@@ -89,7 +89,7 @@ fn reply(id: Id<Processions>, revision: Int, question: Question, answer: Answer)
   outcome: Outcome = match answer {
     :route(_, _) => :route
     :no_route(_) => :no_route
-    :undecided => :undecided
+    :undecided(_) => :undecided
     :outdated => :outdated
   }
 
@@ -103,13 +103,13 @@ fn reply(id: Id<Processions>, revision: Int, question: Question, answer: Answer)
 
   match answer {
     :route(sheet, is_closest) => Procession { ..bare, is_closest, route: sheet }
-    :no_route(lengths) => Procession {
+    :no_route(lengths) | :undecided(lengths) => Procession {
       ..bare,
       nearest_shorter_milliseconds: lengths.shorter,
       nearest_longer_milliseconds: lengths.longer,
       nearest_are_exact: lengths.are_exact,
     }
-    :undecided | :outdated => bare
+    :outdated => bare
   }
 }
 
@@ -127,16 +127,17 @@ spec fn tells(
     and procession.message == procession.outcome.message
     and (procession.outcome is :route) == (procession.route is not none)
     and (procession.outcome is :no_route) == (answer is :no_route(_))
-    and (procession.outcome is :no_route
+    and (procession.outcome is :undecided) == (answer is :undecided(_))
+    and (procession.outcome is :no_route | :undecided
       or (procession.nearest_shorter_milliseconds is none
         and procession.nearest_longer_milliseconds is none
         and procession.nearest_are_exact is none))
     and match answer {
       :route(sheet, is_closest) => procession.route == sheet and procession.is_closest == is_closest
-      :no_route(lengths) => procession.nearest_shorter_milliseconds == lengths.shorter
+      :no_route(lengths) | :undecided(lengths) => procession.nearest_shorter_milliseconds
+          == lengths.shorter
         and procession.nearest_longer_milliseconds == lengths.longer
         and procession.nearest_are_exact == lengths.are_exact
-      :undecided => procession.outcome is :undecided
       :outdated => procession.outcome is :outdated
     }
 }

@@ -153,16 +153,19 @@ def plan(name, music, seconds, outcome, passage=(), margin=5, again=None):
     answer = call(method, path, asked)
     print(f"{name}: {answer['outcome']} in {time.monotonic() - began:.2f} s", flush=True)
     assert answer["outcome"] == outcome
-    assert any(field.startswith("nearest") for field in answer) == (outcome == "no_route")
+    assert any(field.startswith("nearest") for field in answer) == (outcome != "route")
     assert call("GET", f"/processions/{answer['id']}") == answer
     sheet = call("GET", f"/processions/{answer['id']}/sheet")
     if outcome == "route":
         check_route(music, asked, answer["route"])
         check_sheet(answer, arrangement, sheet)
     else:
-        lines = [name, answer["message"]] + (nearest_lines(answer) if outcome == "no_route" else [])
+        lines = [name, answer["message"]] + nearest_lines(answer)
         assert sheet == "".join(f"{line}\n" for line in lines)
         assert ("No route fits" in sheet) == (outcome == "no_route")
+    if outcome == "undecided":
+        shorter, _, are_exact = nearest(answer)
+        assert 0 < shorter < (seconds - margin) * 1000 and not are_exact
     return answer
 
 
