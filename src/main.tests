@@ -813,6 +813,23 @@ test "a no_route has the nearest lengths, which are saved with it and printed on
   })
 }
 
+test "the sheet doesn't round a nearest length into the time that was allowed" {
+  with_server(() => {
+    air_id = add_air()
+    for (seconds, shorter, longer) in [
+      (97, "1:31", "1:46"),
+      (100, "1:32", "1:46"),
+      (101, "1:32", "1:47"),
+    ] {
+      planned = admin().post("/processions", question(air_id, seconds, "B C"))
+      expect planned.int_at("nearest_shorter_milliseconds") == 91_896
+      expect planned.int_at("nearest_longer_milliseconds") == 106_289
+      expect admin().get("/processions/{planned.int_at("id")}/sheet").body
+        == "Bride\nNo route fits the time allowed.\nNearest shorter: {shorter}\nNearest longer: {longer}\n"
+    }
+  })
+}
+
 test "an undecided has the nearest lengths that were found, until the music is revised" {
   set_time_limit(120s)
   with_server(() => {
