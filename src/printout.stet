@@ -1,6 +1,7 @@
 // A cue sheet as plain text, to put on a music stand.
 import unicode
 import ./cue_sheet { CueSheet, Ending }
+import ./rules { TimeAllowed }
 import ./score { marked_pace }
 
 // What a sheet was worked out from: the procession's revision, and the arrangement's. Whatever
@@ -30,12 +31,44 @@ pub fn of(sheet: CueSheet, edition: Edition) -> Text {
 }
 
 // The lines that go under the message that no route was found.
-pub fn of_nearest(shorter: Int?, longer: Int?, are_exact: Bool) -> Text {
+pub fn of_nearest(shorter: Int?, longer: Int?, are_exact: Bool, time: TimeAllowed) -> Text {
   var lines = ""
-  if shorter is some(length) { lines.add("Nearest shorter: {clock_time(length)}\n") }
-  if longer is some(length) { lines.add("Nearest longer: {clock_time(length)}\n") }
+  if shorter is some(length) {
+    lines.add("Nearest shorter: {clock(nearest_seconds(length, time))}\n")
+  }
+
+  if longer is some(length) {
+    lines.add("Nearest longer: {clock(nearest_seconds(length, time))}\n")
+  }
+
   if not are_exact { lines.add("There may be nearer lengths.\n") }
   lines
+}
+
+// The whole second that's printed for a length outside the time allowed.
+fn nearest_seconds(milliseconds: Int, time: TimeAllowed) -> Int {
+  // It's never a time that was allowed.
+  claim if milliseconds >= 0 and not is_allowed(time, milliseconds) {
+    not is_allowed(time, result * 1_000)
+  }
+
+  // No other second that was refused is nearer to the length, and a half goes up.
+  claim if milliseconds >= 0 and not is_allowed(time, milliseconds) {
+    every other: Int {
+      if other != result and not is_allowed(time, other * 1_000) {
+        (result * 1_000 - milliseconds).abs() < (other * 1_000 - milliseconds).abs()
+          or (other == result - 1 and milliseconds == other * 1_000 + 500)
+      }
+    }
+  }
+
+  to_seconds(milliseconds)
+}
+
+spec fn is_allowed(time: TimeAllowed, milliseconds: Int) -> Bool {
+  (time.seconds - time.seconds_under) * 1_000
+    <= milliseconds
+    <= (time.seconds + time.seconds_over) * 1_000
 }
 
 // With its line break. At the marked tempos there's no such line.
@@ -58,9 +91,9 @@ fn directions(ending: Ending) -> Text {
 }
 
 // Minutes and seconds, to the nearest second.
-fn clock_time(milliseconds: Int) -> Text {
-  seconds = (milliseconds + 500) / 1_000
-  "{seconds / 60}:{(seconds % 60).zero_pad(2)}"
-}
+fn clock_time(milliseconds: Int) -> Text { clock(to_seconds(milliseconds)) }
+
+fn to_seconds(milliseconds: Int) -> Int { (milliseconds + 500) / 1_000 }
+fn clock(seconds: Int) -> Text { "{seconds / 60}:{(seconds % 60).zero_pad(2)}" }
 
 expect clock_time(6_499) == "0:06" and clock_time(59_500) == "1:00"

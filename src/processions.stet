@@ -343,7 +343,10 @@ fn print_sheet(user: SignedIn<Text>, request: http.Request, id: Id<Processions>)
   if procession.nearest_are_exact is some(are_exact) {
     body.add(
       printout.of_nearest(
-        procession.nearest_shorter_milliseconds, procession.nearest_longer_milliseconds, are_exact,
+        procession.nearest_shorter_milliseconds,
+        procession.nearest_longer_milliseconds,
+        are_exact,
+        procession.question.value.time(),
       )
     )
   }
