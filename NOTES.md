@@ -13,7 +13,7 @@
 7. Only arrangers change the music, and no planner sees another's weddings.
 8. We're never asked to play a section at a tempo that the arranger hasn't approved, even in an early ending or after a revision.
 9. We keep the marked tempos whenever a route is found to fit at them.
-10. A nearest length is that of a route we could really play, and if it's called exact, none is nearer.
+10. A nearest length is that of a route we could really play, and if it's called exact, none is nearer. It's never shown as a time that was allowed.
 11. The printed sheet and the JSON name the same spare repeat, and what it adds is exact.
 12. A spare repeat has no say in the outcome, the route, its pace or its cues.
 13. A change to a procession is never overwritten from a copy that didn't have it.
@@ -50,6 +50,7 @@ When no route is found:
 - `no_route` and `undecided`, and no other outcomes, have the nearest lengths below and above the time allowed, among routes that keep every other rule, at any pace. One that doesn't exist is left out.
 - If that search runs out of budget, the lengths are the best found, `nearest_are_exact` is false, and a `no_route` is still a `no_route`. An `undecided`'s are only the best found too, and its `nearest_are_exact` is always false. A later read gives the same lengths, without searching.
 - Under its message, the sheet has `Nearest shorter: 1:32` and `Nearest longer: 1:46`, each only if there's such a length, and then `There may be nearer lengths.` if they aren't exact.
+- The sheet rounds a nearest length to the nearest second, unless that's within the time allowed, its edges included. Then it has the first whole second outside it, on that length's side. The JSON has the milliseconds.
 - A route that was saved before there were paces has pace 100. A `no_route` or an `undecided` from before it had nearest lengths has none, and `nearest_are_exact` false, until it's planned again.
 
 Telling that a sheet is old:

@@ -42,7 +42,7 @@ The spare repeat is the last place where the players can take a section once mor
 
 The last line has the procession's revision and the arrangement's. If a printed copy has another last line, print it again.
 
-For 94 seconds the pace is 95, and the sheet gains a line under the bars and time: `Tempos: A 68, B 68, C 86, Coda 60`. For 100 seconds nothing fits, and it has `Nearest shorter: 1:32` and `Nearest longer: 1:46`.
+For 94 seconds the pace is 95, and the sheet gains a line under the bars and time: `Tempos: A 68, B 68, C 86, Coda 60`. For 100 seconds nothing fits, and it has `Nearest shorter: 1:32` and `Nearest longer: 1:46`. For 97 seconds, 1:32 is itself allowed, so that same length is printed as 1:31.
 
 When you upgrade from a build that has no tempo ranges, or no revisions of processions, stop it first, since it would ignore them. It won't start again on the upgraded database.
 
@@ -99,6 +99,8 @@ The proofs hold for every arrangement, passage and time. They're about the answe
 - It's the last safe place, and it's left out only if no place is safe. A place that suits the route, but not one of those endings, doesn't count as safe.
 - Its letter, first bar and bars are exact. The time that it adds is at the route's pace, to the nearest millisecond.
 - After it's taken, each quickest ending from that cue on is still the quickest. That isn't proved of the endings with the passage.
+
+**Proved of rounding a nearest length for the sheet:** it gives the nearest whole second that's outside the time allowed.
 
 **Proved of what's entered:** the checks on letters, joins and tempo ranges never refuse an arrangement or a passage that makes sense.
 

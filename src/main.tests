@@ -830,6 +830,16 @@ test "the sheet doesn't round a nearest length into the time that was allowed" {
   })
 }
 
+test "each margin moves only its own side's printed length" {
+  with_server(() => {
+    body = question(add_air(), 97, "B C")
+      .replace(`"passage"`, `"seconds_under":0,"seconds_over":9,"passage"`)
+    _ = admin().post("/processions", body)
+    expect admin().get("/processions/1/sheet").body.lines()[2..]
+      == ["Nearest shorter: 1:32", "Nearest longer: 1:47"]
+  })
+}
+
 test "an undecided has the nearest lengths that were found, until the music is revised" {
   set_time_limit(120s)
   with_server(() => {

@@ -62,7 +62,10 @@ fn nearest_seconds(milliseconds: Int, time: TimeAllowed) -> Int {
     }
   }
 
-  to_seconds(milliseconds)
+  (least, most) = (time.seconds - time.seconds_under, time.seconds + time.seconds_over)
+  rounded = to_seconds(milliseconds)
+  if not (least <= rounded <= most) { return rounded }
+  if milliseconds < least * 1_000 { least - 1 } else { most + 1 }
 }
 
 spec fn is_allowed(time: TimeAllowed, milliseconds: Int) -> Bool {

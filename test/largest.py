@@ -108,8 +108,13 @@ def clock(milliseconds):
 
 
 def nearest_lines(answer):
-    lines = [f"Nearest {side}: {clock(answer[field])}" for side in ("shorter", "longer")
-             if (field := f"nearest_{side}_milliseconds") in answer]
+    lines = []
+    if shorter := answer.get("nearest_shorter_milliseconds"):
+        refused = answer["seconds"] - answer["seconds_under"] - 1
+        lines.append(f"Nearest shorter: {clock(min(shorter, refused * 1000))}")
+    if longer := answer.get("nearest_longer_milliseconds"):
+        refused = answer["seconds"] + answer["seconds_over"] + 1
+        lines.append(f"Nearest longer: {clock(max(longer, refused * 1000))}")
     return lines if answer["nearest_are_exact"] else lines + ["There may be nearer lengths."]
 
 
