@@ -1198,6 +1198,41 @@ test "two sheets of a procession that differ anywhere differ in their last line"
   })
 }
 
+// ## Endings that may be slow
+
+// The way to V61 and the short way on from it both go through V60, which may only be played once.
+fn variations() -> List<Section> {
+  List.filled_by(64, i => {
+    joins = match i {
+      59 => "V60"
+      60 => "V61 V62"
+      61 => "V60 V63"
+      62 | 63 => ""
+      else => "V{i + 1} V{i + 2}"
+    }
+
+    Section {
+      ..section("V{i}", if i == 63 { 800 } else { 1 }, joins, is_ending: i >= 62),
+      tempo: 300 + i,
+    }
+  })
+}
+
+test "the sheet says when there may be quicker endings with the passage" {
+  set_time_limit(120s)
+  with_server(() => {
+    _ = admin().post("/arrangements", arrangement_json("Variations", variations()))
+    planned = admin().post("/processions", question(1, 574, "V61"))
+    expect order_at(planned, "route") == List.filled_by(62, i => "V{i}") + ["V63"]
+    expect planned.json_at("route.passage_endings_are_quickest") == "false"
+    expect admin()
+      .get("/processions/1/sheet").body
+      .ends_with(
+        "end here\n\nThere may be quicker endings with the passage.\nPlan 1, for revision 1 of Variations\n"
+      )
+  })
+}
+
 // ## The whole server, against a list of every route
 
 data Asked is json.Json {
