@@ -61,7 +61,7 @@ Telling that a sheet is old:
 The rest:
 - The time allowed applies to the planned route, and not to an early ending. A route's length is judged to the nearest millisecond.
 - An early ending is given for each playing of a section in the route, and counts the plays so far. It begins once that section has been finished.
-- If the search for endings with the passage runs out of budget, they're the best found, and at worst the rest of the route. `passage_endings_are_quickest` is then false.
+- If the search for endings with the passage runs out of budget, they're the best found, and at worst the rest of the route. `passage_endings_are_quickest` is then false. Exactly when it is, the sheet has `There may be quicker endings with the passage.` just above its last line, and under the blank one.
 - Between routes that are equally close, the search tends to follow joins in the order that the arranger listed them, unless that meets many dead ends. The same question always gets the same route.
 - A passage is one unbroken run of sections, and may be left out. One with an unknown letter or an unapproved join gets 400. One that goes past a repeat limit gets `no_route`.
 - A procession has its own `revision`. It begins at 1, also for one that was saved before it had any, and only a successful PUT raises it, by one. A PUT with no `revision` gets 400. One whose `revision` isn't the procession's, by the time that its plan would be saved, gets 409 `stale_revision` and changes nothing. Another planner's gets 404, and a question that makes no sense gets 400, whichever revision they give.

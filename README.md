@@ -40,7 +40,7 @@ The sheet is:
 
 The spare repeat is the last place where the players can take a section once more and carry on from the same sheet. Here it isn't the second A, since A may only be played twice. If there's no such place, there's no such line.
 
-The last line has the procession's revision and the arrangement's. If a printed copy has another last line, print it again.
+The last line has the procession's revision and the arrangement's. If a printed copy has another last line, print it again. If the search for endings with the passage gave up, the line above it says that there may be quicker ones.
 
 For 94 seconds the pace is 95, and the sheet gains a line under the bars and time: `Tempos: A 68, B 68, C 86, Coda 60`. For 100 seconds nothing fits, and it has `Nearest shorter: 1:32` and `Nearest longer: 1:46`. For 97 seconds, 1:32 is itself allowed, so that same length is printed as 1:31.
 
@@ -92,7 +92,7 @@ The proofs hold for every arrangement, passage and time. They're about the answe
 **Proved of the early endings:**
 - Each uses only approved joins, keeps the repeat limits and stops at a marked ending.
 - No way to finish is quicker than the quickest ending.
-- Where that one skips the passage, there's another that plays it. It's the quickest that does, if `passage_endings_are_quickest` is true. The printed sheet doesn't say when that's false.
+- Where that one skips the passage, there's another that plays it. It's the quickest that does, if `passage_endings_are_quickest` is true.
 
 **Proved of the spare repeat:**
 - It's safe to take. The route, and each early ending from that cue on, still use only approved joins, keep the repeat limits and stop at a marked ending. Each of them that had the passage still has it unbroken.
@@ -115,7 +115,7 @@ The proofs hold for every arrangement, passage and time. They're about the answe
 - That the search doesn't panic, and finishes within its budget on arrangements of up to six sections, and on sets of up to 28 variations that may come in almost any order, for a procession of up to five minutes. With ranges, those sets are only tested at the default margins. test/largest.py checks that the largest requests are answered, and prints how long each took.
 - That a search which gives up still finds lengths near the time allowed.
 - That a route which the search finds at the marked tempos is kept even if that search then gives up, and that `tempos` is in the arrangement's order.
-- That the handlers send the reply that was worked out, and its JSON and printed sheet, including that the two name the same spare repeat.
+- That the handlers send the reply that was worked out, and its JSON and printed sheet, including that the two name the same spare repeat, and that the sheet warns when there may be quicker endings with the passage.
 - That no reply to a planner depends on what another has planned, apart from the id of a new procession (see NOTES.md). That's tested on every route, and so is what each role may change. How long a reply takes isn't compared.
 - That a new token ends the last one, and that a name is one line.
 - That a PUT from an older copy of a procession is refused, and no change is lost.

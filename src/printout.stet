@@ -25,7 +25,7 @@ pub fn of(sheet: CueSheet, edition: Edition) -> Text {
     {sheet.bars.with_noun("bar", "bars")}, {clock_time(sheet.milliseconds)}
     {tempo_line(sheet)}{spare_repeat_line(sheet)}
     {unicode.format_table(rows, [])}
-    Plan {edition.plan}, for revision {edition.revision} of {edition.title}
+    {slow_endings_line(sheet)}Plan {edition.plan}, for revision {edition.revision} of {edition.title}
 
     """
 }
@@ -86,6 +86,12 @@ fn spare_repeat_line(sheet: CueSheet) -> Text {
   spare = sheet.spare_repeat else return ""
   added = clock_time(spare.milliseconds)
   "If running late: repeat {spare.letter} at bar {spare.first_bar} (adds {added})\n"
+}
+
+// With its line break, if the search for the endings with the passage gave up.
+fn slow_endings_line(sheet: CueSheet) -> Text {
+  if sheet.passage_endings_are_quickest { return "" }
+  "There may be quicker endings with the passage.\n"
 }
 
 fn directions(ending: Ending) -> Text {

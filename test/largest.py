@@ -128,6 +128,8 @@ def check_sheet(answer, arrangement, sheet):
     name, route, lines = answer["name"], answer["route"], sheet.splitlines()
     assert lines.pop() == (f"Plan {answer['revision']}, for revision {arrangement['revision']}"
                            f" of {arrangement['title']}")
+    if not route["passage_endings_are_quickest"]:
+        assert lines.pop() == "There may be quicker endings with the passage."
     assert lines.pop() == ""
     if route["pace"] != 100:
         tempos = (f"{each['letter']} {each['tempo']}" for each in route["tempos"])
