@@ -1,7 +1,7 @@
 #!/usr/bin/env python3
 # Runs the built server on the largest and hardest requests that its limits allow, and checks each
 # answer against the arrangement in exact fractions.
-import json, math, os, re, subprocess, time, urllib.request
+import json, math, os, re, subprocess, time, urllib.error, urllib.request
 from collections import Counter
 from concurrent.futures import ThreadPoolExecutor
 from fractions import Fraction
@@ -305,6 +305,44 @@ def try_spare_repeats():
     assert spare_after_revision("needed by an ending", rings, 559, range(31)) is None
 
 
+# Each row is a letter, its bars, its slowest, marked and fastest tempos, its plays and its joins.
+def add_arrangement(title, endings, rows, beats={}):
+    music = [{"letter": name, "bars": bars, "beats_per_bar": beats.get(name, 4), "tempo": tempo,
+              "slowest_tempo": slowest, "fastest_tempo": fastest, "max_plays": plays,
+              "followed_by": joins.split(), "is_ending": name in endings.split()}
+             for name, bars, slowest, tempo, fastest, plays, joins in rows]
+    return call("POST", "/arrangements", {"title": title, "sections": music})["id"]
+
+
+# A PUT whose search takes seconds is overtaken by another from the same revision.
+def try_overtaking():
+    air = add_arrangement("Air in D", "B Coda", [
+        ("A", 8, 66, 72, 76, 2, "B A Coda"), ("B", 8, 66, 72, 76, 2, "C B"),
+        ("C", 12, 84, 90, 96, 1, "Coda A"), ("Coda", 2, 60, 60, 60, 1, "")], beats={"C": 3})
+    rondo = add_arrangement("Rondo", "C D H J", [
+        ("A", 4, 109, 116, 121, 6, "B C D E F G H I J"), ("B", 12, 116, 120, 125, 2, "C D G A"),
+        ("C", 16, 114, 120, 128, 3, "C D E I A"), ("D", 12, 113, 120, 124, 2, "D E F H J A"),
+        ("E", 4, 105, 108, 111, 2, "E F A"), ("F", 8, 113, 116, 122, 3, "G J A"),
+        ("G", 12, 110, 112, 120, 3, "G H I A"), ("H", 8, 102, 108, 115, 1, "I A"),
+        ("I", 8, 114, 116, 122, 2, "J A"), ("J", 8, 107, 112, 115, 3, "")])
+    planned = call("POST", "/processions", {"name": "Bride", "arrangement_id": air, "seconds": 85})
+    path = f"/processions/{planned['id']}"
+
+    def put(arrangement_id, seconds):
+        asked = {"name": "Bride", "arrangement_id": arrangement_id, "seconds": seconds, "revision": 1}
+        try:
+            return 200, call("PUT", path, asked)
+        except urllib.error.HTTPError as refusal:
+            return refusal.code, json.load(refusal)
+
+    with ThreadPoolExecutor(1) as pool:
+        slow = pool.submit(put, rondo, 495)
+        time.sleep(0.3)
+        replies = dict([put(air, 60), slow.result()])
+    assert sorted(replies) == [200, 409] and replies[409]["code"] == "stale_revision"
+    assert call("GET", path) == replies[200] and replies[200]["revision"] == 2
+
+
 server = subprocess.Popen([os.environ["PROGRAM"]], env={**os.environ, "ADMIN_TOKEN": TOKEN})
 try:
     wait_until_up()
@@ -312,6 +350,7 @@ try:
     try_giving_up()
     try_every_pace()
     try_spare_repeats()
+    try_overtaking()
 finally:
     server.terminate()
     server.wait()
