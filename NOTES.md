@@ -1,7 +1,7 @@
 # Notes
 
 ## Open questions about the spec
-- **Should a spare repeat be offered where the route could take it, but one of the sheet's early endings then couldn't?** It isn't, since the players carry on from the same sheet, and rules 2 and 3 still bind them. So the spare repeat may be earlier than the route alone would allow, or there may be none.
+- **Should deleting a procession take a `revision` too?** It doesn't, and nor does deleting an arrangement. So someone with an older copy can delete a procession that a colleague has just changed. Rule 13 is read as being about a PUT.
 
 ## Rules that must always hold
 1. We're never asked to make a join that the arranger hasn't approved, or to stop anywhere but at a marked ending. That goes for early endings too.
@@ -20,7 +20,7 @@
 14. Two sheets of one procession's route that differ anywhere also differ in their last line.
 
 ## Other rules
-The owner has settled these ten:
+The owner has settled these eleven:
 - Where the quickest ending would skip the couple's passage, players get both: that ending, and the quickest that still plays it.
 - The time allowed is the expected duration, and 5 seconds either way unless the planner gives other margins.
 - Rule 5 has one exception: if no route is found, and the search at any pace ran out of budget, the outcome is `undecided`. It's never `no_route`.
@@ -31,6 +31,7 @@ The owner has settled these ten:
 - The sheet's first line is the procession's name as the planner wrote it, with no label.
 - Planners have no quota.
 - A saved route keeps its pace after a revision, even if it would now fit at the marked tempos, since that's what was rehearsed. Rule 9 is about planning, so it takes a PUT.
+- Early endings count against a spare repeat. It isn't offered where the route could take it but one of the sheet's early endings then couldn't, so it may be earlier than the route alone would allow, or there may be none.
 
 Tempos:
 - A section's `slowest_tempo` and `fastest_tempo` are whole numbers from 10 to 400. One that's left out, or null, counts as `tempo`, and stays left out when it's read back. A range that doesn't hold `tempo` gets 400.
