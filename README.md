@@ -112,7 +112,7 @@ The proofs hold for every arrangement, passage and time. They're about the answe
 
 **Only tested:**
 - Saving and loading, and that each change to the music raises its revision. The whole server is compared with a list of every route at every pace, through random plans and revisions of small arrangements. test/largest.py reads back the searches that give up.
-- That the search doesn't panic, and finishes within its budget on arrangements of up to six sections, and on sets of up to 28 variations that may come in almost any order, for a procession of up to five minutes. With ranges, those sets are only tested at the default margins. test/largest.py checks that the largest requests are answered, and prints how long each took.
+- That the search doesn't panic, and finishes within its budget on arrangements of up to six sections with at most five repeats in all, and on sets of up to 28 variations that may come in almost any order, for a procession of up to five minutes. With ranges, those sets are only tested at the default margins. test/largest.py checks that the largest requests are answered, and prints how long each took.
 - That a search which gives up still finds lengths near the time allowed.
 - That a route which the search finds at the marked tempos is kept even if that search then gives up, and that `tempos` is in the arrangement's order.
 - That the handlers send the reply that was worked out, and its JSON and printed sheet, including that the two name the same spare repeat, and that the sheet warns when there may be quicker endings with the passage.
