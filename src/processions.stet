@@ -295,6 +295,12 @@ fn look_up(
       }
   }
 
+  claim if succeeds {
+    any reply_now(_, _, arrangement) returned shown {
+      result.0 == shown and result.1 == arrangement
+    }
+  }
+
   (stored, arrangement) = db.snapshot(tx => {
     found = load(user, edit tx, id)
     arrangement = arrangements.load(edit tx, found.saved.question.arrangement_id)
