@@ -1,8 +1,5 @@
 # Notes
 
-## Open questions about the spec
-- **Should deleting a procession take a `revision` too?** It doesn't, and nor does deleting an arrangement. So someone with an older copy can delete a procession that a colleague has just changed. Rule 13 is read as being about a PUT.
-
 ## Rules that must always hold
 1. We're never asked to make a join that the arranger hasn't approved, or to stop anywhere but at a marked ending. That goes for early endings too.
 2. The couple hear their passage, whole and in order.
@@ -16,7 +13,7 @@
 10. A nearest length is that of a route we could really play, and if it's called exact, none is nearer. It's never shown as a time that was allowed.
 11. The printed sheet and the JSON name the same spare repeat, and what it adds is exact.
 12. A spare repeat has no say in the outcome, the route, its pace or its cues.
-13. A change to a procession is never overwritten from a copy that didn't have it.
+13. A PUT never overwrites a change to a procession from a copy that didn't have it. A DELETE takes no `revision`, whether of a procession or of an arrangement.
 14. Two sheets of one procession's route that differ anywhere also differ in their last line.
 
 ## Other rules
