@@ -1,6 +1,5 @@
 // These tests run the real server beside an empty database, on a simulated network and clock.
 import json
-import keys { FakeKeys }
 import random
 import tasks
 import server/access_test { Customer }
@@ -9,31 +8,16 @@ import server/scenarios { Reply, TestClient, anonymous, as_user, kill, start }
 import server/test_db
 import server/two_worlds
 import ./model
-import ./samples { air, canon, letters, rondo, section }
+import ./samples { air, air_with_slowest_a, canon, canon_without_cut, letters, rondo, section }
+import ./scenes/api {
+  add_account, add_air, add_canon, admin, arrangement_json, from_revision, last_line, music_changed,
+  order_at, plan_through, question, replan, revise, spare_json, with_token,
+}
 import ./score { Section }
 
-with scenarios
-
-const admin_token: Str = "the admin's token for tests"
-
-// The test database accepts any client, so its password is empty.
-with Keys, KeyChecks =
-  FakeKeys.with_keys([("DATABASE_URL", "".bytes), ("ADMIN_TOKEN", admin_token.bytes)])
-
-fn with_server(scene: fn()) { test_db.run(main, database.Migrations.steps, scene) }
+with main
 
 // ## Accounts
-
-fn with_token(name: Str, token: Str) -> TestClient {
-  as_user(name).with_header("authorization", "Bearer {token}")
-}
-
-fn admin() -> TestClient { with_token("admin", admin_token) }
-
-fn add_account(name: Str, role: Role) -> TestClient {
-  body = json.object().text("name", name).text("role", role.name).finish()
-  with_token(name, admin().post("/accounts", body).text_at("token"))
-}
 
 test "only an admin adds accounts" {
   with_server(() => {
@@ -92,14 +76,6 @@ test "a second token that the first admin once had no longer works, and other to
 
 // ## Arrangements
 
-fn arrangement_json(title: Str, sections: [Section]) -> Text {
-  json.object().text("title", title).put("sections", sections).finish()
-}
-
-fn add_canon(arranger: TestClient, title: Str = "Canon") -> Int {
-  arranger.post("/arrangements", arrangement_json(title, canon().sections)).int_at("id")
-}
-
 test "an arrangement is read back as it was entered, with its defaults filled in" {
   with_server(() => {
     (ann, viola) = (add_account("ann", :arranger), add_account("viola", :player))
@@ -139,17 +115,6 @@ test "an arrangement that makes no sense is refused, and the reply says why" {
 
     expect ann.get("/arrangements").int_at("items.size") == 0
   })
-}
-
-fn revise(
-  arranger: TestClient,
-  id: Int,
-  revision: Int,
-  sections: [Section],
-  title: Str = "Revised",
-) -> Reply {
-  body = json.object().text("title", title).int("revision", revision).put("sections", sections)
-  arranger.put("/arrangements/{id}", body.finish())
 }
 
 fn with_range(range: Str) -> Text {
@@ -229,23 +194,6 @@ test "only arrangers and admins change the music" {
 }
 
 // ## Processions
-
-fn question(arrangement_id: Int, seconds: Int, passage: Str = "", name: Str = "Bride") -> Text {
-  json.object()
-    .text("name", name)
-    .int("arrangement_id", arrangement_id)
-    .int("seconds", seconds)
-    .put("passage", letters(passage))
-    .finish()
-}
-
-// The body of a PUT that began from that revision.
-fn from_revision(revision: Int, body: Str) -> Text { "\{\"revision\":{revision},{body[1..]}" }
-
-// A PUT from the procession as it is now.
-fn replan(client: TestClient, path: Str, body: Str) -> Reply {
-  client.put(path, from_revision(client.get(path).int_at("revision"), body))
-}
 
 test "a planner gets a route, and players read the same one after a restart" {
   with_server(() => {
@@ -440,13 +388,6 @@ test "an arrangement can't be deleted while a procession uses it" {
   })
 }
 
-// The canon, where A can no longer be cut to D.
-fn without_cut() -> List<Section> {
-  var sections = canon().sections
-  sections[0].followed_by = letters("B A")
-  sections
-}
-
 test "a withdrawn join is never shown, in a route or in an early ending" {
   with_server(() => {
     (pat, canon_id) = (add_account("pat", :planner), add_canon(admin()))
@@ -456,7 +397,7 @@ test "a withdrawn join is never shown, in a route or in an early ending" {
     expect pat.get(short).json_at("route.order") == `["A","D"]`
     expect pat.get(long).json_at("route.cues.0.quickest_ending.order") == `["D"]`
 
-    expect revise(admin(), canon_id, 1, without_cut()).status() == 200
+    expect revise(admin(), canon_id, 1, canon_without_cut()).status() == 200
     expect pat.get(short).text_at("outcome") == "outdated" and not pat.get(short).contains("order")
     expect pat.get(long).json_at("route.order") == `["A","B","C","D"]`
     expect pat.get(long).json_at("route.cues.0.quickest_ending.order") == `["B"]`
@@ -476,7 +417,7 @@ test "a join that's withdrawn while a route is being planned isn't shown afterwa
       if i == 0 {
         pat.post("/processions", question(canon_id, 24))
       } else {
-        revise(admin(), canon_id, 1, without_cut())
+        revise(admin(), canon_id, 1, canon_without_cut())
       }
     }))
 
@@ -495,7 +436,7 @@ test "a player who reads during a revision and a new plan sees each of them whol
     replies = simulate(only: [], () => tasks.map_index(3, i => match i {
       0 => viola.get(path)
       1 => pat.put(path, from_revision(1, question(canon_id, 72, "C")))
-      else => revise(admin(), canon_id, 1, without_cut())
+      else => revise(admin(), canon_id, 1, canon_without_cut())
     }))
 
     expect replies.all(reply => reply.status() == 200)
@@ -542,10 +483,6 @@ test "a retry doesn't plan twice, even if a reply is lost" {
 }
 
 // ## Paces
-
-fn add_air() -> Int {
-  admin().post("/arrangements", arrangement_json("Air in D", air().sections)).int_at("id")
-}
 
 test "a route that fits at the marked tempos keeps them, and its sheet doesn't list them" {
   with_server(() => {
@@ -605,12 +542,6 @@ test "a route at another pace is saved with it, and its sheet lists the tempos" 
   })
 }
 
-fn air_with_slowest_a(tempo: score.Tempo) -> List<Section> {
-  var sections = air().sections
-  sections[0].slowest_tempo = tempo
-  sections
-}
-
 test "after a revision a route keeps its pace, and its tempos are worked out afresh" {
   with_server(() => {
     air_id = add_air()
@@ -646,15 +577,6 @@ test "a route that was saved before there were paces has pace 100" {
 }
 
 // ## The spare repeat
-
-fn spare_json(letter: Str, first_bar: Int, bars: Int, milliseconds: Int) -> Text {
-  json.object()
-    .text("letter", letter)
-    .int("first_bar", first_bar)
-    .int("bars", bars)
-    .int("milliseconds", milliseconds)
-    .finish()
-}
 
 test "a route has a spare repeat, which its bars and time don't count" {
   with_server(() => {
@@ -713,11 +635,6 @@ test "a revision can move the spare repeat, or take it away" {
     expect not without.contains("spare_repeat")
     expect not admin().get("/processions/1/sheet").contains("If running late")
   })
-}
-
-fn plan_through(sections: [Section], seconds: Int) -> Reply {
-  id = admin().post("/arrangements", arrangement_json("Air", sections)).int_at("id")
-  admin().post("/processions", question(id, seconds))
 }
 
 test "the spare repeat can be the route's final section" {
@@ -1059,15 +976,6 @@ test "no change is lost, whoever saves from whichever copy, alone or at once" (s
 
 // ## Older sheets
 
-fn last_line(sheet: Str) -> Text { sheet.lines().last() else panic("a sheet has a name") }
-
-data Listed is json.Json { id: Int, music_changed: Bool }
-
-fn music_changed(client: TestClient) -> List<Bool> {
-  json.decode<List<Listed>>(client.get("/processions").json_at("items"))
-    .map(each => each.music_changed)
-}
-
 test "after a revision the sheet's last line is another, and the list says that the music changed" {
   with_server(() => {
     air_id = add_air()
@@ -1120,7 +1028,7 @@ test "a sheet that's printed during a revision and a new plan is named for what 
     replies = simulate(only: [], () => tasks.map_index(3, i => match i {
       0 => admin().get("/processions/1/sheet")
       1 => admin().put("/processions/1", from_revision(1, question(canon_id, 72, "C", "Groom")))
-      else => revise(admin(), canon_id, 1, without_cut())
+      else => revise(admin(), canon_id, 1, canon_without_cut())
     }))
 
     sheet = replies[0].body
@@ -1293,10 +1201,6 @@ fn expect_nearest(reply: Reply, kept: Kept) {
   }
 }
 
-fn order_at(reply: Reply, path: Str) -> List<Text> {
-  json.decode<List<Text>>(reply.json_at("{path}.order"))
-}
-
 fn expect_answer(reply: Reply, kept: Kept, marked: [Section]) {
   expect json.decode<Asked>(reply.body) == kept.asked and reply.int_at("revision") == kept.revision
   expect_nearest(reply, kept)
@@ -1434,7 +1338,7 @@ test "every procession stays true as it's planned, planned again and revised" (s
 
 fn set_up_planner(name: Str) -> Customer {
   planner = add_account(name, :planner)
-  var revised = without_cut()
+  var revised = canon_without_cut()
   revised[0] = Section { ..revised[0], slowest_tempo: 56, fastest_tempo: 66 }
   _ = revise(admin(), add_canon(admin()), 1, revised)
   body = question(add_canon(admin()), 70, "B C", name)

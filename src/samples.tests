@@ -31,6 +31,13 @@ pub fn canon() -> Score {
   }
 }
 
+// The canon, where A can no longer be cut to D.
+pub fn canon_without_cut() -> List<Section> {
+  var sections = canon().sections
+  sections[0].followed_by = letters("B A")
+  sections
+}
+
 pub fn piece(music: Score, passage: [Size] = []) -> Piece {
   Piece(music, passage.map(index => music.sections[index].letter))
 }
@@ -50,6 +57,12 @@ pub fn air() -> Score {
     ranged(c, 84, 96),
     section("Coda", 2, is_ending: true),
   ])
+}
+
+pub fn air_with_slowest_a(tempo: score.Tempo) -> List<Section> {
+  var sections = air().sections
+  sections[0].slowest_tempo = tempo
+  sections
 }
 
 // X is the quicker ending at the marked tempos, and Y is once X has slowed down.

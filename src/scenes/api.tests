@@ -1,0 +1,94 @@
+// How the scenes call the server, and read its replies. A helper that only one file needs is at the
+// top of that file.
+import json
+import server/scenarios { Reply, TestClient, as_user }
+import ../access { Role }
+import ../main { admin_token }
+import ../samples { air, canon, letters }
+import ../score { Section }
+
+// ## Accounts
+
+pub fn with_token(name: Str, token: Str) -> TestClient {
+  as_user(name).with_header("authorization", "Bearer {token}")
+}
+
+pub fn admin() -> TestClient { with_token("admin", admin_token) }
+
+pub fn add_account(name: Str, role: Role) -> TestClient {
+  body = json.object().text("name", name).text("role", role.name).finish()
+  with_token(name, admin().post("/accounts", body).text_at("token"))
+}
+
+// ## Arrangements
+
+pub fn arrangement_json(title: Str, sections: [Section]) -> Text {
+  json.object().text("title", title).put("sections", sections).finish()
+}
+
+pub fn add_canon(arranger: TestClient, title: Str = "Canon") -> Int {
+  arranger.post("/arrangements", arrangement_json(title, canon().sections)).int_at("id")
+}
+
+pub fn add_air() -> Int {
+  admin().post("/arrangements", arrangement_json("Air in D", air().sections)).int_at("id")
+}
+
+pub fn revise(
+  arranger: TestClient,
+  id: Int,
+  revision: Int,
+  sections: [Section],
+  title: Str = "Revised",
+) -> Reply {
+  body = json.object().text("title", title).int("revision", revision).put("sections", sections)
+  arranger.put("/arrangements/{id}", body.finish())
+}
+
+// ## Processions
+
+pub fn question(arrangement_id: Int, seconds: Int, passage: Str = "", name: Str = "Bride") -> Text {
+  json.object()
+    .text("name", name)
+    .int("arrangement_id", arrangement_id)
+    .int("seconds", seconds)
+    .put("passage", letters(passage))
+    .finish()
+}
+
+// The body of a PUT that began from that revision.
+pub fn from_revision(revision: Int, body: Str) -> Text { "\{\"revision\":{revision},{body[1..]}" }
+
+// A PUT from the procession as it is now.
+pub fn replan(client: TestClient, path: Str, body: Str) -> Reply {
+  client.put(path, from_revision(client.get(path).int_at("revision"), body))
+}
+
+pub fn plan_through(sections: [Section], seconds: Int) -> Reply {
+  id = admin().post("/arrangements", arrangement_json("Air", sections)).int_at("id")
+  admin().post("/processions", question(id, seconds))
+}
+
+// ## Replies
+
+pub fn order_at(reply: Reply, path: Str) -> List<Text> {
+  json.decode<List<Text>>(reply.json_at("{path}.order"))
+}
+
+pub fn spare_json(letter: Str, first_bar: Int, bars: Int, milliseconds: Int) -> Text {
+  json.object()
+    .text("letter", letter)
+    .int("first_bar", first_bar)
+    .int("bars", bars)
+    .int("milliseconds", milliseconds)
+    .finish()
+}
+
+pub fn last_line(sheet: Str) -> Text { sheet.lines().last() else panic("a sheet has a name") }
+
+data Listed is json.Json { id: Int, music_changed: Bool }
+
+pub fn music_changed(client: TestClient) -> List<Bool> {
+  json.decode<List<Listed>>(client.get("/processions").json_at("items"))
+    .map(each => each.music_changed)
+}
