@@ -10,8 +10,8 @@ import server/two_worlds
 import ./model
 import ./samples { air, air_with_slowest_a, canon, canon_without_cut, letters, rondo, section }
 import ./scenes/api {
-  add_account, add_air, add_canon, admin, arrangement_json, from_revision, last_line, music_changed,
-  order_at, plan_through, question, replan, revise, spare_json, with_token,
+  Question, add_account, add_air, add_canon, admin, arrangement_json, last_line, music_changed,
+  order_at, path_of, plan, plan_through, question, replan, revise, spare_json, with_token,
 }
 import ./score { Section }
 
@@ -198,7 +198,7 @@ test "only arrangers and admins change the music" {
 test "a planner gets a route, and players read the same one after a restart" {
   with_server(() => {
     (pat, viola) = (add_account("pat", :planner), add_account("viola", :player))
-    planned = pat.post("/processions", question(add_canon(admin()), 70, "B C"))
+    planned = plan(pat, question(add_canon(admin()), 70, "B C"))
     expect planned.status() == 201 and planned.text_at("outcome") == "route"
     expect planned.json_at("route.order") == `["A","B","C","D"]`
     expect planned.int_at("route.bars") == 18 and planned.int_at("route.milliseconds") == 72_000
@@ -208,17 +208,22 @@ test "a planner gets a route, and players read the same one after a restart" {
 
     kill()
     start([])
-    expect viola.get("/processions/{planned.int_at("id")}").body == planned.body
+    expect viola.get(path_of(planned)).body == planned.body
     expect viola.get("/processions").text_at("items.0.name") == "Bride"
   })
 }
 
 // Each field differs between these two, and the margins differ from each other. NULL is a letter
 // that an array in SQL could mistake for no value.
-const two_questions: List<Text> = [
-  `"name":"Bride","arrangement_id":1,"seconds":70,"seconds_under":1,"seconds_over":2,"passage":["B","C"]`,
-  `"name":"Groom","arrangement_id":2,"seconds":23,"seconds_under":3,"seconds_over":0,"passage":["NULL"]`,
+const two_questions: List<Question> = [
+  question(1, 70, "B C", "Bride").with_margins(under: 1, over: 2),
+  question(2, 23, "NULL", "Groom").with_margins(under: 3, over: 0),
 ]
+
+// The reply has the question's fields side by side, as they were sent.
+fn echoes(reply: Reply, asked: Question) -> Bool {
+  reply.contains(json.encode(asked).trim_prefix("\{").trim_suffix("}"))
+}
 
 test "a procession is read back as it was asked, when it's added and when it's changed" {
   with_server(() => {
@@ -229,35 +234,48 @@ test "a procession is read back as it was asked, when it's added and when it's c
 
     orders = [`["A","B","C","D"]`, `["A","NULL"]`]
     for first in 0..2 {
-      added = pat.post("/processions", "\{{two_questions[first]}}")
-      path = "/processions/{added.int_at("id")}"
-      expect added.contains(two_questions[first])
+      added = plan(pat, two_questions[first])
+      path = path_of(added)
+      expect echoes(added, two_questions[first])
       expect added.json_at("route.order") == orders[first] and added.json_at("is_closest") == "true"
       expect pat.get(path).body == added.body
 
-      changed = replan(pat, path, "\{{two_questions[1 - first]}}")
-      expect changed.contains(two_questions[1 - first])
+      changed = replan(pat, path, two_questions[1 - first])
+      expect echoes(changed, two_questions[1 - first])
       expect changed.json_at("route.order") == orders[1 - first]
       expect pat.get(path).body == changed.body
     }
   })
 }
 
+test "margins and a passage that are left out take their defaults, in a POST and in a PUT" {
+  with_server(() => {
+    usual = question(add_air(), 85).with_margins(under: 5, over: 5)
+    added = admin().post("/processions", `{"name":"Bride","arrangement_id":1,"seconds":85}`)
+    expect echoes(added, usual)
+
+    unusual = question(1, 85, "B C").with_margins(under: 1, over: 2)
+    expect echoes(replan(admin(), path_of(added), unusual), unusual)
+    bare = `{"revision":2,"name":"Bride","arrangement_id":1,"seconds":85}`
+    expect echoes(admin().put(path_of(added), bare), usual)
+  })
+}
+
 test "changing or deleting a procession leaves the others alone" {
   with_server(() => {
     (pat, canon_id) = (add_account("pat", :planner), add_canon(admin()))
-    kept = pat.post("/processions", question(canon_id, 70, "B C"))
-    other = "/processions/{pat.post("/processions", question(canon_id, 40)).int_at("id")}"
+    kept = plan(pat, question(canon_id, 70, "B C"))
+    other = path_of(plan(pat, question(canon_id, 40)))
     expect replan(pat, other, question(canon_id, 24, name: "Groom")).status() == 200
     expect pat.delete(other).status() == 204
-    expect pat.get("/processions/{kept.int_at("id")}").body == kept.body
+    expect pat.get(path_of(kept)).body == kept.body
   })
 }
 
 test "players can print the sheet" {
   with_server(() => {
     (viola, canon_id) = (add_account("viola", :player), add_canon(admin()))
-    id = admin().post("/processions", question(canon_id, 70, "B C")).int_at("id")
+    id = plan(admin(), question(canon_id, 70, "B C")).int_at("id")
     expect viola.get("/processions/{id}/sheet").body == """
       Bride
       Order: A B C D
@@ -274,11 +292,10 @@ test "players can print the sheet" {
 
       """
 
-    unmet = admin().post("/processions", question(canon_id, 5)).int_at("id")
+    unmet = plan(admin(), question(canon_id, 5)).int_at("id")
     expect viola.get("/processions/{unmet}/sheet").body
       == "Bride\nNo route fits the time allowed.\nNearest longer: 0:24\n"
-    expect admin().post("/processions", question(canon_id, 70, name: "Bride\nOrder: A")).status()
-      == 400
+    expect plan(admin(), question(canon_id, 70, name: "Bride\nOrder: A")).status() == 400
     expect add_account("pat", :planner).get("/processions/{id}/sheet").status() == 404
   })
 }
@@ -287,7 +304,7 @@ test "a name can't add a line of directions to the sheet" {
   with_server(() => {
     (pat, id) = (add_account("pat", :planner), add_canon(admin()))
     for name in ["Bride\u{2028}Order: A D", "Bride\u{85}Order: A D"] {
-      expect pat.post("/processions", question(id, 70, name: name)).status() == 400
+      expect plan(pat, question(id, 70, name: name)).status() == 400
     }
   })
 }
@@ -314,20 +331,19 @@ test "a name that was saved with line breaks is still read, with spaces in their
 test "if no route fits the time allowed, the answer says so" {
   with_server(() => {
     (pat, id) = (add_account("pat", :planner), add_canon(admin()))
-    refused = pat.post("/processions", question(id, 40, "C"))
+    refused = plan(pat, question(id, 40, "C"))
     expect refused.text_at("outcome") == "no_route" and not refused.contains("order")
     expect refused.text_at("message") == "No route fits the time allowed."
-    expect pat.get("/processions/{refused.int_at("id")}").body == refused.body
+    expect pat.get(path_of(refused)).body == refused.body
 
     // The shortest route is 24 s, and each margin counts only on its own side.
-    for (margins, outcome) in [
-      (`"seconds":20,"seconds_over":4,"seconds_under":0`, "route"),
-      (`"seconds":20,"seconds_over":3,"seconds_under":9`, "no_route"),
-      (`"seconds":28,"seconds_over":0,"seconds_under":4`, "route"),
-      (`"seconds":28,"seconds_over":3,"seconds_under":3`, "no_route"),
+    for (asked, outcome) in [
+      (question(id, 20).with_margins(under: 0, over: 4), "route"),
+      (question(id, 20).with_margins(under: 9, over: 3), "no_route"),
+      (question(id, 28).with_margins(under: 4, over: 0), "route"),
+      (question(id, 28).with_margins(under: 3, over: 3), "no_route"),
     ] {
-      body = question(id, 1).replace(`"seconds":1`, margins)
-      expect pat.post("/processions", body).text_at("outcome") == outcome
+      expect plan(pat, asked).text_at("outcome") == outcome
     }
   })
 }
@@ -335,42 +351,46 @@ test "if no route fits the time allowed, the answer says so" {
 test "a question that makes no sense is refused, and isn't saved" {
   with_server(() => {
     (pat, id) = (add_account("pat", :planner), add_canon(admin()))
-    expect pat.post("/processions", question(id, 70, "A C")).text_at("error")
+    expect plan(pat, question(id, 70, "A C")).text_at("error")
       == "The arranger hasn't approved going from A to C."
-    expect pat.post("/processions", question(id, 70, "Z")).text_at("code") == "unknown_letter"
-    expect pat.post("/processions", question(id, 0)).status() == 400
-    expect pat.post("/processions", question(id, 3_601)).status() == 400
-    expect pat.post("/processions", question(99, 70)).status() == 404
+    expect plan(pat, question(id, 70, "Z")).text_at("code") == "unknown_letter"
+    expect plan(pat, question(id, 0)).status() == 400
+    expect plan(pat, question(id, 3_601)).status() == 400
+    expect plan(pat, question(99, 70)).status() == 404
     expect pat.get("/processions").int_at("items.size") == 0
   })
 }
 
 test "the quartet sees every procession, a planner only their own, and players can't plan" {
   with_server(() => {
-    (pat, body) = (add_account("pat", :planner), question(add_canon(admin()), 70))
-    id = pat.post("/processions", body).int_at("id")
+    (pat, asked) = (add_account("pat", :planner), question(add_canon(admin()), 70))
+    id = plan(pat, asked).int_at("id")
     for role in Role.all {
       client = add_account(role.name, role)
       expect client.get("/processions/{id}").status() == if role == :planner { 404 } else { 200 }
       expect client.get("/processions").contains("Bride") == (role != :planner)
-      own = body.replace("Bride", "Groom")
-      expect client.post("/processions", own).status() == if role == :player { 403 } else { 201 }
+      own = Question { ..asked, name: "Groom" }
+      expect plan(client, own).status() == if role == :player { 403 } else { 201 }
     }
   })
 }
 
 test "only its planner, an arranger or an admin changes a procession" {
   with_server(() => {
-    (pat, body) = (add_account("pat", :planner), question(add_canon(admin()), 70))
+    (pat, asked) = (add_account("pat", :planner), question(add_canon(admin()), 70))
     for (role, changed, deleted) in [
       (Role.player, 403, 403),
       (Role.planner, 404, 404),
       (Role.arranger, 200, 204),
       (Role.admin, 200, 204),
     ] {
-      (client, id) = (add_account(role.name, role), pat.post("/processions", body).int_at("id"))
-      expect client.put("/processions/{id}", from_revision(1, body.replace("70", "24"))).status()
-        == changed
+      (client, id) = (add_account(role.name, role), plan(pat, asked).int_at("id"))
+      expect replan(
+        client,
+        "/processions/{id}",
+        Question { ..asked, seconds: 24 },
+        from_revision: 1,
+      ).status() == changed
       expect pat.get("/processions/{id}").int_at("seconds") == if changed == 200 { 24 } else { 70 }
       expect client.delete("/processions/{id}").status() == deleted
       expect pat.get("/processions/{id}").status() == if deleted == 204 { 404 } else { 200 }
@@ -381,7 +401,7 @@ test "only its planner, an arranger or an admin changes a procession" {
 test "an arrangement can't be deleted while a procession uses it" {
   with_server(() => {
     (pat, canon_id) = (add_account("pat", :planner), add_canon(admin()))
-    id = pat.post("/processions", question(canon_id, 70)).int_at("id")
+    id = plan(pat, question(canon_id, 70)).int_at("id")
     expect admin().delete("/arrangements/{canon_id}").status() == 409
     expect pat.delete("/processions/{id}").status() == 204
     expect admin().delete("/arrangements/{canon_id}").status() == 204
@@ -391,9 +411,9 @@ test "an arrangement can't be deleted while a procession uses it" {
 test "a withdrawn join is never shown, in a route or in an early ending" {
   with_server(() => {
     (pat, canon_id) = (add_account("pat", :planner), add_canon(admin()))
-    short = "/processions/{pat.post("/processions", question(canon_id, 24)).int_at("id")}"
-    long = "/processions/{pat.post("/processions", question(canon_id, 72, "C")).int_at("id")}"
-    unmet = "/processions/{pat.post("/processions", question(canon_id, 5)).int_at("id")}"
+    short = path_of(plan(pat, question(canon_id, 24)))
+    long = path_of(plan(pat, question(canon_id, 72, "C")))
+    unmet = path_of(plan(pat, question(canon_id, 5)))
     expect pat.get(short).json_at("route.order") == `["A","D"]`
     expect pat.get(long).json_at("route.cues.0.quickest_ending.order") == `["D"]`
 
@@ -415,7 +435,7 @@ test "a join that's withdrawn while a route is being planned isn't shown afterwa
     (pat, canon_id) = (add_account("pat", :planner), add_canon(admin()))
     replies = simulate(only: [], () => tasks.map_index(2, i => {
       if i == 0 {
-        pat.post("/processions", question(canon_id, 24))
+        plan(pat, question(canon_id, 24))
       } else {
         revise(admin(), canon_id, 1, canon_without_cut())
       }
@@ -423,7 +443,7 @@ test "a join that's withdrawn while a route is being planned isn't shown afterwa
 
     expect replies[0].status() == 201 and replies[1].status() == 200
     was_first = replies[0].text_at("outcome") == "route"
-    expect pat.get("/processions/{replies[0].int_at("id")}").text_at("outcome")
+    expect pat.get(path_of(replies[0])).text_at("outcome")
       == if was_first { "outdated" } else { "no_route" }
   })
 }
@@ -432,10 +452,10 @@ test "a player who reads during a revision and a new plan sees each of them whol
   with_server(() => {
     (pat, canon_id) = (add_account("pat", :planner), add_canon(admin()))
     viola = add_account("viola", :player)
-    path = "/processions/{pat.post("/processions", question(canon_id, 24)).int_at("id")}"
+    path = path_of(plan(pat, question(canon_id, 24)))
     replies = simulate(only: [], () => tasks.map_index(3, i => match i {
       0 => viola.get(path)
-      1 => pat.put(path, from_revision(1, question(canon_id, 72, "C")))
+      1 => replan(pat, path, question(canon_id, 72, "C"), from_revision: 1)
       else => revise(admin(), canon_id, 1, canon_without_cut())
     }))
 
@@ -457,7 +477,7 @@ test "an arrangement that's deleted during a plan is either kept, or has no proc
     (pat, canon_id) = (add_account("pat", :planner), add_canon(admin()))
     statuses = simulate(only: [], () => tasks.map_index(2, i => {
       if i == 0 {
-        pat.post("/processions", question(canon_id, 24)).status()
+        plan(pat, question(canon_id, 24)).status()
       } else {
         admin().delete("/arrangements/{canon_id}").status()
       }
@@ -475,9 +495,9 @@ test "an arrangement that's deleted during a plan is either kept, or has no proc
 test "a retry doesn't plan twice, even if a reply is lost" {
   with_server(() => {
     pat = add_account("pat", :planner).with_header("idempotency-key", "k")
-    body = question(add_canon(admin()), 70, "C")
-    _ = simulate(only: [:lost_reply], () => pat.post("/processions", body))
-    expect pat.post("/processions", body).json_at("route.order") == `["A","B","C","D"]`
+    asked = question(add_canon(admin()), 70, "C")
+    _ = simulate(only: [:lost_reply], () => plan(pat, asked))
+    expect plan(pat, asked).json_at("route.order") == `["A","B","C","D"]`
     expect pat.get("/processions").int_at("items.size") == 1
   })
 }
@@ -486,7 +506,7 @@ test "a retry doesn't plan twice, even if a reply is lost" {
 
 test "a route that fits at the marked tempos keeps them, and its sheet doesn't list them" {
   with_server(() => {
-    planned = admin().post("/processions", question(add_air(), 110, "B C"))
+    planned = plan(admin(), question(add_air(), 110, "B C"))
     expect planned.int_at("route.pace") == 100 and planned.int_at("route.milliseconds") == 112_000
     expect planned.json_at("route.tempos")
       == `[{"letter":"A","tempo":72},{"letter":"B","tempo":72},{"letter":"C","tempo":90},{"letter":"Coda","tempo":60}]`
@@ -512,7 +532,7 @@ test "a route that fits at the marked tempos keeps them, and its sheet doesn't l
 test "a route at another pace is saved with it, and its sheet lists the tempos" {
   with_server(() => {
     air_id = add_air()
-    planned = admin().post("/processions", question(air_id, 94, "B C"))
+    planned = plan(admin(), question(air_id, 94, "B C"))
     expect planned.int_at("route.pace") == 95 and planned.json_at("is_closest") == "true"
     expect planned.int_at("route.cues.0.quickest_ending.milliseconds") == 8_000
     expect planned.int_at("route.cues.0.ending_with_passage.milliseconds") == 61_352
@@ -545,7 +565,7 @@ test "a route at another pace is saved with it, and its sheet lists the tempos" 
 test "after a revision a route keeps its pace, and its tempos are worked out afresh" {
   with_server(() => {
     air_id = add_air()
-    _ = admin().post("/processions", question(air_id, 94, "B C"))
+    _ = plan(admin(), question(air_id, 94, "B C"))
 
     expect revise(admin(), air_id, 1, air_with_slowest_a(69)).status() == 200
     standing = admin().get("/processions/1")
@@ -580,7 +600,7 @@ test "a route that was saved before there were paces has pace 100" {
 
 test "a route has a spare repeat, which its bars and time don't count" {
   with_server(() => {
-    planned = admin().post("/processions", question(add_air(), 85))
+    planned = plan(admin(), question(add_air(), 85))
     expect planned.json_at("route.order") == `["A","B","C","Coda"]`
     expect planned.int_at("route.pace") == 100 and planned.int_at("route.cues.size") == 4
     expect planned.int_at("route.bars") == 30 and planned.int_at("route.milliseconds") == 85_333
@@ -605,7 +625,7 @@ test "a route has a spare repeat, which its bars and time don't count" {
 
 test "a spare repeat is timed at the route's pace" {
   with_server(() => {
-    planned = admin().post("/processions", question(add_air(), 94))
+    planned = plan(admin(), question(add_air(), 94))
     expect planned.json_at("route.order") == `["A","B","C","Coda"]`
     expect planned.int_at("route.pace") == 95
     expect planned.json_at("route.spare_repeat") == spare_json("B", 9, 8, 28_235)
@@ -617,7 +637,7 @@ test "a spare repeat is timed at the route's pace" {
 test "a revision can move the spare repeat, or take it away" {
   with_server(() => {
     air_id = add_air()
-    _ = admin().post("/processions", question(air_id, 85))
+    _ = plan(admin(), question(air_id, 85))
     var sections = air().sections
 
     sections[1].followed_by = letters("C")
@@ -669,11 +689,9 @@ test "there's no spare repeat if no section may follow itself" {
 
 test "a no_route has no spare repeat" {
   with_server(() => {
-    expect admin()
-      .post("/processions", question(add_air(), 300)).body
-      .ends_with(
-        `"outcome":"no_route","message":"No route fits the time allowed.","nearest_shorter_milliseconds":150078,"nearest_are_exact":true}`
-      )
+    expect plan(admin(), question(add_air(), 300)).body.ends_with(
+      `"outcome":"no_route","message":"No route fits the time allowed.","nearest_shorter_milliseconds":150078,"nearest_are_exact":true}`
+    )
     expect admin().get("/processions/1/sheet").body
       == "Bride\nNo route fits the time allowed.\nNearest shorter: 2:30\n"
   })
@@ -712,15 +730,11 @@ test "a no_route has the nearest lengths, which are saved with it and printed on
       (100, "A A A", "", ""),
     ] {
       // Each is added, and also takes the place of the last in procession 1.
-      body = question(air_id, seconds, passage)
+      asked = question(air_id, seconds, passage)
       for is_new in [true, false] {
-        reply = if is_new {
-          admin().post("/processions", body)
-        } else {
-          replan(admin(), "/processions/1", body)
-        }
+        reply = if is_new { plan(admin(), asked) } else { replan(admin(), "/processions/1", asked) }
 
-        path = "/processions/{reply.int_at("id")}"
+        path = path_of(reply)
         expect reply.text_at("outcome") == "no_route"
         expect reply.body.ends_with("allowed.\",{fields}\"nearest_are_exact\":true}")
         expect admin().get(path).body == reply.body
@@ -738,10 +752,10 @@ test "the sheet doesn't round a nearest length into the time that was allowed" {
       (100, "1:32", "1:46"),
       (101, "1:32", "1:47"),
     ] {
-      planned = admin().post("/processions", question(air_id, seconds, "B C"))
+      planned = plan(admin(), question(air_id, seconds, "B C"))
       expect planned.int_at("nearest_shorter_milliseconds") == 91_896
       expect planned.int_at("nearest_longer_milliseconds") == 106_289
-      expect admin().get("/processions/{planned.int_at("id")}/sheet").body
+      expect admin().get("{path_of(planned)}/sheet").body
         == "Bride\nNo route fits the time allowed.\nNearest shorter: {shorter}\nNearest longer: {longer}\n"
     }
   })
@@ -749,9 +763,7 @@ test "the sheet doesn't round a nearest length into the time that was allowed" {
 
 test "each margin moves only its own side's printed length" {
   with_server(() => {
-    body = question(add_air(), 97, "B C")
-      .replace(`"passage"`, `"seconds_under":0,"seconds_over":9,"passage"`)
-    _ = admin().post("/processions", body)
+    _ = plan(admin(), question(add_air(), 97, "B C").with_margins(under: 0, over: 9))
     expect admin().get("/processions/1/sheet").body.lines()[2..]
       == ["Nearest shorter: 1:32", "Nearest longer: 1:47"]
   })
@@ -783,9 +795,7 @@ test "an undecided has the nearest lengths that were found, until the music is r
 test "a route or an outdated answer has no nearest lengths" {
   with_server(() => {
     air_id = add_air()
-    for _ in 0..2 {
-      _ = admin().post("/processions", question(air_id, 100, "B C"))
-    }
+    for _ in 0..2 { _ = plan(admin(), question(air_id, 100, "B C")) }
 
     expect not replan(admin(), "/processions/1", question(air_id, 94, "B C")).contains("nearest")
     expect not admin().get("/processions/1").contains("nearest")
@@ -844,21 +854,21 @@ test "an undecided that was saved with no lengths has none until it's planned ag
 test "a PUT from an older copy is refused, and the couple keep their passage" {
   with_server(() => {
     air_id = add_air()
-    planned = admin().post("/processions", question(air_id, 85))
+    planned = plan(admin(), question(air_id, 85))
     expect planned.json_at("route.order") == `["A","B","C","Coda"]`
     expect planned.int_at("revision") == 1
 
-    with_passage = admin().put("/processions/1", from_revision(1, question(air_id, 85, "B C")))
+    with_passage = replan(admin(), "/processions/1", question(air_id, 85, "B C"), from_revision: 1)
     expect with_passage.status() == 200 and with_passage.int_at("revision") == 2
     expect with_passage.int_at("seconds") == 85 and with_passage.json_at("passage") == `["B","C"]`
 
     shorter = question(air_id, 60)
-    stale = admin().put("/processions/1", from_revision(1, shorter))
+    stale = replan(admin(), "/processions/1", shorter, from_revision: 1)
     expect stale.status() == 409 and stale.text_at("code") == "stale_revision"
-    expect admin().put("/processions/1", shorter).status() == 400
+    expect admin().put("/processions/1", json.encode(shorter)).status() == 400
     expect admin().get("/processions/1").body == with_passage.body
 
-    current = admin().put("/processions/1", from_revision(2, shorter))
+    current = replan(admin(), "/processions/1", shorter, from_revision: 2)
     expect current.json_at("route.order") == `["A","A","Coda"]` and current.int_at("revision") == 3
   })
 }
@@ -866,15 +876,15 @@ test "a PUT from an older copy is refused, and the couple keep their passage" {
 test "a retried PUT gets its first reply, and another planner's gets 404 from any revision" {
   with_server(() => {
     (pat, sam) = (add_account("pat", :planner), add_account("sam", :planner))
-    (body, with_key) = (question(add_air(), 85), pat.with_header("idempotency-key", "k"))
-    _ = pat.post("/processions", body)
-    first = with_key.put("/processions/1", from_revision(1, body))
+    (asked, with_key) = (question(add_air(), 85), pat.with_header("idempotency-key", "k"))
+    _ = plan(pat, asked)
+    first = replan(with_key, "/processions/1", asked, from_revision: 1)
     expect first.status() == 200 and first.int_at("revision") == 2
 
-    retried = with_key.put("/processions/1", from_revision(1, body))
+    retried = replan(with_key, "/processions/1", asked, from_revision: 1)
     expect retried.status() == 200 and retried.body == first.body
     for revision in [1, 2] {
-      expect sam.put("/processions/1", from_revision(revision, body)).status() == 404
+      expect replan(sam, "/processions/1", asked, from_revision: revision).status() == 404
     }
 
     expect pat.get("/processions/1").body == first.body
@@ -884,9 +894,9 @@ test "a retried PUT gets its first reply, and another planner's gets 404 from an
 test "of two PUTs from one revision, one is saved and the other refused, in any order" {
   with_server(() => {
     (air_id, seconds) = (add_air(), [110, 60])
-    _ = admin().post("/processions", question(air_id, 85))
+    _ = plan(admin(), question(air_id, 85))
     replies = simulate(only: [], () => tasks.map_index(2, i => {
-      admin().put("/processions/1", from_revision(1, question(air_id, seconds[i])))
+      replan(admin(), "/processions/1", question(air_id, seconds[i]), from_revision: 1)
     }))
 
     expect replies.map(reply => reply.status()).sorted() == [200, 409]
@@ -898,22 +908,27 @@ test "of two PUTs from one revision, one is saved and the other refused, in any 
 test "a PUT that's refused doesn't raise the revision, and a POST can't choose one" {
   with_server(() => {
     air_id = add_air()
-    body = question(air_id, 85)
-    planned = admin().post("/processions", body)
-    for (bad, status) in [
-      (from_revision(1, question(air_id, 85, "A C")), 400),
-      (from_revision(1, question(air_id, 0)), 400),
-      (from_revision(1, body.replace("passage", "pasage")), 400),
-      (from_revision(1, body).replace(`"revision":1`, `"revision":null`), 400),
-      (from_revision(1, question(99, 85)), 404),
-      (from_revision(0, body), 409),
-      (from_revision(2, body), 409),
+    asked = question(air_id, 85)
+    planned = plan(admin(), asked)
+    for (bad, revision, status) in [
+      (question(air_id, 85, "A C"), 1, 400),
+      (question(air_id, 0), 1, 400),
+      (question(99, 85), 1, 404),
+      (asked, 0, 409),
+      (asked, 2, 409),
     ] {
-      expect admin().put("/processions/1", bad).status() == status
+      expect replan(admin(), "/processions/1", bad, from_revision: revision).status() == status
+    }
+
+    for malformed in [
+      `{"revision":1,"name":"Bride","arrangement_id":1,"seconds":85,"pasage":[]}`,
+      `{"revision":null,"name":"Bride","arrangement_id":1,"seconds":85,"passage":[]}`,
+    ] {
+      expect admin().put("/processions/1", malformed).status() == 400
     }
 
     expect admin().get("/processions/1").body == planned.body
-    expect admin().post("/processions", from_revision(1, body)).status() == 400
+    expect plan(admin(), Question { ..asked, revision: 1 }).status() == 400
   })
 }
 
@@ -929,17 +944,15 @@ test "a procession that was saved before it had a revision has 1, whatever its a
     () => {
       saved = admin().get("/processions/1")
       expect saved.int_at("revision") == 1 and saved.json_at("is_closest") == "true"
-      expect admin().put("/processions/1", from_revision(1, question(1, 16))).int_at("revision")
+      expect replan(admin(), "/processions/1", question(1, 16), from_revision: 1).int_at("revision")
         == 2
     },
   )
 }
 
 // What a client keeps of a procession, and sends back with its change.
-data HeldCopy is json.Json { name: Text, arrangement_id: Int, seconds: Int, revision: Int? }
-
-fn read_copy(client: TestClient) -> HeldCopy {
-  json.decode<HeldCopy>(client.get("/processions/1").body)
+fn read_copy(client: TestClient) -> Question {
+  json.decode<Question>(client.get("/processions/1").body)
 }
 
 // Each change adds a word to the name, so the name lists the changes that its copy has.
@@ -947,13 +960,13 @@ test "no change is lost, whoever saves from whichever copy, alone or at once" (s
   with_server(() => {
     var rng = random.new(seed)
     people = [add_account("pat", :planner), add_account("ann", :arranger), admin()]
-    _ = people[0].post("/processions", question(add_air(), 85))
-    var copies: List<HeldCopy> = [read_copy(people[0])], name = "Bride"
+    _ = plan(people[0], question(add_air(), 85))
+    var copies: List<Question> = [read_copy(people[0])], name = "Bride"
     for step in 0..8 {
       held =
         List.filled_by(1 + rng.below(3), _ => copy copies[max(copies.size - 1 - rng.below(3), 0)])
       bodies = List.filled_by(held.size, i => {
-        json.encode(HeldCopy {
+        json.encode(Question {
           ..held[i],
           name: "{held[i].name} {step}{i}",
           seconds: 1 + rng.below(160),
@@ -979,9 +992,9 @@ test "no change is lost, whoever saves from whichever copy, alone or at once" (s
 test "after a revision the sheet's last line is another, and the list says that the music changed" {
   with_server(() => {
     air_id = add_air()
-    _ = admin().post("/processions", question(air_id, 110, "B C"))
-    expect admin().post("/processions", question(air_id, 53)).json_at("route.order") == `["A","B"]`
-    _ = admin().post("/processions", question(add_air(), 53))
+    _ = plan(admin(), question(air_id, 110, "B C"))
+    expect plan(admin(), question(air_id, 53)).json_at("route.order") == `["A","B"]`
+    _ = plan(admin(), question(add_air(), 53))
     printed = admin().get("/processions/1/sheet").body
     expect printed.ends_with("end here\n\nPlan 1, for revision 1 of Air in D\n")
     expect music_changed(admin()) == [false, false, false]
@@ -1013,7 +1026,8 @@ test "after a revision the sheet's last line is another, and the list says that 
     expect admin().get("/processions/2/sheet").body
       == "Bride\nThe arrangement has changed, so this procession has to be planned again.\n"
 
-    expect admin().put("/processions/1", from_revision(1, question(air_id, 110, "B C"))).status()
+    expect replan(admin(), "/processions/1", question(air_id, 110, "B C"), from_revision: 1)
+        .status()
       == 200
     expect music_changed(admin()) == [false, true, false]
     expect last_line(admin().get("/processions/1/sheet").body)
@@ -1024,17 +1038,17 @@ test "after a revision the sheet's last line is another, and the list says that 
 test "a sheet that's printed during a revision and a new plan is named for what it shows" {
   with_server(() => {
     canon_id = add_canon(admin())
-    _ = admin().post("/processions", question(canon_id, 72, "C"))
+    _ = plan(admin(), question(canon_id, 72, "C"))
     replies = simulate(only: [], () => tasks.map_index(3, i => match i {
       0 => admin().get("/processions/1/sheet")
-      1 => admin().put("/processions/1", from_revision(1, question(canon_id, 72, "C", "Groom")))
+      1 => replan(admin(), "/processions/1", question(canon_id, 72, "C", "Groom"), from_revision: 1)
       else => revise(admin(), canon_id, 1, canon_without_cut())
     }))
 
     sheet = replies[0].body
-    plan = if sheet.starts_with("Bride") { 1 } else { 2 }
+    planned = if sheet.starts_with("Bride") { 1 } else { 2 }
     music = if sheet.contains("0:00  then D") { "1 of Canon" } else { "2 of Revised" }
-    expect last_line(sheet) == "Plan {plan}, for revision {music}"
+    expect last_line(sheet) == "Plan {planned}, for revision {music}"
   })
 }
 
@@ -1059,8 +1073,8 @@ test "each page of a planner's list has their own processions, and whether the m
     pat = add_account("pat", :planner)
     expect add_air() == 1 and add_air() == 2
     expect revise(admin(), 1, 1, air().sections).status() == 200
-    for client in [pat, admin()] { _ = client.post("/processions", question(2, 85)) }
-    _ = pat.post("/processions", question(1, 5))
+    for client in [pat, admin()] { _ = plan(client, question(2, 85)) }
+    _ = plan(pat, question(1, 5))
     expect revise(admin(), 2, 1, air().sections).status() == 200
 
     first = pat.get("/processions?limit=1")
@@ -1072,9 +1086,9 @@ test "each page of a planner's list has their own processions, and whether the m
 }
 
 // The margins are wide, so that the route outlasts most revisions.
-fn loose_question(edit rng: random.Rng) -> Text {
+fn loose_question(edit rng: random.Rng) -> Question {
   question(1 + rng.below(2), 30 + rng.below(120), ["", "B C"][rng.below(2)], "Bride {rng.below(2)}")
-    .replace(`"passage"`, `"seconds_under":100,"seconds_over":100,"passage"`)
+    .with_margins(under: 100, over: 100)
 }
 
 // Two arrangements begin alike, and have one title, and the procession moves between them.
@@ -1082,7 +1096,7 @@ test "two sheets of a procession that differ anywhere differ in their last line"
   with_server(() => {
     var rng = random.new(seed), printed = List<Text>(), revisions = [1, 1]
     expect add_air() == 1 and add_air() == 2
-    _ = admin().post("/processions", loose_question(edit rng))
+    _ = plan(admin(), loose_question(edit rng))
     for _ in 0..20 {
       sheet = admin().get("/processions/1/sheet").body
       if sheet.contains("Order:") {
@@ -1130,7 +1144,7 @@ test "the sheet says when there may be quicker endings with the passage" {
   set_time_limit(120s)
   with_server(() => {
     _ = admin().post("/arrangements", arrangement_json("Variations", variations()))
-    planned = admin().post("/processions", question(1, 574, "V61"))
+    planned = plan(admin(), question(1, 574, "V61"))
     expect order_at(planned, "route") == List.filled_by(62, i => "V{i}") + ["V63"]
     expect planned.json_at("route.passage_endings_are_quickest") == "false"
     expect admin()
@@ -1143,30 +1157,21 @@ test "the sheet says when there may be quicker endings with the passage" {
 
 // ## The whole server, against a list of every route
 
-data Asked is json.Json {
-  name: Text,
-  arrangement_id: Int,
-  seconds: Int,
-  seconds_under: Int,
-  seconds_over: Int,
-  passage: List<Text>,
-}
-
 // A procession as its planner last left it. `order` is the route that they were given, and
 // `verdict` is the model's, from that time.
 data Kept {
   id: Int,
   revision: Int,
-  asked: Asked,
+  asked: Question,
   order: List<Text>?,
   verdict: model.Verdict,
   is_revised: Bool = false,
 }
 
-fn random_question(arrangements: [List<Section>], edit rng: random.Rng) -> Asked {
+fn random_question(arrangements: [List<Section>], edit rng: random.Rng) -> Question {
   at = rng.below(arrangements.size)
   widest = if rng.below(2) == 0 { 20 } else { 2 }  // Narrow margins call for other paces.
-  Asked {
+  Question {
     name: "Bride {rng.below(100)}",
     arrangement_id: at + 1,
     seconds: 1 + rng.below(40),
@@ -1176,13 +1181,16 @@ fn random_question(arrangements: [List<Section>], edit rng: random.Rng) -> Asked
   }
 }
 
-fn Asked.least(self) -> Int { (@seconds - @seconds_under) * 1_000 }
-fn Asked.most(self) -> Int { (@seconds + @seconds_over) * 1_000 }
+// The least and the most milliseconds that a route may last.
+fn allowed(asked: Question) -> (Int, Int) {
+  under = asked.seconds_under else panic("a random question has both margins")
+  over = asked.seconds_over else panic("a random question has both margins")
+  ((asked.seconds - under) * 1_000, (asked.seconds + over) * 1_000)
+}
 
-fn Asked.fitting(self, routes: [model.Route]) -> List<model.Route> {
-  routes.filter(
-    route => route.has_passage(@passage) and @least() <= route.milliseconds() <= @most()
-  )
+fn fitting_routes(routes: [model.Route], asked: Question) -> List<model.Route> {
+  (least, most) = allowed(asked)
+  routes.filter(route => route.has_passage(asked.passage) and least <= route.milliseconds() <= most)
 }
 
 data ShownNearest is json.Json {
@@ -1202,13 +1210,13 @@ fn expect_nearest(reply: Reply, kept: Kept) {
 }
 
 fn expect_answer(reply: Reply, kept: Kept, marked: [Section]) {
-  expect json.decode<Asked>(reply.body) == kept.asked and reply.int_at("revision") == kept.revision
+  expect json.decode<Question>(reply.body) == Question { ..kept.asked, revision: kept.revision }
   expect_nearest(reply, kept)
 
   pace = if kept.verdict is :fits(chosen) { chosen } else { 100 }
   sections = model.at_pace(marked, pace)
   routes = model.all_routes(sections)
-  fitting = kept.asked.fitting(routes)
+  fitting = fitting_routes(routes, kept.asked)
   route = fitting.first_where(each => kept.order == each.letters) else {
     expect reply.text_at("outcome") == if kept.is_revised { "outdated" } else { "no_route" }
     expect not reply.contains("order")
@@ -1259,7 +1267,7 @@ fn expect_answer(reply: Reply, kept: Kept, marked: [Section]) {
 
 fn expect_spare_repeat(reply: Reply, played: [Section], place: Int?) {
   lines = admin()
-    .get("/processions/{reply.int_at("id")}/sheet").body
+    .get("{path_of(reply)}/sheet").body
     .lines()
     .filter(line => line.starts_with("If running late"))
   at = place else {
@@ -1300,11 +1308,11 @@ test "every procession stays true as it's planned, planned again and revised" (s
         // Once there are three, one of them is planned again.
         asked = random_question(arrangements, edit rng)
         (reply, revision) = if processions.size < 3 {
-          (pat.post("/processions", json.encode(asked)), 1)
+          (plan(pat, asked), 1)
         } else {
           last = processions.remove(rng.below(3))
-          body = from_revision(last.revision, json.encode(asked))
-          (pat.put("/processions/{last.id}", body), last.revision + 1)
+          path = "/processions/{last.id}"
+          (replan(pat, path, asked, from_revision: last.revision), last.revision + 1)
         }
 
         order = if reply.text_at("outcome") == "route" {
@@ -1314,7 +1322,8 @@ test "every procession stays true as it's planned, planned again and revised" (s
         }
 
         sections = arrangements[asked.arrangement_id - 1]
-        verdict = model.verdict(sections, asked.passage, asked.least(), asked.most())
+        (least, most) = allowed(asked)
+        verdict = model.verdict(sections, asked.passage, least, most)
         planned = Kept { id: reply.int_at("id"), revision, asked, order, verdict }
         expect_answer(reply, planned, sections)
         processions.push(planned)
@@ -1341,10 +1350,8 @@ fn set_up_planner(name: Str) -> Customer {
   var revised = canon_without_cut()
   revised[0] = Section { ..revised[0], slowest_tempo: 56, fastest_tempo: 66 }
   _ = revise(admin(), add_canon(admin()), 1, revised)
-  body = question(add_canon(admin()), 70, "B C", name)
-  for _ in 0..2 {
-    _ = replan(planner, "/processions/{planner.post("/processions", body).int_at("id")}", body)
-  }
+  asked = question(add_canon(admin()), 70, "B C", name)
+  for _ in 0..2 { _ = replan(planner, path_of(plan(planner, asked)), asked) }
 
   _ = planner.get("/processions?after={planner.get("/processions?limit=1").text_at("next")}")
   (arranger, player) = (add_account("arranger", :arranger), add_account("player", :player))
@@ -1378,18 +1385,18 @@ test "a planner can't tell what another has planned" {
   two_worlds.run(with_server, worlds => {
     (pat, sam) = (add_account("pat", :planner), add_account("sam", :planner))
     (canon_id, air_id) = (add_canon(admin()), add_canon(admin(), "Air"))
-    _ = sam.post("/processions", question(canon_id, 70, "B C", "Groom"))
+    _ = plan(sam, question(canon_id, 70, "B C", "Groom"))
     secret = worlds.secretly_either(
       owner: pat,
       outsiders: [sam, anonymous()],
-      () => pat.post("/processions", question(canon_id, 70, "B C", "Groom")),
-      () => pat.post("/processions", question(air_id, 5, "", "Duchess")),
+      () => plan(pat, question(canon_id, 70, "B C", "Groom")),
+      () => plan(pat, question(air_id, 5, "", "Duchess")),
     )
 
-    _ = sam.post("/processions", question(air_id, 24))
+    _ = plan(sam, question(air_id, 24))
     for revision in [1, 2] {
-      body = from_revision(revision, question(canon_id, 70, "B C", "Groom"))
-      _ = sam.put("/processions/{secret.int_at("id")}", body)
+      asked = question(canon_id, 70, "B C", "Groom")
+      _ = replan(sam, path_of(secret), asked, from_revision: revision)
     }
 
     worlds.also_get(["/processions?limit=1", "/processions?limit=2"])
@@ -1401,15 +1408,15 @@ test "a planner can't tell whether an id is another's or nobody's" {
   set_time_limit(5m)
   two_worlds.run(with_server, worlds => {
     (pat, sam) = (add_account("pat", :planner), add_account("sam", :planner))
-    body = question(add_canon(admin()), 70, "B C")
-    _ = sam.post("/processions", body)
-    path = "/processions/{pat.post("/processions", body).int_at("id")}"
+    asked = question(add_canon(admin()), 70, "B C")
+    _ = plan(sam, asked)
+    path = path_of(plan(pat, asked))
     _ = worlds.secretly(owner: pat, outsiders: [sam, anonymous()], () => pat.delete(path))
 
-    _ = sam.put(path, body)
-    _ = sam.put(path, from_revision(1, body))
-    _ = sam.put(path, from_revision(2, body))
-    _ = sam.put(path, from_revision(1, body.replace(`"B"`, `"Z"`)))
+    _ = sam.put(path, json.encode(asked))
+    _ = replan(sam, path, asked, from_revision: 1)
+    _ = replan(sam, path, asked, from_revision: 2)
+    _ = replan(sam, path, Question { ..asked, passage: ["Z", "C"] }, from_revision: 1)
     worlds.also_get([path, "{path}/sheet", "/processions?limit=1"])
   })
 }
@@ -1418,8 +1425,8 @@ test "another planner's idempotency key doesn't fetch their reply" {
   with_server(() => {
     pat = add_account("pat", :planner).with_header("idempotency-key", "k")
     sam = add_account("sam", :planner).with_header("idempotency-key", "k")
-    body = question(add_canon(admin()), 70)
-    expect pat.post("/processions", body).int_at("id") == 1
-    expect sam.post("/processions", body).int_at("id") == 2
+    asked = question(add_canon(admin()), 70)
+    expect plan(pat, asked).int_at("id") == 1
+    expect plan(sam, asked).int_at("id") == 2
   })
 }

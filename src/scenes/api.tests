@@ -4,7 +4,7 @@ import json
 import server/scenarios { Reply, TestClient, as_user }
 import ../access { Role }
 import ../main { admin_token }
-import ../samples { air, canon, letters }
+import ../samples { air, canon }
 import ../score { Section }
 
 // ## Accounts
@@ -47,29 +47,48 @@ pub fn revise(
 
 // ## Processions
 
-pub fn question(arrangement_id: Int, seconds: Int, passage: Str = "", name: Str = "Bride") -> Text {
-  json.object()
-    .text("name", name)
-    .int("arrangement_id", arrangement_id)
-    .int("seconds", seconds)
-    .put("passage", letters(passage))
-    .finish()
+// What a client sends, and can read back from a reply. A field that's none is left out.
+pub data Question is json.Json {
+  revision: Int? = none,
+  name: Text,
+  arrangement_id: Int,
+  seconds: Int,
+  seconds_under: Int? = none,
+  seconds_over: Int? = none,
+  passage: List<Text>,
 }
 
-// The body of a PUT that began from that revision.
-pub fn from_revision(revision: Int, body: Str) -> Text { "\{\"revision\":{revision},{body[1..]}" }
+pub fn question(
+  arrangement_id: Int,
+  seconds: Int,
+  passage: Str = "",
+  name: Str = "Bride",
+) -> Question {
+  Question { name, arrangement_id, seconds, passage: passage.words().map(word => Text(word)) }
+}
 
-// A PUT from the procession as it is now.
-pub fn replan(client: TestClient, path: Str, body: Str) -> Reply {
-  client.put(path, from_revision(client.get(path).int_at("revision"), body))
+pub fn Question.with_margins(self, under: Int, over: Int) -> Question {
+  Question { ..self, seconds_under: under, seconds_over: over }
+}
+
+pub fn plan(client: TestClient, asked: Question) -> Reply {
+  client.post("/processions", json.encode(asked))
+}
+
+// A PUT. Unless it's given a revision, it reads the procession for its present one.
+pub fn replan(client: TestClient, path: Str, asked: Question, from_revision: Int? = none) -> Reply {
+  revision = from_revision else client.get(path).int_at("revision")
+  client.put(path, json.encode(Question { ..asked, revision }))
 }
 
 pub fn plan_through(sections: [Section], seconds: Int) -> Reply {
   id = admin().post("/arrangements", arrangement_json("Air", sections)).int_at("id")
-  admin().post("/processions", question(id, seconds))
+  plan(admin(), question(id, seconds))
 }
 
 // ## Replies
+
+pub fn path_of(procession: Reply) -> Text { "/processions/{procession.int_at("id")}" }
 
 pub fn order_at(reply: Reply, path: Str) -> List<Text> {
   json.decode<List<Text>>(reply.json_at("{path}.order"))
