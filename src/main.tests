@@ -10,10 +10,10 @@ import server/two_worlds
 import ./model
 import ./samples { air, air_with_slowest_a, canon, canon_without_cut, letters, rondo, section }
 import ./scenes/api {
-  Question, add_account, add_air, add_canon, admin, arrangement_json, last_line, music_changed,
-  order_at, path_of, plan, plan_through, question, replan, revise, spare_json, with_token,
+  Question, add_account, add_arrangement, admin, arrangement_json, last_line, music_changed,
+  order_at, path_of, plan, question, replan, revise, spare_json, with_token,
 }
-import ./score { Section }
+import ./score { Score, Section }
 
 with main
 
@@ -79,7 +79,7 @@ test "a second token that the first admin once had no longer works, and other to
 test "an arrangement is read back as it was entered, with its defaults filled in" {
   with_server(() => {
     (ann, viola) = (add_account("ann", :arranger), add_account("viola", :player))
-    id = add_canon(ann)
+    id = add_arrangement("Canon", canon(), by: ann)
     expect viola.get("/arrangements/{id}").json_at("sections") == json.encode(canon().sections)
     expect viola.get("/arrangements").text_at("items.0.title") == "Canon"
     expect viola.get("/arrangements/99").status() == 404
@@ -155,7 +155,7 @@ test "an arranger enters the sections first, and marks joins and endings later" 
   with_server(() => {
     ann = add_account("ann", :arranger)
     bare = [section("A", 4), section("B", 8)]
-    id = ann.post("/arrangements", arrangement_json("Air", bare)).int_at("id")
+    id = add_arrangement("Air", Score(bare), by: ann)
     expect revise(ann, id, 1, [section("A", 4, "Z")]).status() == 400
     expect revise(ann, 99, 1, bare).status() == 404
     expect revise(ann, id, 1, canon().sections).int_at("revision") == 2
@@ -169,7 +169,7 @@ test "an arranger enters the sections first, and marks joins and endings later" 
 test "when two arrangers revise at once, one is refused and the other's music is kept whole" {
   with_server(() => {
     arrangers = [add_account("ann", :arranger), add_account("bo", :arranger)]
-    id = add_canon(arrangers[0])
+    id = add_arrangement("Canon", canon(), by: arrangers[0])
     versions = [[section("A", 4), section("B", 4)], [section("X", 8), section("Y", 8)]]
     statuses = tasks.map_index(2, i => revise(arrangers[i], id, 1, versions[i]).status())
     expect statuses.sorted() == [200, 409]
@@ -186,7 +186,7 @@ test "only arrangers and admins change the music" {
       (client, may_edit) = (add_account(role.name, role), role is :arranger | :admin)
       expect client.post("/arrangements", body).status() == if may_edit { 201 } else { 403 }
 
-      id = add_canon(admin())
+      id = add_arrangement("Canon", canon())
       expect revise(client, id, 1, canon().sections).status() == if may_edit { 200 } else { 403 }
       expect client.delete("/arrangements/{id}").status() == if may_edit { 204 } else { 403 }
     }
@@ -198,7 +198,7 @@ test "only arrangers and admins change the music" {
 test "a planner gets a route, and players read the same one after a restart" {
   with_server(() => {
     (pat, viola) = (add_account("pat", :planner), add_account("viola", :player))
-    planned = plan(pat, question(add_canon(admin()), 70, "B C"))
+    planned = plan(pat, question(add_arrangement("Canon", canon()), 70, "B C"))
     expect planned.status() == 201 and planned.text_at("outcome") == "route"
     expect planned.json_at("route.order") == `["A","B","C","D"]`
     expect planned.int_at("route.bars") == 18 and planned.int_at("route.milliseconds") == 72_000
@@ -229,7 +229,7 @@ test "a procession is read back as it was asked, when it's added and when it's c
   with_server(() => {
     pat = add_account("pat", :planner)
     revised = [section("A", 2, "NULL"), section("NULL", 3, is_ending: true)]
-    expect add_canon(admin()) == 1 and add_canon(admin()) == 2
+    for id in [1, 2] { expect add_arrangement("Canon", canon()) == id }
     expect revise(admin(), 2, 1, revised).status() == 200
 
     orders = [`["A","B","C","D"]`, `["A","NULL"]`]
@@ -250,7 +250,7 @@ test "a procession is read back as it was asked, when it's added and when it's c
 
 test "margins and a passage that are left out take their defaults, in a POST and in a PUT" {
   with_server(() => {
-    usual = question(add_air(), 85).with_margins(under: 5, over: 5)
+    usual = question(add_arrangement("Air in D", air()), 85).with_margins(under: 5, over: 5)
     added = admin().post("/processions", `{"name":"Bride","arrangement_id":1,"seconds":85}`)
     expect echoes(added, usual)
 
@@ -263,7 +263,8 @@ test "margins and a passage that are left out take their defaults, in a POST and
 
 test "changing or deleting a procession leaves the others alone" {
   with_server(() => {
-    (pat, canon_id) = (add_account("pat", :planner), add_canon(admin()))
+    pat = add_account("pat", :planner)
+    canon_id = add_arrangement("Canon", canon())
     kept = plan(pat, question(canon_id, 70, "B C"))
     other = path_of(plan(pat, question(canon_id, 40)))
     expect replan(pat, other, question(canon_id, 24, name: "Groom")).status() == 200
@@ -274,7 +275,8 @@ test "changing or deleting a procession leaves the others alone" {
 
 test "players can print the sheet" {
   with_server(() => {
-    (viola, canon_id) = (add_account("viola", :player), add_canon(admin()))
+    viola = add_account("viola", :player)
+    canon_id = add_arrangement("Canon", canon())
     id = plan(admin(), question(canon_id, 70, "B C")).int_at("id")
     expect viola.get("/processions/{id}/sheet").body == """
       Bride
@@ -302,7 +304,8 @@ test "players can print the sheet" {
 
 test "a name can't add a line of directions to the sheet" {
   with_server(() => {
-    (pat, id) = (add_account("pat", :planner), add_canon(admin()))
+    pat = add_account("pat", :planner)
+    id = add_arrangement("Canon", canon())
     for name in ["Bride\u{2028}Order: A D", "Bride\u{85}Order: A D"] {
       expect plan(pat, question(id, 70, name: name)).status() == 400
     }
@@ -330,7 +333,8 @@ test "a name that was saved with line breaks is still read, with spaces in their
 
 test "if no route fits the time allowed, the answer says so" {
   with_server(() => {
-    (pat, id) = (add_account("pat", :planner), add_canon(admin()))
+    pat = add_account("pat", :planner)
+    id = add_arrangement("Canon", canon())
     refused = plan(pat, question(id, 40, "C"))
     expect refused.text_at("outcome") == "no_route" and not refused.contains("order")
     expect refused.text_at("message") == "No route fits the time allowed."
@@ -350,7 +354,8 @@ test "if no route fits the time allowed, the answer says so" {
 
 test "a question that makes no sense is refused, and isn't saved" {
   with_server(() => {
-    (pat, id) = (add_account("pat", :planner), add_canon(admin()))
+    pat = add_account("pat", :planner)
+    id = add_arrangement("Canon", canon())
     expect plan(pat, question(id, 70, "A C")).text_at("error")
       == "The arranger hasn't approved going from A to C."
     expect plan(pat, question(id, 70, "Z")).text_at("code") == "unknown_letter"
@@ -363,7 +368,8 @@ test "a question that makes no sense is refused, and isn't saved" {
 
 test "the quartet sees every procession, a planner only their own, and players can't plan" {
   with_server(() => {
-    (pat, asked) = (add_account("pat", :planner), question(add_canon(admin()), 70))
+    pat = add_account("pat", :planner)
+    asked = question(add_arrangement("Canon", canon()), 70)
     id = plan(pat, asked).int_at("id")
     for role in Role.all {
       client = add_account(role.name, role)
@@ -377,30 +383,28 @@ test "the quartet sees every procession, a planner only their own, and players c
 
 test "only its planner, an arranger or an admin changes a procession" {
   with_server(() => {
-    (pat, asked) = (add_account("pat", :planner), question(add_canon(admin()), 70))
+    pat = add_account("pat", :planner)
+    asked = question(add_arrangement("Canon", canon()), 70)
     for (role, changed, deleted) in [
       (Role.player, 403, 403),
       (Role.planner, 404, 404),
       (Role.arranger, 200, 204),
       (Role.admin, 200, 204),
     ] {
-      (client, id) = (add_account(role.name, role), plan(pat, asked).int_at("id"))
-      expect replan(
-        client,
-        "/processions/{id}",
-        Question { ..asked, seconds: 24 },
-        from_revision: 1,
-      ).status() == changed
-      expect pat.get("/processions/{id}").int_at("seconds") == if changed == 200 { 24 } else { 70 }
-      expect client.delete("/processions/{id}").status() == deleted
-      expect pat.get("/processions/{id}").status() == if deleted == 204 { 404 } else { 200 }
+      (client, path) = (add_account(role.name, role), path_of(plan(pat, asked)))
+      shorter = Question { ..asked, seconds: 24 }
+      expect replan(client, path, shorter, from_revision: 1).status() == changed
+      expect pat.get(path).int_at("seconds") == if changed == 200 { 24 } else { 70 }
+      expect client.delete(path).status() == deleted
+      expect pat.get(path).status() == if deleted == 204 { 404 } else { 200 }
     }
   })
 }
 
 test "an arrangement can't be deleted while a procession uses it" {
   with_server(() => {
-    (pat, canon_id) = (add_account("pat", :planner), add_canon(admin()))
+    pat = add_account("pat", :planner)
+    canon_id = add_arrangement("Canon", canon())
     id = plan(pat, question(canon_id, 70)).int_at("id")
     expect admin().delete("/arrangements/{canon_id}").status() == 409
     expect pat.delete("/processions/{id}").status() == 204
@@ -410,7 +414,8 @@ test "an arrangement can't be deleted while a procession uses it" {
 
 test "a withdrawn join is never shown, in a route or in an early ending" {
   with_server(() => {
-    (pat, canon_id) = (add_account("pat", :planner), add_canon(admin()))
+    pat = add_account("pat", :planner)
+    canon_id = add_arrangement("Canon", canon())
     short = path_of(plan(pat, question(canon_id, 24)))
     long = path_of(plan(pat, question(canon_id, 72, "C")))
     unmet = path_of(plan(pat, question(canon_id, 5)))
@@ -432,7 +437,8 @@ test "a withdrawn join is never shown, in a route or in an early ending" {
 
 test "a join that's withdrawn while a route is being planned isn't shown afterward" {
   with_server(() => {
-    (pat, canon_id) = (add_account("pat", :planner), add_canon(admin()))
+    pat = add_account("pat", :planner)
+    canon_id = add_arrangement("Canon", canon())
     replies = simulate(only: [], () => tasks.map_index(2, i => {
       if i == 0 {
         plan(pat, question(canon_id, 24))
@@ -450,7 +456,8 @@ test "a join that's withdrawn while a route is being planned isn't shown afterwa
 
 test "a player who reads during a revision and a new plan sees each of them whole or not at all" {
   with_server(() => {
-    (pat, canon_id) = (add_account("pat", :planner), add_canon(admin()))
+    pat = add_account("pat", :planner)
+    canon_id = add_arrangement("Canon", canon())
     viola = add_account("viola", :player)
     path = path_of(plan(pat, question(canon_id, 24)))
     replies = simulate(only: [], () => tasks.map_index(3, i => match i {
@@ -474,7 +481,8 @@ test "a player who reads during a revision and a new plan sees each of them whol
 
 test "an arrangement that's deleted during a plan is either kept, or has no procession" {
   with_server(() => {
-    (pat, canon_id) = (add_account("pat", :planner), add_canon(admin()))
+    pat = add_account("pat", :planner)
+    canon_id = add_arrangement("Canon", canon())
     statuses = simulate(only: [], () => tasks.map_index(2, i => {
       if i == 0 {
         plan(pat, question(canon_id, 24)).status()
@@ -495,7 +503,7 @@ test "an arrangement that's deleted during a plan is either kept, or has no proc
 test "a retry doesn't plan twice, even if a reply is lost" {
   with_server(() => {
     pat = add_account("pat", :planner).with_header("idempotency-key", "k")
-    asked = question(add_canon(admin()), 70, "C")
+    asked = question(add_arrangement("Canon", canon()), 70, "C")
     _ = simulate(only: [:lost_reply], () => plan(pat, asked))
     expect plan(pat, asked).json_at("route.order") == `["A","B","C","D"]`
     expect pat.get("/processions").int_at("items.size") == 1
@@ -506,7 +514,7 @@ test "a retry doesn't plan twice, even if a reply is lost" {
 
 test "a route that fits at the marked tempos keeps them, and its sheet doesn't list them" {
   with_server(() => {
-    planned = plan(admin(), question(add_air(), 110, "B C"))
+    planned = plan(admin(), question(add_arrangement("Air in D", air()), 110, "B C"))
     expect planned.int_at("route.pace") == 100 and planned.int_at("route.milliseconds") == 112_000
     expect planned.json_at("route.tempos")
       == `[{"letter":"A","tempo":72},{"letter":"B","tempo":72},{"letter":"C","tempo":90},{"letter":"Coda","tempo":60}]`
@@ -531,7 +539,7 @@ test "a route that fits at the marked tempos keeps them, and its sheet doesn't l
 
 test "a route at another pace is saved with it, and its sheet lists the tempos" {
   with_server(() => {
-    air_id = add_air()
+    air_id = add_arrangement("Air in D", air())
     planned = plan(admin(), question(air_id, 94, "B C"))
     expect planned.int_at("route.pace") == 95 and planned.json_at("is_closest") == "true"
     expect planned.int_at("route.cues.0.quickest_ending.milliseconds") == 8_000
@@ -564,7 +572,7 @@ test "a route at another pace is saved with it, and its sheet lists the tempos" 
 
 test "after a revision a route keeps its pace, and its tempos are worked out afresh" {
   with_server(() => {
-    air_id = add_air()
+    air_id = add_arrangement("Air in D", air())
     _ = plan(admin(), question(air_id, 94, "B C"))
 
     expect revise(admin(), air_id, 1, air_with_slowest_a(69)).status() == 200
@@ -600,7 +608,7 @@ test "a route that was saved before there were paces has pace 100" {
 
 test "a route has a spare repeat, which its bars and time don't count" {
   with_server(() => {
-    planned = plan(admin(), question(add_air(), 85))
+    planned = plan(admin(), question(add_arrangement("Air in D", air()), 85))
     expect planned.json_at("route.order") == `["A","B","C","Coda"]`
     expect planned.int_at("route.pace") == 100 and planned.int_at("route.cues.size") == 4
     expect planned.int_at("route.bars") == 30 and planned.int_at("route.milliseconds") == 85_333
@@ -625,7 +633,7 @@ test "a route has a spare repeat, which its bars and time don't count" {
 
 test "a spare repeat is timed at the route's pace" {
   with_server(() => {
-    planned = plan(admin(), question(add_air(), 94))
+    planned = plan(admin(), question(add_arrangement("Air in D", air()), 94))
     expect planned.json_at("route.order") == `["A","B","C","Coda"]`
     expect planned.int_at("route.pace") == 95
     expect planned.json_at("route.spare_repeat") == spare_json("B", 9, 8, 28_235)
@@ -636,7 +644,7 @@ test "a spare repeat is timed at the route's pace" {
 
 test "a revision can move the spare repeat, or take it away" {
   with_server(() => {
-    air_id = add_air()
+    air_id = add_arrangement("Air in D", air())
     _ = plan(admin(), question(air_id, 85))
     var sections = air().sections
 
@@ -659,7 +667,8 @@ test "a revision can move the spare repeat, or take it away" {
 
 test "the spare repeat can be the route's final section" {
   with_server(() => {
-    planned = plan_through([section("A", 4, "A", max_plays: 4, is_ending: true)], 32)
+    music = Score([section("A", 4, "A", max_plays: 4, is_ending: true)])
+    planned = plan(admin(), question(add_arrangement("Air", music), 32))
     expect planned.json_at("route.order") == `["A","A"]`
     expect planned.json_at("route.spare_repeat") == spare_json("A", 5, 4, 16_000)
   })
@@ -667,10 +676,9 @@ test "the spare repeat can be the route's final section" {
 
 test "there's no spare repeat if no section may follow itself" {
   with_server(() => {
-    planned = plan_through(
-      [section("A", 8, "B", max_plays: 2), section("B", 2, max_plays: 2, is_ending: true)],
-      40,
-    )
+    music =
+      Score([section("A", 8, "B", max_plays: 2), section("B", 2, max_plays: 2, is_ending: true)])
+    planned = plan(admin(), question(add_arrangement("Air", music), 40))
     expect planned.json_at("route.order") == `["A","B"]` and not planned.contains("spare_repeat")
     expect admin().get("/processions/1/sheet").body == """
       Bride
@@ -689,7 +697,7 @@ test "there's no spare repeat if no section may follow itself" {
 
 test "a no_route has no spare repeat" {
   with_server(() => {
-    expect plan(admin(), question(add_air(), 300)).body.ends_with(
+    expect plan(admin(), question(add_arrangement("Air in D", air()), 300)).body.ends_with(
       `"outcome":"no_route","message":"No route fits the time allowed.","nearest_shorter_milliseconds":150078,"nearest_are_exact":true}`
     )
     expect admin().get("/processions/1/sheet").body
@@ -717,7 +725,7 @@ test "a route that was saved before there were spare repeats has one" {
 
 test "a no_route has the nearest lengths, which are saved with it and printed on its sheet" {
   with_server(() => {
-    air_id = add_air()
+    air_id = add_arrangement("Air in D", air())
     for (seconds, passage, fields, lines) in [
       (
         100,
@@ -746,7 +754,7 @@ test "a no_route has the nearest lengths, which are saved with it and printed on
 
 test "the sheet doesn't round a nearest length into the time that was allowed" {
   with_server(() => {
-    air_id = add_air()
+    air_id = add_arrangement("Air in D", air())
     for (seconds, shorter, longer) in [
       (97, "1:31", "1:46"),
       (100, "1:32", "1:46"),
@@ -763,7 +771,10 @@ test "the sheet doesn't round a nearest length into the time that was allowed" {
 
 test "each margin moves only its own side's printed length" {
   with_server(() => {
-    _ = plan(admin(), question(add_air(), 97, "B C").with_margins(under: 0, over: 9))
+    _ = plan(
+      admin(),
+      question(add_arrangement("Air in D", air()), 97, "B C").with_margins(under: 0, over: 9),
+    )
     expect admin().get("/processions/1/sheet").body.lines()[2..]
       == ["Nearest shorter: 1:32", "Nearest longer: 1:47"]
   })
@@ -772,7 +783,7 @@ test "each margin moves only its own side's printed length" {
 test "an undecided has the nearest lengths that were found, until the music is revised" {
   set_time_limit(120s)
   with_server(() => {
-    planned = plan_through(rondo().sections, 495)
+    planned = plan(admin(), question(add_arrangement("Rondo", rondo()), 495))
     expect planned.text_at("outcome") == "undecided"
     shorter = planned.int_at("nearest_shorter_milliseconds")
     expect 465_000 <= shorter <= 472_782 and not planned.contains("nearest_longer")
@@ -794,7 +805,7 @@ test "an undecided has the nearest lengths that were found, until the music is r
 
 test "a route or an outdated answer has no nearest lengths" {
   with_server(() => {
-    air_id = add_air()
+    air_id = add_arrangement("Air in D", air())
     for _ in 0..2 { _ = plan(admin(), question(air_id, 100, "B C")) }
 
     expect not replan(admin(), "/processions/1", question(air_id, 94, "B C")).contains("nearest")
@@ -853,7 +864,7 @@ test "an undecided that was saved with no lengths has none until it's planned ag
 
 test "a PUT from an older copy is refused, and the couple keep their passage" {
   with_server(() => {
-    air_id = add_air()
+    air_id = add_arrangement("Air in D", air())
     planned = plan(admin(), question(air_id, 85))
     expect planned.json_at("route.order") == `["A","B","C","Coda"]`
     expect planned.int_at("revision") == 1
@@ -876,7 +887,8 @@ test "a PUT from an older copy is refused, and the couple keep their passage" {
 test "a retried PUT gets its first reply, and another planner's gets 404 from any revision" {
   with_server(() => {
     (pat, sam) = (add_account("pat", :planner), add_account("sam", :planner))
-    (asked, with_key) = (question(add_air(), 85), pat.with_header("idempotency-key", "k"))
+    asked = question(add_arrangement("Air in D", air()), 85)
+    with_key = pat.with_header("idempotency-key", "k")
     _ = plan(pat, asked)
     first = replan(with_key, "/processions/1", asked, from_revision: 1)
     expect first.status() == 200 and first.int_at("revision") == 2
@@ -893,7 +905,7 @@ test "a retried PUT gets its first reply, and another planner's gets 404 from an
 
 test "of two PUTs from one revision, one is saved and the other refused, in any order" {
   with_server(() => {
-    (air_id, seconds) = (add_air(), [110, 60])
+    (air_id, seconds) = (add_arrangement("Air in D", air()), [110, 60])
     _ = plan(admin(), question(air_id, 85))
     replies = simulate(only: [], () => tasks.map_index(2, i => {
       replan(admin(), "/processions/1", question(air_id, seconds[i]), from_revision: 1)
@@ -907,7 +919,7 @@ test "of two PUTs from one revision, one is saved and the other refused, in any 
 
 test "a PUT that's refused doesn't raise the revision, and a POST can't choose one" {
   with_server(() => {
-    air_id = add_air()
+    air_id = add_arrangement("Air in D", air())
     asked = question(air_id, 85)
     planned = plan(admin(), asked)
     for (bad, revision, status) in [
@@ -960,7 +972,7 @@ test "no change is lost, whoever saves from whichever copy, alone or at once" (s
   with_server(() => {
     var rng = random.new(seed)
     people = [add_account("pat", :planner), add_account("ann", :arranger), admin()]
-    _ = plan(people[0], question(add_air(), 85))
+    _ = plan(people[0], question(add_arrangement("Air in D", air()), 85))
     var copies: List<Question> = [read_copy(people[0])], name = "Bride"
     for step in 0..8 {
       held =
@@ -991,10 +1003,10 @@ test "no change is lost, whoever saves from whichever copy, alone or at once" (s
 
 test "after a revision the sheet's last line is another, and the list says that the music changed" {
   with_server(() => {
-    air_id = add_air()
+    air_id = add_arrangement("Air in D", air())
     _ = plan(admin(), question(air_id, 110, "B C"))
     expect plan(admin(), question(air_id, 53)).json_at("route.order") == `["A","B"]`
-    _ = plan(admin(), question(add_air(), 53))
+    _ = plan(admin(), question(add_arrangement("Air in D", air()), 53))
     printed = admin().get("/processions/1/sheet").body
     expect printed.ends_with("end here\n\nPlan 1, for revision 1 of Air in D\n")
     expect music_changed(admin()) == [false, false, false]
@@ -1026,9 +1038,8 @@ test "after a revision the sheet's last line is another, and the list says that 
     expect admin().get("/processions/2/sheet").body
       == "Bride\nThe arrangement has changed, so this procession has to be planned again.\n"
 
-    expect replan(admin(), "/processions/1", question(air_id, 110, "B C"), from_revision: 1)
-        .status()
-      == 200
+    again = replan(admin(), "/processions/1", question(air_id, 110, "B C"), from_revision: 1)
+    expect again.status() == 200
     expect music_changed(admin()) == [false, true, false]
     expect last_line(admin().get("/processions/1/sheet").body)
       == "Plan 2, for revision 2 of Air in D"
@@ -1037,7 +1048,7 @@ test "after a revision the sheet's last line is another, and the list says that 
 
 test "a sheet that's printed during a revision and a new plan is named for what it shows" {
   with_server(() => {
-    canon_id = add_canon(admin())
+    canon_id = add_arrangement("Canon", canon())
     _ = plan(admin(), question(canon_id, 72, "C"))
     replies = simulate(only: [], () => tasks.map_index(3, i => match i {
       0 => admin().get("/processions/1/sheet")
@@ -1071,7 +1082,7 @@ test "a title that was saved with line breaks doesn't split the sheet's last lin
 test "each page of a planner's list has their own processions, and whether the music changed" {
   with_server(() => {
     pat = add_account("pat", :planner)
-    expect add_air() == 1 and add_air() == 2
+    for id in [1, 2] { expect add_arrangement("Air in D", air()) == id }
     expect revise(admin(), 1, 1, air().sections).status() == 200
     for client in [pat, admin()] { _ = plan(client, question(2, 85)) }
     _ = plan(pat, question(1, 5))
@@ -1095,7 +1106,7 @@ fn loose_question(edit rng: random.Rng) -> Question {
 test "two sheets of a procession that differ anywhere differ in their last line" (seed: u32) {
   with_server(() => {
     var rng = random.new(seed), printed = List<Text>(), revisions = [1, 1]
-    expect add_air() == 1 and add_air() == 2
+    for id in [1, 2] { expect add_arrangement("Air in D", air()) == id }
     _ = plan(admin(), loose_question(edit rng))
     for _ in 0..20 {
       sheet = admin().get("/processions/1/sheet").body
@@ -1143,8 +1154,8 @@ fn variations() -> List<Section> {
 test "the sheet says when there may be quicker endings with the passage" {
   set_time_limit(120s)
   with_server(() => {
-    _ = admin().post("/arrangements", arrangement_json("Variations", variations()))
-    planned = plan(admin(), question(1, 574, "V61"))
+    planned =
+      plan(admin(), question(add_arrangement("Variations", Score(variations())), 574, "V61"))
     expect order_at(planned, "route") == List.filled_by(62, i => "V{i}") + ["V63"]
     expect planned.json_at("route.passage_endings_are_quickest") == "false"
     expect admin()
@@ -1291,9 +1302,7 @@ test "every procession stays true as it's planned, planned again and revised" (s
     (pat, viola) = (add_account("pat", :planner), add_account("viola", :player))
     var arrangements = List.filled_by(2, _ => model.random_ranged_sections(edit rng))
     var revisions = [1, 1], processions = List<Kept>()
-    for sections in arrangements {
-      _ = admin().post("/arrangements", arrangement_json("Air", sections))
-    }
+    for sections in arrangements { _ = add_arrangement("Air", Score(sections)) }
 
     for _ in 0..12 {
       if rng.below(3) == 0 {
@@ -1349,8 +1358,8 @@ fn set_up_planner(name: Str) -> Customer {
   planner = add_account(name, :planner)
   var revised = canon_without_cut()
   revised[0] = Section { ..revised[0], slowest_tempo: 56, fastest_tempo: 66 }
-  _ = revise(admin(), add_canon(admin()), 1, revised)
-  asked = question(add_canon(admin()), 70, "B C", name)
+  _ = revise(admin(), add_arrangement("Canon", canon()), 1, revised)
+  asked = question(add_arrangement("Canon", canon()), 70, "B C", name)
   for _ in 0..2 { _ = replan(planner, path_of(plan(planner, asked)), asked) }
 
   _ = planner.get("/processions?after={planner.get("/processions?limit=1").text_at("next")}")
@@ -1384,7 +1393,7 @@ test "a planner can't tell what another has planned" {
   set_time_limit(5m)
   two_worlds.run(with_server, worlds => {
     (pat, sam) = (add_account("pat", :planner), add_account("sam", :planner))
-    (canon_id, air_id) = (add_canon(admin()), add_canon(admin(), "Air"))
+    (canon_id, air_id) = (add_arrangement("Canon", canon()), add_arrangement("Air", canon()))
     _ = plan(sam, question(canon_id, 70, "B C", "Groom"))
     secret = worlds.secretly_either(
       owner: pat,
@@ -1408,7 +1417,7 @@ test "a planner can't tell whether an id is another's or nobody's" {
   set_time_limit(5m)
   two_worlds.run(with_server, worlds => {
     (pat, sam) = (add_account("pat", :planner), add_account("sam", :planner))
-    asked = question(add_canon(admin()), 70, "B C")
+    asked = question(add_arrangement("Canon", canon()), 70, "B C")
     _ = plan(sam, asked)
     path = path_of(plan(pat, asked))
     _ = worlds.secretly(owner: pat, outsiders: [sam, anonymous()], () => pat.delete(path))
@@ -1425,7 +1434,7 @@ test "another planner's idempotency key doesn't fetch their reply" {
   with_server(() => {
     pat = add_account("pat", :planner).with_header("idempotency-key", "k")
     sam = add_account("sam", :planner).with_header("idempotency-key", "k")
-    asked = question(add_canon(admin()), 70)
+    asked = question(add_arrangement("Canon", canon()), 70)
     expect plan(pat, asked).int_at("id") == 1
     expect plan(sam, asked).int_at("id") == 2
   })

@@ -4,8 +4,7 @@ import json
 import server/scenarios { Reply, TestClient, as_user }
 import ../access { Role }
 import ../main { admin_token }
-import ../samples { air, canon }
-import ../score { Section }
+import ../score { Score, Section }
 
 // ## Accounts
 
@@ -26,12 +25,9 @@ pub fn arrangement_json(title: Str, sections: [Section]) -> Text {
   json.object().text("title", title).put("sections", sections).finish()
 }
 
-pub fn add_canon(arranger: TestClient, title: Str = "Canon") -> Int {
-  arranger.post("/arrangements", arrangement_json(title, canon().sections)).int_at("id")
-}
-
-pub fn add_air() -> Int {
-  admin().post("/arrangements", arrangement_json("Air in D", air().sections)).int_at("id")
+// Returns its id.
+pub fn add_arrangement(title: Str, music: Score, by: TestClient = admin()) -> Int {
+  by.post("/arrangements", arrangement_json(title, music.sections)).int_at("id")
 }
 
 pub fn revise(
@@ -79,11 +75,6 @@ pub fn plan(client: TestClient, asked: Question) -> Reply {
 pub fn replan(client: TestClient, path: Str, asked: Question, from_revision: Int? = none) -> Reply {
   revision = from_revision else client.get(path).int_at("revision")
   client.put(path, json.encode(Question { ..asked, revision }))
-}
-
-pub fn plan_through(sections: [Section], seconds: Int) -> Reply {
-  id = admin().post("/arrangements", arrangement_json("Air", sections)).int_at("id")
-  plan(admin(), question(id, seconds))
 }
 
 // ## Replies
