@@ -1,6 +1,7 @@
 // Runs the real server beside a database of its own, on a simulated network and clock. A test that
 // says `with main` can call these.
 import keys { FakeKeys }
+import sql
 import server/db { Schema }
 import server/scenarios
 import server/test_db
@@ -14,3 +15,9 @@ with Keys, KeyChecks =
   FakeKeys.with_keys([("DATABASE_URL", "".bytes), ("ADMIN_TOKEN", admin_token.bytes)])
 
 pub fn with_server(scene: fn()) { test_db.run(main, database.Migrations.steps, scene) }
+
+// The database starts with just these migrations and rows, and the server runs the other
+// migrations.
+pub fn with_server_on(migrations: [db.Step], rows: [Sql], scene: fn()) {
+  test_db.run(main, migrations, inserts: rows, scene)
+}

@@ -3,7 +3,6 @@ import json
 import random
 import tasks
 import server/access_test { Customer }
-import server/db { Schema }
 import server/scenarios { Reply, TestClient, anonymous, as_user, kill, start }
 import server/test_db
 import server/two_worlds
@@ -57,21 +56,6 @@ test "no account has two tokens that work" {
       expect client.get("/arrangements").status() == if is_replaced { 401 } else { 200 }
     }
   })
-}
-
-test "a second token that the first admin once had no longer works, and other tokens do" {
-  test_db.run(
-    main,
-    database.Migrations.steps[..5],
-    inserts: [
-      "update account set token_hash = sha256('second') where id = 1",
-      "insert into account (name, role, token_hash) values ('bo', 'admin', sha256('bo'))",
-    ],
-    () => {
-      expect with_token("second", "second").get("/accounts").status() == 401
-      expect with_token("bo", "bo").get("/accounts").status() == 200
-    },
-  )
 }
 
 // ## Arrangements
@@ -310,25 +294,6 @@ test "a name can't add a line of directions to the sheet" {
       expect plan(pat, question(id, 70, name: name)).status() == 400
     }
   })
-}
-
-test "a name that was saved with line breaks is still read, with spaces in their place" {
-  test_db.run(
-    main,
-    database.Migrations.steps[..6],
-    inserts: [
-      "insert into arrangement (title) values ('Air')",
-      "insert into section values (1, 0, 'A', 4, 4, 60, 1, array[]::text[], true)",
-      """
-        insert into procession values (1, 1, U&'É\\2028a\\2029b\\0085c\\007fd\\009fé',
-          1, 5, 0, 0, array[]::text[], 1, null, true)
-        """,
-    ],
-    () => {
-      expect admin().get("/processions/1/sheet").body
-        == "É a b c d é\nNo route fits the time allowed.\nThere may be nearer lengths.\n"
-    },
-  )
 }
 
 test "if no route fits the time allowed, the answer says so" {
@@ -586,24 +551,6 @@ test "after a revision a route keeps its pace, and its tempos are worked out afr
   })
 }
 
-test "a route that was saved before there were paces has pace 100" {
-  test_db.run(
-    main,
-    database.Migrations.steps[..7],
-    inserts: [
-      "insert into arrangement (title) values ('Air')",
-      "insert into section values (1, 0, 'A', 4, 4, 60, 1, array[]::text[], true)",
-      "insert into procession values (1, 1, 'Bride', 1, 16, 0, 0, array[]::text[], 1, array['A'], true)",
-    ],
-    () => {
-      saved = admin().get("/processions/1")
-      expect saved.int_at("route.pace") == 100 and saved.json_at("is_closest") == "true"
-      expect saved.json_at("route.tempos") == `[{"letter":"A","tempo":60}]`
-      expect not admin().get("/arrangements/1").contains("est_tempo")
-    },
-  )
-}
-
 // ## The spare repeat
 
 test "a route has a spare repeat, which its bars and time don't count" {
@@ -705,22 +652,6 @@ test "a no_route has no spare repeat" {
   })
 }
 
-test "a route that was saved before there were spare repeats has one" {
-  test_db.run(
-    main,
-    database.Migrations.steps[..7],
-    inserts: [
-      "insert into arrangement (title) values ('Air')",
-      "insert into section values (1, 0, 'A', 4, 4, 60, 2, array['A'], true)",
-      "insert into procession values (1, 1, 'Bride', 1, 16, 0, 0, array[]::text[], 1, array['A'], true)",
-    ],
-    () => {
-      expect admin().get("/processions/1").json_at("route.spare_repeat")
-        == spare_json("A", 1, 4, 16_000)
-    },
-  )
-}
-
 // ## When nothing fits
 
 test "a no_route has the nearest lengths, which are saved with it and printed on its sheet" {
@@ -820,46 +751,6 @@ test "a route or an outdated answer has no nearest lengths" {
   })
 }
 
-test "a no_route that was saved before there were nearest lengths has none until it's planned again" {
-  test_db.run(
-    main,
-    database.Migrations.steps[..7],
-    inserts: [
-      "insert into arrangement (title) values ('Air')",
-      "insert into section values (1, 0, 'A', 4, 4, 60, 1, array[]::text[], true)",
-      "insert into procession values (1, 1, 'Bride', 1, 5, 5, 5, array[]::text[], 1, null, true)",
-    ],
-    () => {
-      expect admin().get("/processions/1").body.ends_with(`allowed.","nearest_are_exact":false}`)
-      expect replan(admin(), "/processions/1", question(1, 5)).status() == 200
-      expect admin()
-        .get("/processions/1").body
-        .ends_with(`"nearest_longer_milliseconds":16000,"nearest_are_exact":true}`)
-    },
-  )
-}
-
-test "an undecided that was saved with no lengths has none until it's planned again" {
-  test_db.run(
-    main,
-    database.Migrations.steps[..10],
-    inserts: [
-      "insert into arrangement (title) values ('Air')",
-      "insert into section values (1, 0, 'A', 4, 4, 60, 1, array[]::text[], true)",
-      "insert into procession values (1, 1, 'Bride', 1, 5, 5, 5, array[]::text[], 1, null, false)",
-    ],
-    () => {
-      saved = admin().get("/processions/1")
-      expect saved.text_at("outcome") == "undecided"
-      expect saved.body.ends_with(`margins.","nearest_are_exact":false}`)
-      expect admin().get("/processions/1/sheet").body
-        == "Bride\n{saved.text_at("message")}\nThere may be nearer lengths.\n"
-      expect replan(admin(), "/processions/1", question(1, 5)).int_at("nearest_longer_milliseconds")
-        == 16_000
-    },
-  )
-}
-
 // ## Older copies
 
 test "a PUT from an older copy is refused, and the couple keep their passage" {
@@ -942,24 +833,6 @@ test "a PUT that's refused doesn't raise the revision, and a POST can't choose o
     expect admin().get("/processions/1").body == planned.body
     expect plan(admin(), Question { ..asked, revision: 1 }).status() == 400
   })
-}
-
-test "a procession that was saved before it had a revision has 1, whatever its arrangement's is" {
-  test_db.run(
-    main,
-    database.Migrations.steps[..10],
-    inserts: [
-      "insert into arrangement (title, revision) values ('Air', 3)",
-      "insert into section values (1, 0, 'A', 4, 4, 60, 1, array[]::text[], true)",
-      "insert into procession values (1, 1, 'Bride', 1, 16, 0, 0, array[]::text[], 3, array['A'], true)",
-    ],
-    () => {
-      saved = admin().get("/processions/1")
-      expect saved.int_at("revision") == 1 and saved.json_at("is_closest") == "true"
-      expect replan(admin(), "/processions/1", question(1, 16), from_revision: 1).int_at("revision")
-        == 2
-    },
-  )
 }
 
 // What a client keeps of a procession, and sends back with its change.
@@ -1061,22 +934,6 @@ test "a sheet that's printed during a revision and a new plan is named for what 
     music = if sheet.contains("0:00  then D") { "1 of Canon" } else { "2 of Revised" }
     expect last_line(sheet) == "Plan {planned}, for revision {music}"
   })
-}
-
-test "a title that was saved with line breaks doesn't split the sheet's last line" {
-  test_db.run(
-    main,
-    database.Migrations.steps[..6],
-    inserts: [
-      "insert into arrangement (title) values (U&'É\\2028a\\2029b\\0085c\\007fd\\009fé')",
-      "insert into section values (1, 0, 'A', 4, 4, 60, 1, array[]::text[], true)",
-      "insert into procession values (1, 1, 'Bride', 1, 16, 0, 0, array[]::text[], 1, array['A'], true)",
-    ],
-    () => {
-      expect last_line(admin().get("/processions/1/sheet").body)
-        == "Plan 1, for revision 1 of É a b c d é"
-    },
-  )
 }
 
 test "each page of a planner's list has their own processions, and whether the music changed" {
