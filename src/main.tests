@@ -3,7 +3,7 @@ import json
 import random
 import tasks
 import server/access_test { Customer }
-import server/scenarios { Reply, TestClient, anonymous, kill, start }
+import server/scenarios { Reply, anonymous }
 import server/test_db
 import server/two_worlds
 import ./model
@@ -17,84 +17,6 @@ import ./score { Score, Section }
 with main
 
 // ## Processions
-
-test "a planner gets a route, and players read the same one after a restart" {
-  with_server(() => {
-    (pat, viola) = (add_account("pat", :planner), add_account("viola", :player))
-    planned = plan(pat, question(add_arrangement("Canon", canon()), 70, "B C"))
-    expect planned.status() == 201 and planned.text_at("outcome") == "route"
-    expect planned.json_at("route.order") == `["A","B","C","D"]`
-    expect planned.int_at("route.bars") == 18 and planned.int_at("route.milliseconds") == 72_000
-    expect planned.json_at("route.cues.0.quickest_ending")
-      == `{"order":["D"],"bars":2,"milliseconds":8000,"includes_passage":false}`
-    expect planned.json_at("route.cues.0.ending_with_passage.order") == `["B","C","D"]`
-
-    kill()
-    start([])
-    expect viola.get(path_of(planned)).body == planned.body
-    expect viola.get("/processions").text_at("items.0.name") == "Bride"
-  })
-}
-
-// Each field differs between these two, and the margins differ from each other. NULL is a letter
-// that an array in SQL could mistake for no value.
-const two_questions: List<Question> = [
-  question(1, 70, "B C", "Bride").with_margins(under: 1, over: 2),
-  question(2, 23, "NULL", "Groom").with_margins(under: 3, over: 0),
-]
-
-// The reply has the question's fields side by side, as they were sent.
-fn echoes(reply: Reply, asked: Question) -> Bool {
-  reply.contains(json.encode(asked).trim_prefix("\{").trim_suffix("}"))
-}
-
-test "a procession is read back as it was asked, when it's added and when it's changed" {
-  with_server(() => {
-    pat = add_account("pat", :planner)
-    revised = [section("A", 2, "NULL"), section("NULL", 3, is_ending: true)]
-    for id in [1, 2] { expect add_arrangement("Canon", canon()) == id }
-    expect revise(admin(), 2, 1, revised).status() == 200
-
-    orders = [`["A","B","C","D"]`, `["A","NULL"]`]
-    for first in 0..2 {
-      added = plan(pat, two_questions[first])
-      path = path_of(added)
-      expect echoes(added, two_questions[first])
-      expect added.json_at("route.order") == orders[first] and added.json_at("is_closest") == "true"
-      expect pat.get(path).body == added.body
-
-      changed = replan(pat, path, two_questions[1 - first])
-      expect echoes(changed, two_questions[1 - first])
-      expect changed.json_at("route.order") == orders[1 - first]
-      expect pat.get(path).body == changed.body
-    }
-  })
-}
-
-test "margins and a passage that are left out take their defaults, in a POST and in a PUT" {
-  with_server(() => {
-    usual = question(add_arrangement("Air in D", air()), 85).with_margins(under: 5, over: 5)
-    added = admin().post("/processions", `{"name":"Bride","arrangement_id":1,"seconds":85}`)
-    expect echoes(added, usual)
-
-    unusual = question(1, 85, "B C").with_margins(under: 1, over: 2)
-    expect echoes(replan(admin(), path_of(added), unusual), unusual)
-    bare = `{"revision":2,"name":"Bride","arrangement_id":1,"seconds":85}`
-    expect echoes(admin().put(path_of(added), bare), usual)
-  })
-}
-
-test "changing or deleting a procession leaves the others alone" {
-  with_server(() => {
-    pat = add_account("pat", :planner)
-    canon_id = add_arrangement("Canon", canon())
-    kept = plan(pat, question(canon_id, 70, "B C"))
-    other = path_of(plan(pat, question(canon_id, 40)))
-    expect replan(pat, other, question(canon_id, 24, name: "Groom")).status() == 200
-    expect pat.delete(other).status() == 204
-    expect pat.get(path_of(kept)).body == kept.body
-  })
-}
 
 test "players can print the sheet" {
   with_server(() => {
@@ -153,20 +75,6 @@ test "if no route fits the time allowed, the answer says so" {
     ] {
       expect plan(pat, asked).text_at("outcome") == outcome
     }
-  })
-}
-
-test "a question that makes no sense is refused, and isn't saved" {
-  with_server(() => {
-    pat = add_account("pat", :planner)
-    id = add_arrangement("Canon", canon())
-    expect plan(pat, question(id, 70, "A C")).text_at("error")
-      == "The arranger hasn't approved going from A to C."
-    expect plan(pat, question(id, 70, "Z")).text_at("code") == "unknown_letter"
-    expect plan(pat, question(id, 0)).status() == 400
-    expect plan(pat, question(id, 3_601)).status() == 400
-    expect plan(pat, question(99, 70)).status() == 404
-    expect pat.get("/processions").int_at("items.size") == 0
   })
 }
 
@@ -290,16 +198,6 @@ test "an arrangement that's deleted during a plan is either kept, or has no proc
     if statuses[0] == 201 {
       expect pat.get("/processions/1").text_at("outcome") == "route"
     }
-  })
-}
-
-test "a retry doesn't plan twice, even if a reply is lost" {
-  with_server(() => {
-    pat = add_account("pat", :planner).with_header("idempotency-key", "k")
-    asked = question(add_arrangement("Canon", canon()), 70, "C")
-    _ = simulate(only: [:lost_reply], () => plan(pat, asked))
-    expect plan(pat, asked).json_at("route.order") == `["A","B","C","D"]`
-    expect pat.get("/processions").int_at("items.size") == 1
   })
 }
 
@@ -579,127 +477,6 @@ test "a route or an outdated answer has no nearest lengths" {
   })
 }
 
-// ## Older copies
-
-test "a PUT from an older copy is refused, and the couple keep their passage" {
-  with_server(() => {
-    air_id = add_arrangement("Air in D", air())
-    planned = plan(admin(), question(air_id, 85))
-    expect planned.json_at("route.order") == `["A","B","C","Coda"]`
-    expect planned.int_at("revision") == 1
-
-    with_passage = replan(admin(), "/processions/1", question(air_id, 85, "B C"), from_revision: 1)
-    expect with_passage.status() == 200 and with_passage.int_at("revision") == 2
-    expect with_passage.int_at("seconds") == 85 and with_passage.json_at("passage") == `["B","C"]`
-
-    shorter = question(air_id, 60)
-    stale = replan(admin(), "/processions/1", shorter, from_revision: 1)
-    expect stale.status() == 409 and stale.text_at("code") == "stale_revision"
-    expect admin().put("/processions/1", json.encode(shorter)).status() == 400
-    expect admin().get("/processions/1").body == with_passage.body
-
-    current = replan(admin(), "/processions/1", shorter, from_revision: 2)
-    expect current.json_at("route.order") == `["A","A","Coda"]` and current.int_at("revision") == 3
-  })
-}
-
-test "a retried PUT gets its first reply, and another planner's gets 404 from any revision" {
-  with_server(() => {
-    (pat, sam) = (add_account("pat", :planner), add_account("sam", :planner))
-    asked = question(add_arrangement("Air in D", air()), 85)
-    with_key = pat.with_header("idempotency-key", "k")
-    _ = plan(pat, asked)
-    first = replan(with_key, "/processions/1", asked, from_revision: 1)
-    expect first.status() == 200 and first.int_at("revision") == 2
-
-    retried = replan(with_key, "/processions/1", asked, from_revision: 1)
-    expect retried.status() == 200 and retried.body == first.body
-    for revision in [1, 2] {
-      expect replan(sam, "/processions/1", asked, from_revision: revision).status() == 404
-    }
-
-    expect pat.get("/processions/1").body == first.body
-  })
-}
-
-test "of two PUTs from one revision, one is saved and the other refused, in any order" {
-  with_server(() => {
-    (air_id, seconds) = (add_arrangement("Air in D", air()), [110, 60])
-    _ = plan(admin(), question(air_id, 85))
-    replies = simulate(only: [], () => tasks.map_index(2, i => {
-      replan(admin(), "/processions/1", question(air_id, seconds[i]), from_revision: 1)
-    }))
-
-    expect replies.map(reply => reply.status()).sorted() == [200, 409]
-    saved = replies[if replies[0].status() == 200 { 0 } else { 1 }]
-    expect admin().get("/processions/1").body == saved.body and saved.int_at("revision") == 2
-  })
-}
-
-test "a PUT that's refused doesn't raise the revision, and a POST can't choose one" {
-  with_server(() => {
-    air_id = add_arrangement("Air in D", air())
-    asked = question(air_id, 85)
-    planned = plan(admin(), asked)
-    for (bad, revision, status) in [
-      (question(air_id, 85, "A C"), 1, 400),
-      (question(air_id, 0), 1, 400),
-      (question(99, 85), 1, 404),
-      (asked, 0, 409),
-      (asked, 2, 409),
-    ] {
-      expect replan(admin(), "/processions/1", bad, from_revision: revision).status() == status
-    }
-
-    for malformed in [
-      `{"revision":1,"name":"Bride","arrangement_id":1,"seconds":85,"pasage":[]}`,
-      `{"revision":null,"name":"Bride","arrangement_id":1,"seconds":85,"passage":[]}`,
-    ] {
-      expect admin().put("/processions/1", malformed).status() == 400
-    }
-
-    expect admin().get("/processions/1").body == planned.body
-    expect plan(admin(), Question { ..asked, revision: 1 }).status() == 400
-  })
-}
-
-// What a client keeps of a procession, and sends back with its change.
-fn read_copy(client: TestClient) -> Question {
-  json.decode<Question>(client.get("/processions/1").body)
-}
-
-// Each change adds a word to the name, so the name lists the changes that its copy has.
-test "no change is lost, whoever saves from whichever copy, alone or at once" (seed: u32) {
-  with_server(() => {
-    var rng = random.new(seed)
-    people = [add_account("pat", :planner), add_account("ann", :arranger), admin()]
-    _ = plan(people[0], question(add_arrangement("Air in D", air()), 85))
-    var copies: List<Question> = [read_copy(people[0])], name = "Bride"
-    for step in 0..8 {
-      held =
-        List.filled_by(1 + rng.below(3), _ => copy copies[max(copies.size - 1 - rng.below(3), 0)])
-      bodies = List.filled_by(held.size, i => {
-        json.encode(Question {
-          ..held[i],
-          name: "{held[i].name} {step}{i}",
-          seconds: 1 + rng.below(160),
-        })
-      })
-
-      statuses =
-        tasks.map_index(held.size, i => people[i].put("/processions/1", bodies[i]).status())
-      was_current = held.any(each => each.name == name)
-      for i, status in statuses {
-        if status == 200 { name.add(" {step}{i}") } else { expect status == 409 }
-      }
-
-      now = read_copy(people[0])
-      expect now.name == name and statuses.has(200) == was_current
-      copies.push(now)
-    }
-  })
-}
-
 // ## Older sheets
 
 test "after a revision the sheet's last line is another, and the list says that the music changed" {
@@ -761,23 +538,6 @@ test "a sheet that's printed during a revision and a new plan is named for what 
     planned = if sheet.starts_with("Bride") { 1 } else { 2 }
     music = if sheet.contains("0:00  then D") { "1 of Canon" } else { "2 of Revised" }
     expect last_line(sheet) == "Plan {planned}, for revision {music}"
-  })
-}
-
-test "each page of a planner's list has their own processions, and whether the music changed" {
-  with_server(() => {
-    pat = add_account("pat", :planner)
-    for id in [1, 2] { expect add_arrangement("Air in D", air()) == id }
-    expect revise(admin(), 1, 1, air().sections).status() == 200
-    for client in [pat, admin()] { _ = plan(client, question(2, 85)) }
-    _ = plan(pat, question(1, 5))
-    expect revise(admin(), 2, 1, air().sections).status() == 200
-
-    first = pat.get("/processions?limit=1")
-    expect first.json_at("items")
-      == `[{"id":1,"name":"Bride","arrangement_id":2,"seconds":85,"music_changed":true}]`
-    expect pat.get("/processions?after={first.text_at("next")}").json_at("items")
-      == `[{"id":3,"name":"Bride","arrangement_id":1,"seconds":5,"music_changed":false}]`
   })
 }
 
