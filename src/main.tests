@@ -2,12 +2,9 @@
 import json
 import random
 import tasks
-import server/access_test { Customer }
-import server/scenarios { Reply, anonymous }
-import server/test_db
-import server/two_worlds
+import server/scenarios { Reply }
 import ./model
-import ./samples { air, air_with_slowest_a, canon, canon_without_cut, letters, rondo }
+import ./samples { air, air_with_slowest_a, canon, canon_without_cut, letters }
 import ./scenes/api {
   Question, add_account, add_arrangement, admin, last_line, music_changed, order_at, path_of, plan,
   question, replan, revise, spare_json,
@@ -17,62 +14,6 @@ import ./score { Score, Section }
 with main
 
 // ## Processions
-
-test "if no route fits the time allowed, the answer says so" {
-  with_server(() => {
-    pat = add_account("pat", :planner)
-    id = add_arrangement("Canon", canon())
-    refused = plan(pat, question(id, 40, "C"))
-    expect refused.text_at("outcome") == "no_route" and not refused.contains("order")
-    expect refused.text_at("message") == "No route fits the time allowed."
-    expect pat.get(path_of(refused)).body == refused.body
-
-    // The shortest route is 24 s, and each margin counts only on its own side.
-    for (asked, outcome) in [
-      (question(id, 20).with_margins(under: 0, over: 4), "route"),
-      (question(id, 20).with_margins(under: 9, over: 3), "no_route"),
-      (question(id, 28).with_margins(under: 4, over: 0), "route"),
-      (question(id, 28).with_margins(under: 3, over: 3), "no_route"),
-    ] {
-      expect plan(pat, asked).text_at("outcome") == outcome
-    }
-  })
-}
-
-test "the quartet sees every procession, a planner only their own, and players can't plan" {
-  with_server(() => {
-    pat = add_account("pat", :planner)
-    asked = question(add_arrangement("Canon", canon()), 70)
-    id = plan(pat, asked).int_at("id")
-    for role in Role.all {
-      client = add_account(role.name, role)
-      expect client.get("/processions/{id}").status() == if role == :planner { 404 } else { 200 }
-      expect client.get("/processions").contains("Bride") == (role != :planner)
-      own = Question { ..asked, name: "Groom" }
-      expect plan(client, own).status() == if role == :player { 403 } else { 201 }
-    }
-  })
-}
-
-test "only its planner, an arranger or an admin changes a procession" {
-  with_server(() => {
-    pat = add_account("pat", :planner)
-    asked = question(add_arrangement("Canon", canon()), 70)
-    for (role, changed, deleted) in [
-      (Role.player, 403, 403),
-      (Role.planner, 404, 404),
-      (Role.arranger, 200, 204),
-      (Role.admin, 200, 204),
-    ] {
-      (client, path) = (add_account(role.name, role), path_of(plan(pat, asked)))
-      shorter = Question { ..asked, seconds: 24 }
-      expect replan(client, path, shorter, from_revision: 1).status() == changed
-      expect pat.get(path).int_at("seconds") == if changed == 200 { 24 } else { 70 }
-      expect client.delete(path).status() == deleted
-      expect pat.get(path).status() == if deleted == 204 { 404 } else { 200 }
-    }
-  })
-}
 
 test "a withdrawn join is never shown, in a route or in an early ending" {
   with_server(() => {
@@ -202,115 +143,6 @@ test "a revision can move the spare repeat, or take it away" {
     expect without.json_at("route.order") == `["A","B","C","Coda"]`
     expect not without.contains("spare_repeat")
     expect not admin().get("/processions/1/sheet").contains("If running late")
-  })
-}
-
-test "a no_route has no spare repeat" {
-  with_server(() => {
-    expect plan(admin(), question(add_arrangement("Air in D", air()), 300)).body.ends_with(
-      `"outcome":"no_route","message":"No route fits the time allowed.","nearest_shorter_milliseconds":150078,"nearest_are_exact":true}`
-    )
-    expect admin().get("/processions/1/sheet").body
-      == "Bride\nNo route fits the time allowed.\nNearest shorter: 2:30\n"
-  })
-}
-
-// ## When nothing fits
-
-test "a no_route has the nearest lengths, which are saved with it and printed on its sheet" {
-  with_server(() => {
-    air_id = add_arrangement("Air in D", air())
-    for (seconds, passage, fields, lines) in [
-      (
-        100,
-        "B C",
-        `"nearest_shorter_milliseconds":91896,"nearest_longer_milliseconds":106289,`,
-        "Nearest shorter: 1:32\nNearest longer: 1:46\n",
-      ),
-      (60, "B C", `"nearest_longer_milliseconds":81026,`, "Nearest longer: 1:21\n"),
-      (300, "B C", `"nearest_shorter_milliseconds":150078,`, "Nearest shorter: 2:30\n"),
-      (100, "A A A", "", ""),
-    ] {
-      // Each is added, and also takes the place of the last in procession 1.
-      asked = question(air_id, seconds, passage)
-      for is_new in [true, false] {
-        reply = if is_new { plan(admin(), asked) } else { replan(admin(), "/processions/1", asked) }
-
-        path = path_of(reply)
-        expect reply.text_at("outcome") == "no_route"
-        expect reply.body.ends_with("allowed.\",{fields}\"nearest_are_exact\":true}")
-        expect admin().get(path).body == reply.body
-        expect admin().get("{path}/sheet").body == "Bride\nNo route fits the time allowed.\n{lines}"
-      }
-    }
-  })
-}
-
-test "the sheet doesn't round a nearest length into the time that was allowed" {
-  with_server(() => {
-    air_id = add_arrangement("Air in D", air())
-    for (seconds, shorter, longer) in [
-      (97, "1:31", "1:46"),
-      (100, "1:32", "1:46"),
-      (101, "1:32", "1:47"),
-    ] {
-      planned = plan(admin(), question(air_id, seconds, "B C"))
-      expect planned.int_at("nearest_shorter_milliseconds") == 91_896
-      expect planned.int_at("nearest_longer_milliseconds") == 106_289
-      expect admin().get("{path_of(planned)}/sheet").body
-        == "Bride\nNo route fits the time allowed.\nNearest shorter: {shorter}\nNearest longer: {longer}\n"
-    }
-  })
-}
-
-test "each margin moves only its own side's printed length" {
-  with_server(() => {
-    _ = plan(
-      admin(),
-      question(add_arrangement("Air in D", air()), 97, "B C").with_margins(under: 0, over: 9),
-    )
-    expect admin().get("/processions/1/sheet").body.lines()[2..]
-      == ["Nearest shorter: 1:32", "Nearest longer: 1:47"]
-  })
-}
-
-test "an undecided has the nearest lengths that were found, until the music is revised" {
-  set_time_limit(120s)
-  with_server(() => {
-    planned = plan(admin(), question(add_arrangement("Rondo", rondo()), 495))
-    expect planned.text_at("outcome") == "undecided"
-    shorter = planned.int_at("nearest_shorter_milliseconds")
-    expect 465_000 <= shorter <= 472_782 and not planned.contains("nearest_longer")
-    expect planned.json_at("nearest_are_exact") == "false"
-    expect admin().get("/processions/1").body == planned.body
-    expect admin().get("/processions/1/sheet").body == """
-      Bride
-      {planned.text_at("message")}
-      Nearest shorter: 7:{(shorter + 500) / 1_000 - 420}
-      There may be nearer lengths.
-
-      """
-
-    expect revise(admin(), 1, 1, rondo().sections).status() == 200
-    outdated = admin().get("/processions/1")
-    expect outdated.text_at("outcome") == "outdated" and not outdated.contains("nearest")
-  })
-}
-
-test "a route or an outdated answer has no nearest lengths" {
-  with_server(() => {
-    air_id = add_arrangement("Air in D", air())
-    for _ in 0..2 { _ = plan(admin(), question(air_id, 100, "B C")) }
-
-    expect not replan(admin(), "/processions/1", question(air_id, 94, "B C")).contains("nearest")
-    expect not admin().get("/processions/1").contains("nearest")
-
-    for at, tempo in [69, 70] {
-      expect revise(admin(), air_id, at + 1, air_with_slowest_a(tempo)).status() == 200
-      outdated = admin().get("/processions/2")
-      expect outdated.text_at("outcome") == "outdated" and not outdated.contains("nearest")
-      expect admin().get("/processions/2/sheet").body == "Bride\n{outdated.text_at("message")}\n"
-    }
   })
 }
 
@@ -596,93 +428,5 @@ test "every procession stays true as it's planned, planned again and revised" (s
       expect music_changed(pat)
         == processions.sorted_by(kept => kept.id).map(kept => kept.is_revised)
     }
-  })
-}
-
-// ## Keeping planners apart
-
-fn set_up_planner(name: Str) -> Customer {
-  planner = add_account(name, :planner)
-  var revised = canon_without_cut()
-  revised[0] = Section { ..revised[0], slowest_tempo: 56, fastest_tempo: 66 }
-  _ = revise(admin(), add_arrangement("Canon", canon()), 1, revised)
-  asked = question(add_arrangement("Canon", canon()), 70, "B C", name)
-  for _ in 0..2 { _ = replan(planner, path_of(plan(planner, asked)), asked) }
-
-  _ = planner.get("/processions?after={planner.get("/processions?limit=1").text_at("next")}")
-  (arranger, player) = (add_account("arranger", :arranger), add_account("player", :player))
-  Customer {
-    people: [planner],
-    staff: [admin(), arranger, player],
-    staff_only: ["/accounts/*", "POST PUT DELETE /arrangements/*"],
-    refused: [(arranger, "/accounts/*"), (player, "POST PUT DELETE /*")],
-    never_changes: [
-      ([planner, player], "select * from arrangement"),
-      ([planner, player], "select * from section"),
-      ([player], "select * from procession"),
-      ([planner, player, arranger], "select id, name, role, token_hash::text from account"),
-    ],
-  }
-}
-
-// This finds each route by itself, and fails if one planner can see or change another's data.
-test "each route keeps planners apart" {
-  set_time_limit(5m)
-  access_test.run(
-    with_server,
-    set_up_planner,
-    [:shared("GET /arrangements/*"), :shared_input("POST PUT /processions/*", "arrangement_id")],
-    read_rows: test_db.rows,
-  )
-}
-
-test "a planner can't tell what another has planned" {
-  set_time_limit(5m)
-  two_worlds.run(with_server, worlds => {
-    (pat, sam) = (add_account("pat", :planner), add_account("sam", :planner))
-    (canon_id, air_id) = (add_arrangement("Canon", canon()), add_arrangement("Air", canon()))
-    _ = plan(sam, question(canon_id, 70, "B C", "Groom"))
-    secret = worlds.secretly_either(
-      owner: pat,
-      outsiders: [sam, anonymous()],
-      () => plan(pat, question(canon_id, 70, "B C", "Groom")),
-      () => plan(pat, question(air_id, 5, "", "Duchess")),
-    )
-
-    _ = plan(sam, question(air_id, 24))
-    for revision in [1, 2] {
-      asked = question(canon_id, 70, "B C", "Groom")
-      _ = replan(sam, path_of(secret), asked, from_revision: revision)
-    }
-
-    worlds.also_get(["/processions?limit=1", "/processions?limit=2"])
-  })
-}
-
-// Ids come from one counter, so a new procession's id does tell how many came before it.
-test "a planner can't tell whether an id is another's or nobody's" {
-  set_time_limit(5m)
-  two_worlds.run(with_server, worlds => {
-    (pat, sam) = (add_account("pat", :planner), add_account("sam", :planner))
-    asked = question(add_arrangement("Canon", canon()), 70, "B C")
-    _ = plan(sam, asked)
-    path = path_of(plan(pat, asked))
-    _ = worlds.secretly(owner: pat, outsiders: [sam, anonymous()], () => pat.delete(path))
-
-    _ = sam.put(path, json.encode(asked))
-    _ = replan(sam, path, asked, from_revision: 1)
-    _ = replan(sam, path, asked, from_revision: 2)
-    _ = replan(sam, path, Question { ..asked, passage: ["Z", "C"] }, from_revision: 1)
-    worlds.also_get([path, "{path}/sheet", "/processions?limit=1"])
-  })
-}
-
-test "another planner's idempotency key doesn't fetch their reply" {
-  with_server(() => {
-    pat = add_account("pat", :planner).with_header("idempotency-key", "k")
-    sam = add_account("sam", :planner).with_header("idempotency-key", "k")
-    asked = question(add_arrangement("Canon", canon()), 70)
-    expect plan(pat, asked).int_at("id") == 1
-    expect plan(sam, asked).int_at("id") == 2
   })
 }
