@@ -1,4 +1,4 @@
-// These tests run the real server beside an empty database, on a simulated network and clock.
+// Compares the whole server with a list of every route. Its other tests are in scenes/, by subject.
 import json
 import random
 import server/scenarios { Reply }
@@ -11,8 +11,6 @@ import ./score { Score, Section }
 
 with main
 
-// ## The whole server, against a list of every route
-
 // A procession as its planner last left it. `order` is the route that they were given, and
 // `verdict` is the model's, from that time.
 data Kept {
@@ -22,6 +20,10 @@ data Kept {
   order: List<Text>?,
   verdict: model.Verdict,
   is_revised: Bool = false,
+}
+
+fn Kept.pace(self) -> Int {
+  if @verdict is :fits(chosen) { chosen } else { 100 }
 }
 
 fn random_question(arrangements: [List<Section>], edit rng: random.Rng) -> Question {
@@ -49,6 +51,27 @@ fn fitting_routes(routes: [model.Route], asked: Question) -> List<model.Route> {
   routes.filter(route => route.has_passage(asked.passage) and least <= route.milliseconds() <= most)
 }
 
+// ## What a reply has to say
+
+// `marked` is the arrangement as it is now.
+fn expect_answer(reply: Reply, kept: Kept, marked: [Section]) {
+  expect json.decode<Question>(reply.body) == Question { ..kept.asked, revision: kept.revision }
+  expect_nearest(reply, kept)
+
+  sections = model.at_pace(marked, kept.pace())
+  routes = model.all_routes(sections)
+  fitting = fitting_routes(routes, kept.asked)
+  route = fitting.first_where(each => kept.order == each.letters)
+    else return expect_without_route(reply, kept, fitting)
+
+  expect_route(reply, kept, route, fitting)
+  endings = List.filled_by(route.letters.size, at => endings_at(reply, at))
+  expect_quickest_endings(endings, route, routes, kept.asked.passage)
+  expect_tempos(reply, sections, route, endings)
+  place = model.last_spare_place(routes, kept.asked.passage, route.letters, endings)
+  expect_spare_repeat(reply, sections, route, place)
+}
+
 data ShownNearest is json.Json {
   nearest_shorter_milliseconds: Int?,
   nearest_longer_milliseconds: Int?,
@@ -65,72 +88,72 @@ fn expect_nearest(reply: Reply, kept: Kept) {
   }
 }
 
-fn expect_answer(reply: Reply, kept: Kept, marked: [Section]) {
-  expect json.decode<Question>(reply.body) == Question { ..kept.asked, revision: kept.revision }
-  expect_nearest(reply, kept)
+fn expect_without_route(reply: Reply, kept: Kept, fitting: [model.Route]) {
+  expect reply.text_at("outcome") == if kept.is_revised { "outdated" } else { "no_route" }
+  expect not reply.contains("order")
+  expect kept.is_revised or (fitting.is_empty() and kept.order is none)
+}
 
-  pace = if kept.verdict is :fits(chosen) { chosen } else { 100 }
-  sections = model.at_pace(marked, pace)
-  routes = model.all_routes(sections)
-  fitting = fitting_routes(routes, kept.asked)
-  route = fitting.first_where(each => kept.order == each.letters) else {
-    expect reply.text_at("outcome") == if kept.is_revised { "outdated" } else { "no_route" }
-    expect not reply.contains("order")
-    expect kept.is_revised or (fitting.is_empty() and kept.order is none)
-    return
-  }
-
+fn expect_route(reply: Reply, kept: Kept, route: model.Route, fitting: [model.Route]) {
   expect reply.text_at("outcome") == "route" and order_at(reply, "route") == route.letters
-  expect reply.int_at("route.bars") == route.bars and reply.int_at("route.pace") == pace
+  expect reply.int_at("route.bars") == route.bars and reply.int_at("route.pace") == kept.pace()
   expect reply.int_at("route.milliseconds") == route.milliseconds()
   expect reply.json_at("is_closest") == "{not kept.is_revised}"
   if not kept.is_revised {
     least_miss = fitting.map(each => each.miss(kept.asked.seconds)).min() else panic("one fits")
     expect route.miss(kept.asked.seconds) <= max(least_miss, 0.5) + 1e-6
   }
+}
 
-  var needed = copy route.letters, endings = List<List<List<Text>>>()
-  for at in 0..route.letters.size {
-    played = route.letters[..at + 1]
-    ways_on = routes.filter(other => other.letters.first_items(at + 1) == played)
-    var ending = order_at(reply, "route.cues.{at}.quickest_ending")
-    expect model.is_quickest(ways_on, played + ending)
-    endings.push([ending])
-    needed.extend(ending)
+// A cue's quickest ending, and then its ending with the passage, if that's another.
+type Endings = List<List<Text>>
 
-    if reply.json_at("route.cues.{at}.quickest_ending.includes_passage") == "false" {
-      ending = order_at(reply, "route.cues.{at}.ending_with_passage")
-      endings[at].push(ending)
-      needed.extend(ending)
-    }
-
-    expect model.is_quickest(
-      ways_on.filter(way => way.has_passage(kept.asked.passage)),
-      played + ending,
-    )
+fn endings_at(reply: Reply, at: Int) -> Endings {
+  cue = "route.cues.{at}"
+  var endings: Endings = [order_at(reply, "{cue}.quickest_ending")]
+  if reply.json_at("{cue}.quickest_ending.includes_passage") == "false" {
+    endings.push(order_at(reply, "{cue}.ending_with_passage"))
   }
 
+  endings
+}
+
+fn expect_quickest_endings(
+  endings: [Endings],
+  route: model.Route,
+  routes: [model.Route],
+  passage: [Text],
+) {
+  for at, given in endings {
+    played = route.letters[..at + 1]
+    ways_on = routes.filter(other => other.letters.first_items(at + 1) == played)
+    expect model.is_quickest(ways_on, played + given[0])
+
+    keeping = ways_on.filter(way => way.has_passage(passage))
+    expect model.is_quickest(keeping, played + given[given.size - 1])
+  }
+}
+
+fn expect_tempos(reply: Reply, sections: [Section], route: model.Route, endings: [Endings]) {
+  needed = route.letters + endings.flat_map(given => given.flat_map(ending => ending))
   tempos = sections.filter(each => needed.has(each.letter)).map(each => {
     json.object().text("letter", each.letter).int("tempo", each.tempo).finish()
   })
 
   expect reply.json_at("route.tempos") == "[{tempos.join(",")}]"
-
-  place = model.last_spare_place(routes, kept.asked.passage, route.letters, endings)
-  in_order = route.letters.flat_map(letter => sections.filter(each => each.letter == letter))
-  expect_spare_repeat(reply, in_order, place)
 }
 
-fn expect_spare_repeat(reply: Reply, played: [Section], place: Int?) {
-  lines = admin()
-    .get("{path_of(reply)}/sheet").body
-    .lines()
-    .filter(line => line.starts_with("If running late"))
+// The JSON and the printed sheet both have the repeat at that place in the route, or both have
+// none.
+fn expect_spare_repeat(reply: Reply, sections: [Section], route: model.Route, place: Int?) {
+  sheet = admin().get("{path_of(reply)}/sheet").body
+  lines = sheet.lines().filter(line => line.starts_with("If running late"))
   at = place else {
     expect not reply.contains("spare_repeat") and lines.is_empty()
     return
   }
 
+  played = route.letters.flat_map(letter => sections.filter(each => each.letter == letter))
   Section { letter, bars, .. } = played[at]
   first_bar = 1 + played[..at].sum(each => each.bars)
   added = model.milliseconds_of(played[at])
@@ -140,6 +163,8 @@ fn expect_spare_repeat(reply: Reply, played: [Section], place: Int?) {
   seconds = ((added + 500) / 1_000).zero_pad(2)
   expect lines == ["If running late: repeat {letter} at bar {first_bar} (adds 0:{seconds})"]
 }
+
+// ## The test
 
 test "every procession stays true as it's planned, planned again and revised" (seed: u32) {
   with_server(() => {
