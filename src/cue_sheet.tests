@@ -1,15 +1,9 @@
 import random
 import ./model
-import ./samples { air, canon, section, two_endings }
-
-const any_time = TimeAllowed { seconds: 1, seconds_under: 0, seconds_over: 3_600 }
-
-fn sheet_for(score: Score, passage: [Size], order: [Size], pace: Pace = 100) -> CueSheet {
-  CueSheet.of(samples.piece(score, passage), pace, order, any_time) else panic("it isn't a route")
-}
+import ./samples { air, any_time, canon, section, sheet_for, two_endings }
 
 test "a sheet has the order, the bar numbers and a way out of each section" {
-  sheet = sheet_for(canon(), [2], [0, 1, 2, 0, 1])
+  sheet = sheet_for(canon(), "A B C A B", passage: "C")
   expect sheet.order == ["A", "B", "C", "A", "B"]
   expect sheet.bars == 24 and sheet.milliseconds == 96_000
   expect sheet.cues.map(cue => cue.first_bar) == [1, 5, 9, 17, 21]
@@ -25,7 +19,7 @@ test "there's no sheet for an order that breaks a rule" {
 }
 
 test "where the quickest ending skips the passage, there's another that plays it" {
-  sheet = sheet_for(canon(), [1, 2], [0, 0, 1, 1, 1, 2, 3])
+  sheet = sheet_for(canon(), "A A B B B C D", passage: "B C")
   expect sheet.cues.map(
     cue => cue.ending_with_passage.map(ending => ending.order.join(" ")) else "-"
   ) == ["B C D", "B C D", "C D", "C D", "C D", "-", "-"]
@@ -41,7 +35,7 @@ test "with no budget left, the ending with the passage is the rest of the route"
 test "wherever the budget runs out, a sheet doesn't call a slower ending the quickest" {
   piece = samples.piece(canon(), [1, 2])
   order: List<Size> = [0, 0, 1, 1, 1, 2, 3]
-  best = sheet_for(canon(), piece.passage, order)
+  best = sheet_for(canon(), "A A B B B C D", passage: "B C")
   var slower_sheets = 0
   for work in 0..5_000 by 50 {
     sheet = CueSheet.of(piece, 100, order, any_time, Budget { work }) else panic("it's a route")
@@ -62,7 +56,7 @@ fn CueSheet.tempo_list(self) -> Text {
 }
 
 test "lengths, cue times and early endings come from the tempos at the sheet's pace" {
-  sheet = sheet_for(air(), [1, 2], [0, 1, 2, 3], pace: 95)
+  sheet = sheet_for(air(), "A B C Coda", passage: "B C", pace: 95)
   expect sheet.pace == 95 and sheet.bars == 30 and sheet.milliseconds == 89_587
   expect sheet.tempo_list() == "A 68, B 68, C 86, Coda 60"
   expect sheet.cues.map(cue => cue.starts_at_milliseconds) == [0, 28_235, 56_471, 81_587]
@@ -71,10 +65,10 @@ test "lengths, cue times and early endings come from the tempos at the sheet's p
 }
 
 test "the quickest ending depends on the pace, and has its tempo on the sheet" {
-  marked = sheet_for(two_endings(), [], [0, 1])
+  marked = sheet_for(two_endings(), "A X")
   expect marked.cues[0].quickest_ending.order == ["X"] and marked.tempo_list() == "A 60, X 60"
 
-  slower = sheet_for(two_endings(), [], [0, 1], pace: 84)
+  slower = sheet_for(two_endings(), "A X", pace: 84)
   expect slower.cues[0].quickest_ending.order == ["Y"]
   expect slower.tempo_list() == "A 50, X 50, Y 60"
 }
@@ -87,7 +81,8 @@ test "a section that only an ending with the passage plays has a tempo too" {
     section("Short", 1, "Passage"),
     section("Long", 2, "Passage"),
   ])
-  expect sheet_for(music, [1], [0, 4, 1]).tempo_list() == "A 60, Passage 60, Short 60, Long 60"
+  sheet = sheet_for(music, "A Long Passage", passage: "Passage")
+  expect sheet.tempo_list() == "A 60, Passage 60, Short 60, Long 60"
 }
 
 // The ending leads to one of the routes, and none of them is shorter.
@@ -108,7 +103,7 @@ test "each sheet agrees with a list of every route" (seed: u32) {
     route = rng.choice(with_passage) else continue
     order = route.letters.map(letter => Size(letter[0] - 'A'))
 
-    sheet = sheet_for(Score(sections), score.indexes_of(sections, passage), order)
+    sheet = sheet_for(Score(sections), route.letters.join(" "), passage.join(" "))
     expect sheet.order == route.letters and sheet.bars == route.bars
     expect sheet.passage_endings_are_quickest
     expect (F64(sheet.milliseconds) - route.seconds * 1_000.0).abs() <= 0.501

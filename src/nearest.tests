@@ -1,24 +1,22 @@
-import ./samples { air, letters, section }
+import ./samples { about, air, letters, section }
 import ./score { Score, Section }
 
-fn about(seconds: rules.Seconds, margin: rules.Margin = 5) -> TimeAllowed {
-  TimeAllowed { seconds, seconds_under: margin, seconds_over: margin }
+fn exact_lengths(shorter: Int?, longer: Int?) -> Nearest {
+  Nearest { shorter, longer, are_exact: true }
 }
-
-fn exactly(shorter: Int?, longer: Int?) -> Nearest { Nearest { shorter, longer, are_exact: true } }
 
 test "the nearest lengths are at any pace, and one that doesn't exist is left out" {
   piece = Piece(air(), letters("B C"))
-  expect lengths(piece, about(100)) == exactly(91_896, 106_289)
-  expect lengths(piece, about(60)) == exactly(none, 81_026)
-  expect lengths(piece, about(300)) == exactly(150_078, none)
-  expect lengths(Piece(air(), letters("A A A")), about(100)) == exactly(none, none)
+  expect lengths(piece, about(100)) == exact_lengths(91_896, 106_289)
+  expect lengths(piece, about(60)) == exact_lengths(none, 81_026)
+  expect lengths(piece, about(300)) == exact_lengths(150_078, none)
+  expect lengths(Piece(air(), letters("A A A")), about(100)) == exact_lengths(none, none)
 }
 
 test "with no ranges, they're at the marked tempos" {
   music =
     Score(air().sections.map(each => Section { ..each, slowest_tempo: none, fastest_tempo: none }))
-  expect lengths(Piece(music, letters("B C")), about(100)) == exactly(85_333, 112_000)
+  expect lengths(Piece(music, letters("B C")), about(100)) == exact_lengths(85_333, 112_000)
 }
 
 test "a length may miss the time allowed by one millisecond" {
@@ -29,7 +27,7 @@ test "a length may miss the time allowed by one millisecond" {
     Section { ..beat, letter: "Over", bars: 3, tempo: 359, is_ending: true },
     Section { ..beat, letter: "Under", bars: 3, tempo: 361, is_ending: true },
   ])
-  expect lengths(Piece(music, []), about(1, margin: 0)) == exactly(999, 1_001)
+  expect lengths(Piece(music, []), about(1, margin: 0)) == exact_lengths(999, 1_001)
 }
 
 test "a length is found however far it is from the time allowed" {
@@ -39,7 +37,8 @@ test "a length is found however far it is from the time allowed" {
     tempo: 10,
   }))
 
-  expect lengths(Piece(music, letters("S63 S0")), about(1)) == exactly(none, 128 * 192_000_000)
+  expect lengths(Piece(music, letters("S63 S0")), about(1))
+    == exact_lengths(none, 128 * 192_000_000)
 }
 
 test "wherever the budget runs out, a farther length isn't called exact" {

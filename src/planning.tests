@@ -1,11 +1,7 @@
 import random
 import ./model
-import ./samples { air, canon, letters, ranged, section, two_endings }
+import ./samples { about, air, canon, letters, ranged, section, two_endings }
 import ./score { Section }
-
-fn about(seconds: rules.Seconds) -> TimeAllowed {
-  TimeAllowed { seconds, seconds_under: 5, seconds_over: 5 }
-}
 
 test "a plan is the closest route, in letters" {
   expect plan(Piece(canon(), letters("B C")), about(70)).route == letters("A B C D")
@@ -72,10 +68,6 @@ test "a route outlasts a revision only if it still keeps every rule" {
   }
 }
 
-fn within_margins(seconds: rules.Seconds, margin: rules.Margin) -> TimeAllowed {
-  TimeAllowed { seconds, seconds_under: margin, seconds_over: margin }
-}
-
 fn closest_sheet(music: Score, passage: Str, time: TimeAllowed) -> CueSheet {
   made = plan(Piece(music, letters(passage)), time)
   :route(sheet, true) =
@@ -101,13 +93,13 @@ test "of two paces that are equally near 100, the slower is taken" {
     ranged(Section { ..section("A", 24, "B", is_ending: true), tempo: 100 }, 90, 110),
     ranged(Section { ..section("B", 2, is_ending: true), tempo: 100 }, 90, 110),
   ])
-  expect rules.fits(music.at_pace(103), [0, 1], [], within_margins(60, 1))
-  sheet = closest_sheet(music, "", within_margins(60, 1))
+  expect rules.fits(music.at_pace(103), [0, 1], [], about(60, margin: 1))
+  sheet = closest_sheet(music, "", about(60, margin: 1))
   expect sheet.order == ["A"] and sheet.pace == 97 and sheet.milliseconds == 59_381
 }
 
 test "the quickest ending is the quickest at the chosen pace" {
-  sheet = closest_sheet(two_endings(), "", within_margins(48, 0))
+  sheet = closest_sheet(two_endings(), "", about(48, margin: 0))
   expect sheet.order == ["A", "X"] and sheet.pace == 84 and sheet.milliseconds == 48_000
   expect sheet.cues[0].quickest_ending.order == ["Y"]
   expect sheet.cues[0].quickest_ending.milliseconds == 9_000
@@ -116,8 +108,8 @@ test "the quickest ending is the quickest at the chosen pace" {
 
 test "a section with only a slowest tempo is never played above its marked one" {
   music = Score([Section { ..section("A", 18, is_ending: true), tempo: 72, slowest_tempo: 66 }])
-  expect plan(Piece(music, []), within_margins(58, 1)).route is none
-  expect closest_sheet(music, "", within_margins(64, 1)).tempos[0].tempo == 68
+  expect plan(Piece(music, []), about(58, margin: 1)).route is none
+  expect closest_sheet(music, "", about(64, margin: 1)).tempos[0].tempo == 68
 }
 
 // The only route that lasts a minute is A B End. The decoys are just too short at pace 100, where
@@ -134,13 +126,13 @@ test "a route that's found at another pace keeps the marked tempos, if it fits a
   piece = with_decoys(section("End", 13, is_ending: true))
   var found_elsewhere = 0
   for work in 0..2_000 by 10 {
-    made = plan(piece, within_margins(60, 0), Budget { work })
+    made = plan(piece, about(60, margin: 0), Budget { work })
     expect made.route is not none or not made.is_complete
     if made.route is none { continue }
     expect made.route == letters("A B End") and made.pace == 100
 
     var budget = Budget { work }
-    if closest_fit(piece, within_margins(60, 0), edit budget).order is none {
+    if closest_fit(piece, about(60, margin: 0), edit budget).order is none {
       expect not made.is_complete
       found_elsewhere += 1
     }
@@ -154,19 +146,19 @@ test "a route isn't called the closest if the search gave up at a preferred pace
   piece = with_decoys(ranged(Section { ..section("End", 13, is_ending: true), tempo: 61 }, 60, 61))
   var unsure = 0
   for work in 0..2_000 by 10 {
-    made = plan(piece, within_margins(60, 0), Budget { work })
+    made = plan(piece, about(60, margin: 0), Budget { work })
     expect made.route is not none or not made.is_complete
     if made.route is none { continue }
     expect made.route == letters("A B End") and made.pace == 99
 
     var budget = Budget { work }
-    if not closest_fit(piece, within_margins(60, 0), edit budget).is_complete {
+    if not closest_fit(piece, about(60, margin: 0), edit budget).is_complete {
       expect not made.is_complete
       unsure += 1
     }
   }
 
-  expect unsure > 0 and plan(piece, within_margins(60, 0)).is_complete
+  expect unsure > 0 and plan(piece, about(60, margin: 0)).is_complete
 }
 
 test "if only the search for the nearest lengths runs out, the answer is still no route" {
@@ -209,7 +201,7 @@ fn random_medley(edit rng: random.Rng) -> Score {
 
 test "a planner whose search gives up is still told of a route close by on each side" (seed: u32) {
   var rng = random.new(seed)
-  (music, time) = (random_medley(edit rng), within_margins(100 + rng.below(400), 0))
+  (music, time) = (random_medley(edit rng), about(100 + rng.below(400), margin: 0))
   made =
     plan(Piece(music, letters(["", "S3", "S1 S4"][rng.below(3)])), time, Budget { work: 1_000_000 })
   if made.route is not none { return }

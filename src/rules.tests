@@ -1,9 +1,5 @@
-import ./samples { canon }
+import ./samples { about, canon }
 import ./score { Section }
-
-fn exactly(seconds: Seconds) -> TimeAllowed {
-  TimeAllowed { seconds, seconds_under: 0, seconds_over: 0 }
-}
 
 test "an order is refused for each rule that it breaks" {
   expect is_playable(canon(), [0, 1, 2, 0, 1, 1, 3])
@@ -28,7 +24,7 @@ test "bars are counted each time that they're played" {
 
 test "a route fits up to the ends of its margins" {
   order: List<Size> = [0, 1, 3]  // 40 s
-  expect fits(canon(), order, [], exactly(40))
+  expect fits(canon(), order, [], about(40, margin: 0))
   expect fits(canon(), order, [], TimeAllowed { seconds: 43, seconds_under: 3, seconds_over: 0 })
   expect fits(canon(), order, [], TimeAllowed { seconds: 37, seconds_under: 0, seconds_over: 3 })
   expect not fits(canon(), order, [], TimeAllowed {
@@ -43,7 +39,7 @@ test "a route fits up to the ends of its margins" {
     seconds_over: 3,
   })
 
-  expect not fits(canon(), order, [2], exactly(40))
+  expect not fits(canon(), order, [2], about(40, margin: 0))
 }
 
 test "three thirds of 20 seconds are exactly 20" {
@@ -56,5 +52,5 @@ test "three thirds of 20 seconds are exactly 20" {
     is_ending: true,
   }
 
-  expect fits(Score([third]), [0, 0, 0], [], exactly(20))
+  expect fits(Score([third]), [0, 0, 0], [], about(20, margin: 0))
 }

@@ -1,6 +1,10 @@
-// Scores that several modules' tests use.
+// Music, times and sheets that several modules' tests use.
+import ./cue_sheet { CueSheet }
 import ./positions { Piece }
-import ./score { Score, Section }
+import ./rules { Margin, Seconds, TimeAllowed }
+import ./score { Pace, Score, Section }
+
+// ## Building them
 
 // A section at 4 seconds a bar. `followed_by` has a space between letters.
 pub fn section(
@@ -19,6 +23,30 @@ pub fn letters(spaced: Str) -> List<score.Letter> {
   all
 }
 
+pub fn ranged(section: Section, slowest: score.Tempo, fastest: score.Tempo) -> Section {
+  Section { ..section, slowest_tempo: slowest, fastest_tempo: fastest }
+}
+
+pub fn piece(music: Score, passage: [Size] = []) -> Piece {
+  Piece(music, passage.map(index => music.sections[index].letter))
+}
+
+pub fn about(seconds: Seconds, margin: Margin = 5) -> TimeAllowed {
+  TimeAllowed { seconds, seconds_under: margin, seconds_over: margin }
+}
+
+// Anything up to two hours.
+pub const any_time = about(3_600, margin: 3_600)
+
+// The order and the passage each have a space between letters.
+pub fn sheet_for(music: Score, order: Str, passage: Str = "", pace: Pace = 100) -> CueSheet {
+  indexes = score.indexes_of(music.sections, letters(order))
+  CueSheet.of(Piece(music, letters(passage)), pace, indexes, any_time)
+    else panic("it isn't a route")
+}
+
+// ## Music
+
 // A and B last 16 s, C 32 s and D 8 s. B and D are endings, and C may go back to A.
 pub fn canon() -> Score {
   Score([
@@ -36,14 +64,6 @@ pub fn canon_without_cut() -> List<Section> {
   var sections = canon().sections
   sections[0].followed_by = letters("B A")
   sections
-}
-
-pub fn piece(music: Score, passage: [Size] = []) -> Piece {
-  Piece(music, passage.map(index => music.sections[index].letter))
-}
-
-pub fn ranged(section: Section, slowest: score.Tempo, fastest: score.Tempo) -> Section {
-  Section { ..section, slowest_tempo: slowest, fastest_tempo: fastest }
 }
 
 // The README's Air in D, with a range on all but its coda.

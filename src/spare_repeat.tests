@@ -1,17 +1,9 @@
 import random
-import ./cue_sheet { CueSheet }
 import ./model
-import ./samples { letters, section }
-
-fn sheet_for(sections: [Section], order: Str, passage: Str = "") -> CueSheet {
-  piece = Piece(Score(sections), letters(passage))
-  any_time = rules.TimeAllowed { seconds: 3_600, seconds_under: 3_600, seconds_over: 3_600 }
-  CueSheet.of(piece, 100, score.indexes_of(sections, letters(order)), any_time)
-    else panic("it isn't a route")
-}
+import ./samples { section, sheet_for }
 
 fn place(sections: [Section], order: Str, passage: Str = "") -> Text {
-  spare = sheet_for(sections, order, passage).spare_repeat else return "none"
+  spare = sheet_for(Score(sections), order, passage).spare_repeat else return "none"
   "{spare.letter} at {spare.first_bar}"
 }
 
@@ -85,7 +77,7 @@ test "a repeat may split the passage if it has already been heard whole" {
 // These 3,836 beats last 588,644.5013 ms.
 test "what a repeat adds is the nearest millisecond, however long the section is" {
   long = Section { ..section("A", 959, "A", max_plays: 2, is_ending: true), tempo: 391 }
-  expect sheet_for([long], "A").spare_repeat?.milliseconds == 588_645
+  expect sheet_for(Score([long]), "A").spare_repeat?.milliseconds == 588_645
 }
 
 test "each spare repeat agrees with a list of every route" (seed: u32) {
@@ -99,7 +91,7 @@ test "each spare repeat agrees with a list of every route" (seed: u32) {
     routes = model.all_routes(sections)
     route = rng.choice(routes.filter(each => each.has_passage(passage))) else continue
 
-    sheet = sheet_for(sections, route.letters.join(" "), passage.join(" "))
+    sheet = sheet_for(Score(sections), route.letters.join(" "), passage.join(" "))
     endings: List<List<List<Text>>> = sheet.cues.map(cue => [
       cue.quickest_ending.order,
       (cue.ending_with_passage else cue.quickest_ending).order,
