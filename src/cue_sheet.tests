@@ -85,12 +85,11 @@ test "a section that only an ending with the passage plays has a tempo too" {
   expect sheet.tempo_list() == "A 60, Passage 60, Short 60, Long 60"
 }
 
-// The ending leads to one of the routes, and none of them is shorter.
-fn expect_quickest(routes: [model.Route], played: [Text], cue: Cue, bars: Int, ending: Ending) {
-  chosen = routes.first_where(route => route.letters == played + ending.order)
-    else panic("the ending breaks a rule")
-  expect chosen.bars == cue.first_bar - 1 + bars + ending.bars
-  expect routes.all(route => chosen.seconds <= route.seconds + 1e-6)
+// The ending is the quickest of these ways on from the cue, and its bars complete that route's.
+fn expect_ending(ways: [model.Route], played: [Text], bars_played: Int, ending: Ending) {
+  whole = played + ending.order
+  expect model.is_quickest(ways, whole)
+  expect ways.any(way => way.letters == whole and way.bars == bars_played + ending.bars)
 }
 
 test "each sheet agrees with a list of every route" (seed: u32) {
@@ -108,12 +107,13 @@ test "each sheet agrees with a list of every route" (seed: u32) {
     expect sheet.passage_endings_are_quickest
     expect (F64(sheet.milliseconds) - route.seconds * 1_000.0).abs() <= 0.501
     for at, cue in sheet.cues {
-      (played, bars) = (route.letters[..at + 1], sections[order[at]].bars)
-      ways_on = routes.filter(other => other.letters.first_items(at + 1) == played)
-      expect_quickest(ways_on, played, cue, bars, cue.quickest_ending)
+      played = route.letters[..at + 1]
+      bars_played = cue.first_bar - 1 + sections[order[at]].bars
+      ways_on = model.ways_on(routes, played)
+      expect_ending(ways_on, played, bars_played, cue.quickest_ending)
 
       keeping = ways_on.filter(other => other.has_passage(passage))
-      expect_quickest(keeping, played, cue, bars, cue.ending_with_passage else cue.quickest_ending)
+      expect_ending(keeping, played, bars_played, cue.ending_with_passage else cue.quickest_ending)
     }
   }
 }

@@ -126,7 +126,7 @@ fn expect_quickest_endings(
 ) {
   for at, given in endings {
     played = route.letters[..at + 1]
-    ways_on = routes.filter(other => other.letters.first_items(at + 1) == played)
+    ways_on = model.ways_on(routes, played)
     expect model.is_quickest(ways_on, played + given[0])
 
     keeping = ways_on.filter(way => way.has_passage(passage))

@@ -40,6 +40,11 @@ fn rounded(number: F64) -> Int { number.round().to_int() else panic("the numbers
 
 pub fn Route.miss(self, seconds: Int) -> F64 { (@seconds - F64(seconds)).abs() }
 
+// The routes that begin with what has been played.
+pub fn ways_on(routes: [Route], played: [Text]) -> List<Route> {
+  routes.filter(route => route.letters.first_items(played.size) == played)
+}
+
 // The letters are one of these routes, and none of the others is shorter.
 pub fn is_quickest(routes: [Route], letters: [Text]) -> Bool {
   chosen = routes.first_where(route => route.letters == letters) else return false

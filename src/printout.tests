@@ -23,7 +23,7 @@ test "players are given the quickest endings with the passage, or else are warne
       is_warned = of(sheet, Edition { plan: 1, revision: 1, title: "Air" }).lines().has(warning)
       for at, cue in sheet.cues {
         played = sheet.order[..at + 1]
-        ways_on = routes.filter(route => route.letters.first_items(at + 1) == played)
+        ways_on = model.ways_on(routes, played)
         ending = cue.ending_with_passage else cue.quickest_ending
         expect is_warned or model.is_quickest(ways_on, played + ending.order)
       }

@@ -30,7 +30,7 @@ test "no route fits a time that's too short, too long or between two routes" {
 }
 
 // Thirty variations of 16 s, which may each be repeated or skipped, with a da capo from the last.
-fn variations() -> Score {
+fn thirty_variations() -> Score {
   Score(List.filled_by(30, i => {
     joins = "V{i} V{(i + 1) % 30} V{(i + 2) % 30}"
     section("V{i}", 4, joins, max_plays: 3, is_ending: i % 10 == 9)
@@ -38,10 +38,12 @@ fn variations() -> Score {
 }
 
 test "a score with far too many routes to list is still searched in full" {
-  expect find(variations(), [], around(808, 5, 5)) == Found { order: none, is_complete: true }
-  expect find(variations(), [], around(1_500, 5, 5)) == Found { order: none, is_complete: true }
+  expect find(thirty_variations(), [], around(808, 5, 5))
+    == Found { order: none, is_complete: true }
+  expect find(thirty_variations(), [], around(1_500, 5, 5))
+    == Found { order: none, is_complete: true }
   for (seconds, sections) in [(805, 50), (1_440, 90), (1, 16)] {
-    found = find(variations(), [28], around(seconds, 9, 300))
+    found = find(thirty_variations(), [28], around(seconds, 9, 300))
     expect found.is_complete and found.order?.size == sections
   }
 }
@@ -68,9 +70,8 @@ test "the search agrees with a list of every route" (seed: u32) {
         begun = copy route.letters[..1 + rng.below(route.letters.size)]
       }
 
-      fitting = routes.filter(route => {
-        route.letters.first_items(begun.size) == begun
-          and route.has_passage(passage)
+      fitting = model.ways_on(routes, begun).filter(route => {
+        route.has_passage(passage)
           and F64(seconds - under) - 1e-6 <= route.seconds <= F64(seconds + over) + 1e-6
       })
 

@@ -7,8 +7,8 @@ import ./api { add_account, add_arrangement, admin, order_at, plan, question, re
 with main
 
 // The way to V61 and the short way on from it both go through V60, which may only be played once.
-fn variations() -> List<Section> {
-  List.filled_by(64, i => {
+fn bottleneck() -> Score {
+  Score(List.filled_by(64, i => {
     joins = match i {
       59 => "V60"
       60 => "V61 V62"
@@ -21,7 +21,7 @@ fn variations() -> List<Section> {
       ..section("V{i}", if i == 63 { 800 } else { 1 }, joins, is_ending: i >= 62),
       tempo: 300 + i,
     }
-  })
+  }))
 }
 
 // ## The printed sheet
@@ -68,8 +68,7 @@ test "a name can't add a line of directions to the sheet" {
 test "the sheet says when there may be quicker endings with the passage" {
   set_time_limit(120s)
   with_server(() => {
-    planned =
-      plan(admin(), question(add_arrangement("Variations", Score(variations())), 574, "V61"))
+    planned = plan(admin(), question(add_arrangement("Variations", bottleneck()), 574, "V61"))
     expect order_at(planned, "route") == List.filled_by(62, i => "V{i}") + ["V63"]
     expect planned.json_at("route.passage_endings_are_quickest") == "false"
     expect admin()
