@@ -6,7 +6,9 @@ import ../access { Role }
 import ../main { with_server }
 import ../samples { canon, section }
 import ../score { Score, Section }
-import ./api { add_account, add_arrangement, admin, arrangement_json, plan, question, revise }
+import ./api {
+  add_account, add_arrangement, admin, arrangement_json, order_at, plan, question, revise,
+}
 
 with main
 
@@ -82,6 +84,28 @@ test "a range has to hold its section's tempo, and is read back as it was entere
     refused = revise(admin(), 1, 1, [Section { ..section("A", 8), slowest_tempo: 61 }])
     expect refused.status() == 400
     expect refused.text_at("error") == "The tempo of A is outside its range."
+  })
+}
+
+test "a null end of a range is left out, and letters that differ in case are two sections" {
+  with_server(() => {
+    body = `{"title":"Air","sections":[{"letter":"A","bars":1,"tempo":60,"slowest_tempo":null,"followed_by":["a"]},`
+      + `{"letter":"a","bars":2,"tempo":60,"is_ending":true}]}`
+    expect admin().post("/arrangements", body).status() == 201
+    read_back = admin().get("/arrangements/1")
+    expect read_back.text_at("sections.0.letter") == "A" and not read_back.contains("slowest_tempo")
+
+    planned = plan(admin(), question(1, 12, "a"))
+    expect order_at(planned, "route") == ["A", "a"]
+    expect planned.int_at("route.milliseconds") == 12_000
+  })
+}
+
+test "a letter has up to 12 characters" {
+  with_server(() => {
+    longest = arrangement_json("Air", [section("Variation012", 4)])
+    expect admin().post("/arrangements", longest).status() == 201
+    expect admin().post("/arrangements", longest.replace("012", "0123")).status() == 400
   })
 }
 

@@ -65,6 +65,17 @@ test "a no_route has the nearest lengths, which are saved with it and printed on
   })
 }
 
+test "a time that's less than its margin has only a longer length" {
+  with_server(() => {
+    planned = plan(admin(), question(add_arrangement("Air in D", air()), 3))
+    expect planned.text_at("outcome") == "no_route" and not planned.contains("nearest_shorter")
+    expect planned.int_at("nearest_longer_milliseconds") == 33_263
+    expect planned.json_at("nearest_are_exact") == "true"
+    expect admin().get("/processions/1/sheet").body
+      == "Bride\nNo route fits the time allowed.\nNearest longer: 0:33\n"
+  })
+}
+
 test "the sheet doesn't round a nearest length into the time that was allowed" {
   with_server(() => {
     air_id = add_arrangement("Air in D", air())

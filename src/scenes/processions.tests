@@ -4,7 +4,7 @@ import server/scenarios { Reply, kill, start }
 import ../main { with_server }
 import ../samples { air, canon, section }
 import ./api {
-  Question, add_account, add_arrangement, admin, path_of, plan, question, replan, revise,
+  Question, add_account, add_arrangement, admin, order_at, path_of, plan, question, replan, revise,
 }
 
 with main
@@ -103,6 +103,14 @@ test "a question that makes no sense is refused, and isn't saved" {
   })
 }
 
+test "a name has up to 200 characters, however many bytes they take" {
+  with_server(() => {
+    id = add_arrangement("Canon", canon())
+    expect plan(admin(), question(id, 70, name: "é".repeat(200))).status() == 201
+    expect plan(admin(), question(id, 70, name: "é".repeat(201))).status() == 400
+  })
+}
+
 test "each page of a planner's list has their own processions, and whether the music changed" {
   with_server(() => {
     pat = add_account("pat", :planner)
@@ -148,5 +156,26 @@ test "a retried PUT gets its first reply, and another planner's gets 404 from an
     }
 
     expect pat.get("/processions/1").body == first.body
+  })
+}
+
+test "a retry gets its first reply after a revision, and 409 once the procession is deleted" {
+  with_server(() => {
+    with_key = admin().with_header("idempotency-key", "k")
+    asked = question(add_arrangement("Air in D", air()), 53)
+    first = plan(with_key, asked)
+    expect order_at(first, "route") == ["A", "B"]
+
+    var sections = air().sections
+    sections[1].is_ending = false
+    expect revise(admin(), asked.arrangement_id, 1, sections).status() == 200
+    retried = plan(with_key, asked)
+    expect retried.status() == 201 and retried.body == first.body
+    expect admin().get(path_of(first)).text_at("outcome") == "outdated"
+
+    expect admin().delete(path_of(first)).status() == 204
+    refused = plan(with_key, asked)
+    expect refused.status() == 409 and refused.text_at("code") == "already_done"
+    expect admin().get("/processions").int_at("items.size") == 0
   })
 }

@@ -3,11 +3,11 @@ import random
 import tasks
 import ../main { with_server }
 import ../model
-import ../samples { air, air_with_slowest_a, canon, canon_without_cut, letters }
-import ../score { Section }
+import ../samples { air, air_with_slowest_a, canon, canon_without_cut, letters, section }
+import ../score { Score, Section }
 import ./api {
-  Question, add_account, add_arrangement, admin, last_line, music_changed, path_of, plan, question,
-  replan, revise, spare_json,
+  Question, add_account, add_arrangement, admin, last_line, music_changed, order_at, path_of, plan,
+  question, replan, revise, spare_json,
 }
 
 with main
@@ -56,6 +56,28 @@ test "after a revision a route keeps its pace, and its tempos are worked out afr
 
     expect revise(admin(), air_id, 2, air_with_slowest_a(70)).status() == 200
     expect admin().get("/processions/1").text_at("outcome") == "outdated"
+  })
+}
+
+test "a route keeps its pace when it would now fit at the marked tempos, until it's planned again" {
+  with_server(() => {
+    asked = question(add_arrangement("Air in D", air()), 94, "B C")
+    planned = plan(admin(), asked)
+    expect order_at(planned, "route") == ["A", "B", "C", "Coda"]
+    expect planned.int_at("route.pace") == 95
+
+    var sections = air().sections
+    sections[3].bars = 3
+    expect revise(admin(), asked.arrangement_id, 1, sections).status() == 200
+    kept = admin().get("/processions/1")
+    expect kept.int_at("route.pace") == 95 and kept.int_at("route.milliseconds") == 93_587
+    expect kept.json_at("is_closest") == "false"
+
+    again = replan(admin(), "/processions/1", asked)
+    expect order_at(again, "route") == ["A", "B", "C", "Coda"]
+    expect again.int_at("route.pace") == 100 and again.int_at("route.milliseconds") == 89_333
+    expect again.json_at("is_closest") == "true"
+    expect not admin().get("/processions/1/sheet").contains("Tempos:")
   })
 }
 
@@ -130,6 +152,43 @@ test "after a revision the sheet's last line is another, and the list says that 
 }
 
 // Two arrangements begin alike, and have one title, and the procession moves between them.
+test "a new title alone counts as a revision" {
+  with_server(() => {
+    air_id = add_arrangement("Air in D", air())
+    for seconds in [110, 100] { _ = plan(admin(), question(air_id, seconds, "B C")) }
+    printed = admin().get("/processions/1/sheet").body
+    expect revise(admin(), air_id, 1, air().sections, title: "Air").status() == 200
+
+    standing = admin().get("/processions/1")
+    expect order_at(standing, "route") == ["A", "B", "C", "A", "Coda"]
+    expect standing.int_at("route.pace") == 100 and standing.json_at("is_closest") == "false"
+    expect admin().get("/processions/1/sheet").body
+      == printed.replace(last_line(printed), "Plan 1, for revision 2 of Air")
+    expect admin().get("/processions/2").text_at("outcome") == "outdated"
+    expect music_changed(admin()) == [true, true]
+  })
+}
+
+test "a procession that's moved to other music no longer depends on the first" {
+  with_server(() => {
+    air_id = add_arrangement("Air in D", air())
+    chord_id = add_arrangement("Chord", Score([section("A", 1, is_ending: true)]))
+    path = path_of(plan(admin(), question(air_id, 85)))
+    expect revise(admin(), air_id, 1, air().sections).status() == 200
+    expect music_changed(admin()) == [true]
+
+    expect replan(admin(), path, question(chord_id, 4)).status() == 200
+    expect music_changed(admin()) == [false]
+    sheet = admin().get("{path}/sheet").body
+    expect sheet.lines()[2] == "1 bar, 0:04"
+    expect last_line(sheet) == "Plan 2, for revision 1 of Chord"
+
+    expect admin().delete("/arrangements/{air_id}").status() == 204
+    expect admin().delete("/arrangements/{chord_id}").status() == 409
+    expect admin().delete(path).status() == 204
+  })
+}
+
 test "two sheets of a procession that differ anywhere differ in their last line" (seed: u32) {
   with_server(() => {
     var rng = random.new(seed), printed = List<Text>(), revisions = [1, 1]
