@@ -6,7 +6,7 @@ import ./score { marked_pace }
 
 // What a sheet was worked out from: the procession's revision, and the arrangement's. Whatever
 // changes a sheet raises one of them, so its last line tells it from any other.
-pub data Edition { plan: Int, revision: Int, title: Text }
+pub data Edition { procession_revision: Int, arrangement_revision: Int, title: Text }
 
 pub fn of(sheet: CueSheet, edition: Edition) -> Text {
   var rows: List<List<Text>> = [["Section", "Bar", "Time", "To end early", "With the passage"]]
@@ -25,7 +25,7 @@ pub fn of(sheet: CueSheet, edition: Edition) -> Text {
     {sheet.bars.with_noun("bar", "bars")}, {clock_time(sheet.milliseconds)}
     {tempo_line(sheet)}{spare_repeat_line(sheet)}
     {unicode.format_table(rows, [])}
-    {slow_endings_line(sheet)}Plan {edition.plan}, for revision {edition.revision} of {edition.title}
+    {slow_endings_line(sheet)}Plan {edition.procession_revision}, for revision {edition.arrangement_revision} of {edition.title}
 
     """
 }

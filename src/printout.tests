@@ -6,6 +6,7 @@ import ./score { Score }
 import ./search { Budget }
 
 const warning: Str = "There may be quicker endings with the passage."
+const edition = Edition { procession_revision: 1, arrangement_revision: 1, title: "Air" }
 
 // A long route leaves the most to cut, and the budgets run from none to plenty.
 test "players are given the quickest endings with the passage, or else are warned" (seed: u32) {
@@ -20,7 +21,7 @@ test "players are given the quickest endings with the passage, or else are warne
     routes = model.all_routes(sections).filter(route => route.has_passage(passage))
     for work in [0, rng.below(2_000), rng.below(20_000), 1_000_000] {
       sheet = CueSheet.of(piece, 100, order, time, Budget { work }) else panic("it's a route")
-      is_warned = of(sheet, Edition { plan: 1, revision: 1, title: "Air" }).lines().has(warning)
+      is_warned = of(sheet, edition).lines().has(warning)
       for at, cue in sheet.cues {
         played = sheet.order[..at + 1]
         ways_on = model.ways_on(routes, played)

@@ -48,13 +48,16 @@ fn Question.time(self) -> TimeAllowed {
   TimeAllowed { seconds: @seconds, seconds_under: @seconds_under, seconds_over: @seconds_over }
 }
 
-// `searched_revision` is that of the arrangement, when the plan was made.
-data Saved { question: Question, searched_revision: Int, plan: planning.Plan }
-Saved is Row { searched_revision as "revision" }
+// ## What's saved
 
-// `revision` is the procession's own, which each PUT raises.
-data Stored { revision: Int, saved: Saved }
-Stored is Row { revision as "own_revision" }
+// A procession's row has two revisions. `procession_revision` is its own, which each PUT raises.
+// `arrangement_revision` is the one that its arrangement had when the plan was searched for.
+data ProcessionRow { procession_revision: Int, search: SavedSearch }
+data SavedSearch { question: Question, arrangement_revision: Int, plan: planning.Plan }
+
+// The arrangement's was saved first, so it has the column that's just called `revision`.
+ProcessionRow is Row { procession_revision as "own_revision" }
+SavedSearch is Row { arrangement_revision as "revision" }
 
 // ## Replies
 
@@ -144,15 +147,17 @@ spec fn tells(
 
 // ## Planning
 
-data Planned { saved: Saved, answer: Answer }
+// What a search hands to the transaction that follows it.
+data FinishedSearch { to_save: SavedSearch, answer: Answer }
 
-// A revision that comes between this and the save does no harm, since each read looks for one.
+// The arrangement may be revised between this and the save. That does no harm, since each read
+// compares its revision.
 fn find_route(
   _: Planner,
   take _key: http.CallKey,
   request: http.Request,
   question: Question,
-) -> Planned {
+) -> FinishedSearch {
   claim before plan_for(asked, arrangement) {
     asked == question and any arrangements.load(_, id) returned loaded {
       id == question.arrangement_id and loaded == arrangement
@@ -163,7 +168,7 @@ fn find_route(
   request.compute(() => plan_for(question, arrangement))
 }
 
-fn plan_for(question: Question, arrangement: Arrangement) -> Planned {
+fn plan_for(question: Question, arrangement: Arrangement) -> FinishedSearch {
   // All that the planner is told is true of the arrangement.
   claim if succeeds {
     planning.is_true(arrangement.score(), question.passage, question.time(), result.answer)
@@ -171,13 +176,13 @@ fn plan_for(question: Question, arrangement: Arrangement) -> Planned {
 
   // What's to be saved gives that same answer, until the arrangement is revised.
   claim if succeeds {
-    result.saved.question == question
-      and result.saved.searched_revision == arrangement.revision
+    result.to_save.question == question
+      and result.to_save.arrangement_revision == arrangement.revision
       and result.answer == planning.answer(
         arrangement.score(),
         question.passage,
         question.time(),
-        result.saved.plan,
+        result.to_save.plan,
         is_revised: false,
       )
   }
@@ -185,66 +190,72 @@ fn plan_for(question: Question, arrangement: Arrangement) -> Planned {
   piece = Piece(arrangement.score(), question.passage) catch e { fail refusals.of_score(e) }
   plan = planning.plan(piece, question.time())
   answer = planning.answer(piece.score, question.passage, question.time(), plan, is_revised: false)
-  Planned { saved: Saved { question, searched_revision: arrangement.revision, plan }, answer }
+  FinishedSearch {
+    to_save: SavedSearch { question, arrangement_revision: arrangement.revision, plan },
+    answer,
+  }
 }
 
-fn add(planner: Planner, edit tx: Tx, planned: Planned) -> Created<Procession> {
-  Saved { question, searched_revision, plan } = planned.saved
+fn add(planner: Planner, edit tx: Tx, search: FinishedSearch) -> Created<Procession> {
+  SavedSearch { question, arrangement_revision, plan } = search.to_save
   id = row.required(tx.execute_one<Id<Processions>>("""
     insert into {access.processions_to_edit(planner)} (planner_id, name, arrangement_id, seconds,
       seconds_under, seconds_over, passage, revision, route, is_complete, pace,
       nearest_shorter_milliseconds, nearest_longer_milliseconds, nearest_are_exact)
     values ({access.account_id(planner.caller)}, {question.name}, {question.arrangement_id},
       {question.seconds}, {question.seconds_under}, {question.seconds_over},
-      {question.passage}::text[], {searched_revision},
+      {question.passage}::text[], {arrangement_revision},
       nullif({plan.route else []}::text[], array[]::text[]), {plan.is_complete}, {plan.pace},
       {plan.nearest.shorter}, {plan.nearest.longer}, {plan.nearest.are_exact})
     returning id
     """))
-  Created(reply(id, revision: 1, question, planned.answer))
+  Created(reply(id, revision: 1, question, search.answer))
 }
 
-// `revision` is the one that the planner began from. Without it, a colleague's older copy could
-// drop the couple's passage.
-data Revised is Json { revision: Int, question: format.Flat<Question> }
+// The revision is that of the copy that the planner began from. Without it, a colleague's older
+// copy could drop the couple's passage.
+data PutBody { procession_revision: Int, question: format.Flat<Question> }
+PutBody is Json { procession_revision as "revision" }
 
-data Replanned { id: Id<Processions>, began_from: Int, planned: Planned }
+// A PUT that has been searched for, and is yet to be saved.
+data PendingPut { id: Id<Processions>, procession_revision: Int, search: FinishedSearch }
 
 fn find_route_again(
   planner: Planner,
   take key: http.CallKey,
   request: http.Request,
   id: Id<Processions>,
-  revised: Revised,
-) -> Replanned {
-  planned = find_route(planner, key, request, revised.question.value)
-  Replanned { id, began_from: revised.revision, planned }
+  body: PutBody,
+) -> PendingPut {
+  search = find_route(planner, key, request, body.question.value)
+  PendingPut { id, procession_revision: body.procession_revision, search }
 }
 
-// The revision is compared here, since another PUT may be saved while this one is being searched.
-fn update(planner: Planner, edit tx: Tx, replanned: Replanned) -> Procession {
-  current = load(planner.caller, edit tx, replanned.id)
-  if current.revision != replanned.began_from {
+// The procession's revision is compared here, since another PUT may be saved while this one is
+// being searched.
+fn update(planner: Planner, edit tx: Tx, put: PendingPut) -> Procession {
+  current = load(planner.caller, edit tx, put.id)
+  if current.procession_revision != put.procession_revision {
     fail error.conflict("The procession has changed since that revision.", code: "stale_revision")
   }
 
-  revision = current.revision + 1
-  Saved { question, searched_revision, plan } = replanned.planned.saved
+  procession_revision = current.procession_revision + 1
+  SavedSearch { question, arrangement_revision, plan } = put.search.to_save
   tx.must_change("""
     update {access.processions_to_edit(planner)}
-    set own_revision = {revision},
+    set own_revision = {procession_revision},
       name = {question.name}, arrangement_id = {question.arrangement_id},
       seconds = {question.seconds}, seconds_under = {question.seconds_under},
       seconds_over = {question.seconds_over}, passage = {question.passage}::text[],
-      revision = {searched_revision},
+      revision = {arrangement_revision},
       route = nullif({plan.route else []}::text[], array[]::text[]),
       is_complete = {plan.is_complete}, pace = {plan.pace},
       nearest_shorter_milliseconds = {plan.nearest.shorter},
       nearest_longer_milliseconds = {plan.nearest.longer},
       nearest_are_exact = {plan.nearest.are_exact}
-    where id = {replanned.id}
+    where id = {put.id}
     """)
-  reply(replanned.id, revision, question, replanned.planned.answer)
+  reply(put.id, procession_revision, question, put.search.answer)
 }
 
 fn remove(planner: Planner, edit tx: Tx, id: Id<Processions>) {
@@ -262,6 +273,7 @@ data Heading is Json, Row {
 }
 
 fn list(user: SignedIn<Text>, paging: owned.Wanted<100>) -> Page<Heading> {
+  // Both of these `revision` columns are the arrangement's: when it was searched, and now.
   headings: sql.Rows<Heading> = """
     select procession.id, name, arrangement_id, seconds,
       procession.revision <> arrangement.revision as music_changed
@@ -271,8 +283,10 @@ fn list(user: SignedIn<Text>, paging: owned.Wanted<100>) -> Page<Heading> {
   db.page<Heading>(headings, "id", paging.page())
 }
 
-fn load(user: SignedIn<Text>, edit tx: Tx, id: Id<Processions>) -> Stored {
-  error.found(tx.one<Stored>("select * from {access.visible_processions(user)} where id = {id}"))
+fn load(user: SignedIn<Text>, edit tx: Tx, id: Id<Processions>) -> ProcessionRow {
+  error.found(
+    tx.one<ProcessionRow>("select * from {access.visible_processions(user)} where id = {id}")
+  )
 }
 
 fn show(user: SignedIn<Text>, request: http.Request, id: Id<Processions>) -> Procession {
@@ -291,7 +305,7 @@ fn look_up(
     shown_id == id
       and (any load(_, _, loaded_id) returned loaded { loaded_id == id and loaded == stored })
       and any arrangements.load(_, loaded_id) returned loaded {
-        loaded_id == stored.saved.question.arrangement_id and loaded == arrangement
+        loaded_id == stored.search.question.arrangement_id and loaded == arrangement
       }
   }
 
@@ -303,7 +317,7 @@ fn look_up(
 
   (stored, arrangement) = db.snapshot(tx => {
     found = load(user, edit tx, id)
-    arrangement = arrangements.load(edit tx, found.saved.question.arrangement_id)
+    arrangement = arrangements.load(edit tx, found.search.question.arrangement_id)
     (found, arrangement)
   })
 
@@ -311,11 +325,11 @@ fn look_up(
   (procession, arrangement)
 }
 
-fn reply_now(id: Id<Processions>, stored: Stored, arrangement: Arrangement) -> Procession {
+fn reply_now(id: Id<Processions>, stored: ProcessionRow, arrangement: Arrangement) -> Procession {
   spec music = arrangement.score()
-  spec passage = stored.saved.question.passage
-  spec time = stored.saved.question.time()
-  spec was_revised = stored.saved.searched_revision != arrangement.revision
+  spec passage = stored.search.question.passage
+  spec time = stored.search.question.time()
+  spec was_revised = stored.search.arrangement_revision != arrangement.revision
 
   // Whatever was saved, a route that's shown keeps the rules of the music as it is now.
   claim if result.route is some(sheet) { planning.keeps_the_rules(music, passage, time, sheet) }
@@ -323,23 +337,23 @@ fn reply_now(id: Id<Processions>, stored: Stored, arrangement: Arrangement) -> P
   claim tells(
     result,
     id,
-    stored.revision,
-    stored.saved.question,
-    planning.answer(music, passage, time, stored.saved.plan, was_revised),
+    stored.procession_revision,
+    stored.search.question,
+    planning.answer(music, passage, time, stored.search.plan, was_revised),
   )
 
-  Saved { question, searched_revision, plan } = stored.saved
-  is_revised = searched_revision != arrangement.revision
+  SavedSearch { question, arrangement_revision, plan } = stored.search
+  is_revised = arrangement_revision != arrangement.revision
   answer = planning.answer(arrangement.score(), question.passage, question.time(), plan, is_revised)
-  reply(id, stored.revision, question, answer)
+  reply(id, stored.procession_revision, question, answer)
 }
 
 fn print_sheet(user: SignedIn<Text>, request: http.Request, id: Id<Processions>) -> http.Response {
   (procession, arrangement) = look_up(user, request, id)
   var body = if procession.route is some(sheet) {
     printout.of(sheet, Edition {
-      plan: procession.revision,
-      revision: arrangement.revision,
+      procession_revision: procession.revision,
+      arrangement_revision: arrangement.revision,
       title: arrangement.title_on_one_line(),
     })
   } else {
