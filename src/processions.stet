@@ -52,7 +52,7 @@ fn Question.time(self) -> TimeAllowed {
 
 // A procession's row has two revisions. `procession_revision` is its own, which each PUT raises.
 // `arrangement_revision` is the one that its arrangement had when the plan was searched for.
-data ProcessionRow { procession_revision: Int, search: SavedSearch }
+data ProcessionRow { id: Id<Processions>, procession_revision: Int, search: SavedSearch }
 data SavedSearch { question: Question, arrangement_revision: Int, plan: planning.Plan }
 
 // The arrangement's was saved first, so it has the column that's just called `revision`.
@@ -196,8 +196,14 @@ fn plan_for(question: Question, arrangement: Arrangement) -> FinishedSearch {
   }
 }
 
+// The columns are written out because `tx.insert` can't return the id, and asking for that apart
+// is slower. So a field that's added to a SavedSearch has to be added here too.
 fn add(planner: Planner, edit tx: Tx, search: FinishedSearch) -> Created<Procession> {
   SavedSearch { question, arrangement_revision, plan } = search.to_save
+
+  // A statement can't take an optional list. No route is empty, so an empty list stands for none,
+  // and `nullif` saves that as null.
+  route = plan.route else []
   id = row.required(tx.execute_one<Id<Processions>>("""
     insert into {access.processions_to_edit(planner)} (planner_id, name, arrangement_id, seconds,
       seconds_under, seconds_over, passage, revision, route, is_complete, pace,
@@ -205,7 +211,7 @@ fn add(planner: Planner, edit tx: Tx, search: FinishedSearch) -> Created<Process
     values ({access.account_id(planner.caller)}, {question.name}, {question.arrangement_id},
       {question.seconds}, {question.seconds_under}, {question.seconds_over},
       {question.passage}::text[], {arrangement_revision},
-      nullif({plan.route else []}::text[], array[]::text[]), {plan.is_complete}, {plan.pace},
+      nullif({route}::text[], array[]::text[]), {plan.is_complete}, {plan.pace},
       {plan.nearest.shorter}, {plan.nearest.longer}, {plan.nearest.are_exact})
     returning id
     """))
@@ -239,23 +245,14 @@ fn update(planner: Planner, edit tx: Tx, put: PendingPut) -> Procession {
     fail error.conflict("The procession has changed since that revision.", code: "stale_revision")
   }
 
-  procession_revision = current.procession_revision + 1
-  SavedSearch { question, arrangement_revision, plan } = put.search.to_save
-  tx.must_change("""
-    update {access.processions_to_edit(planner)}
-    set own_revision = {procession_revision},
-      name = {question.name}, arrangement_id = {question.arrangement_id},
-      seconds = {question.seconds}, seconds_under = {question.seconds_under},
-      seconds_over = {question.seconds_over}, passage = {question.passage}::text[],
-      revision = {arrangement_revision},
-      route = nullif({plan.route else []}::text[], array[]::text[]),
-      is_complete = {plan.is_complete}, pace = {plan.pace},
-      nearest_shorter_milliseconds = {plan.nearest.shorter},
-      nearest_longer_milliseconds = {plan.nearest.longer},
-      nearest_are_exact = {plan.nearest.are_exact}
-    where id = {put.id}
-    """)
-  reply(put.id, procession_revision, question, put.search.answer)
+  changed = ProcessionRow {
+    id: current.id,
+    procession_revision: current.procession_revision + 1,
+    search: put.search.to_save,
+  }
+
+  tx.save(access.processions_to_edit(planner), current, changed)
+  reply(changed.id, changed.procession_revision, changed.search.question, put.search.answer)
 }
 
 fn remove(planner: Planner, edit tx: Tx, id: Id<Processions>) {
