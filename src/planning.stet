@@ -24,6 +24,23 @@ pub type Answer =
   // The arrangement has been revised, and what was found before may no longer be true.
   | outdated
 
+// Which kind of answer it is, and the words that say so in the JSON and on the printed sheet.
+pub table Outcome | message: Literal {
+  route           | "This route fits the time allowed."
+  no_route        | "No route fits the time allowed."
+  undecided       | "There were too many routes to try, and none that was tried fits. Allow wider margins."
+  outdated        | "The arrangement has changed, so this procession has to be planned again."
+}
+
+pub fn Answer.outcome(self) -> Outcome {
+  match self {
+    :route(_, _) => :route
+    :no_route(_) => :no_route
+    :undecided(_) => :undecided
+    :outdated => :outdated
+  }
+}
+
 // No procession can be timed more finely than this.
 const on_time = second / 2
 

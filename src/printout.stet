@@ -1,6 +1,8 @@
-// A cue sheet as plain text, to put on a music stand.
+// A procession's answer as plain text, to put on a music stand.
 import unicode
-import ./cue_sheet { CueSheet, Ending }
+import ./cue_sheet { Cue, CueSheet, Ending }
+import ./nearest { Nearest }
+import ./planning { Answer }
 import ./rules { TimeAllowed }
 import ./score { marked_pace }
 
@@ -8,41 +10,97 @@ import ./score { marked_pace }
 // changes a sheet raises one of them, so its last line tells it from any other.
 pub data Edition { procession_revision: Int, arrangement_revision: Int, title: Text }
 
-pub fn of(sheet: CueSheet, edition: Edition) -> Text {
+// A line that's none isn't printed.
+type Lines = List<Text?>
+
+pub fn of(name: Str, time: TimeAllowed, answer: Answer, edition: Edition) -> Text {
+  message = answer.outcome().message
+  lines: Lines = match answer {
+    :route(sheet, _) => [
+      name,
+      "Order: {sheet.order.join(" ")}",
+      "{sheet.bars.with_noun("bar", "bars")}, {clock_from_milliseconds(sheet.milliseconds)}",
+      tempo_line(sheet),
+      spare_repeat_line(sheet),
+      "",
+      cue_table(sheet.cues),
+      "",
+      slow_endings_line(sheet),
+      edition_line(edition),
+    ]
+    :no_route(lengths) | :undecided(lengths) => [
+      name,
+      message,
+      nearest_line("shorter", lengths.shorter, time),
+      nearest_line("longer", lengths.longer, time),
+      nearer_lengths_line(lengths),
+    ]
+    :outdated => [name, message]
+  }
+
+  var text = ""
+  for line in lines {
+    text.add(line else continue)
+    text.add("\n")
+  }
+
+  text
+}
+
+// ## With a route
+
+fn tempo_line(sheet: CueSheet) -> Text? {
+  if sheet.pace == marked_pace { return none }
+  tempos = sheet.tempos.map(each => "{each.letter} {each.tempo}")
+  "Tempos: {tempos.join(", ")}"
+}
+
+fn spare_repeat_line(sheet: CueSheet) -> Text? {
+  spare = try sheet.spare_repeat
+  added = clock_from_milliseconds(spare.milliseconds)
+  "If running late: repeat {spare.letter} at bar {spare.first_bar} (adds {added})"
+}
+
+fn cue_table(cues: [Cue]) -> Text {
   var rows: List<List<Text>> = [["Section", "Bar", "Time", "To end early", "With the passage"]]
-  for cue in sheet.cues {
+  for cue in cues {
     rows.push([
       cue.letter,
       "{cue.first_bar}",
-      clock_time(cue.starts_at_milliseconds),
+      clock_from_milliseconds(cue.starts_at_milliseconds),
       directions(cue.quickest_ending),
       directions(cue.ending_with_passage else cue.quickest_ending),
     ])
   }
 
-  """
-    Order: {sheet.order.join(" ")}
-    {sheet.bars.with_noun("bar", "bars")}, {clock_time(sheet.milliseconds)}
-    {tempo_line(sheet)}{spare_repeat_line(sheet)}
-    {unicode.format_table(rows, [])}
-    {slow_endings_line(sheet)}Plan {edition.procession_revision}, for revision {edition.arrangement_revision} of {edition.title}
-
-    """
+  unicode.format_table(rows, []).trim_suffix("\n")
 }
 
-// The lines that go under the message that no route was found.
-pub fn of_nearest(shorter: Int?, longer: Int?, are_exact: Bool, time: TimeAllowed) -> Text {
-  var lines = ""
-  if shorter is some(length) {
-    lines.add("Nearest shorter: {clock(nearest_seconds(length, time))}\n")
-  }
+fn directions(ending: Ending) -> Text {
+  if ending.order.is_empty() { return "end here" }
+  "then {ending.order.join(" ")} ({clock_from_milliseconds(ending.milliseconds)})"
+}
 
-  if longer is some(length) {
-    lines.add("Nearest longer: {clock(nearest_seconds(length, time))}\n")
-  }
+fn slow_endings_line(sheet: CueSheet) -> Text? {
+  if sheet.passage_endings_are_quickest { return none }
+  "There may be quicker endings with the passage."
+}
 
-  if not are_exact { lines.add("There may be nearer lengths.\n") }
-  lines
+fn edition_line(edition: Edition) -> Text {
+  Edition { procession_revision, arrangement_revision, title } = edition
+  "Plan {procession_revision}, for revision {arrangement_revision} of {title}"
+}
+
+// ## Without one
+
+fn nearest_line(side: Str, milliseconds: Int?, time: TimeAllowed) -> Text? {
+  seconds = nearest_seconds(try milliseconds, time)
+  "Nearest {side}: {clock_from_seconds(seconds)}"
+}
+
+fn nearer_lengths_line(lengths: Nearest) -> Text? {
+  if lengths.are_exact { return none }
+  "There may be nearer lengths."
 }
 
 // The whole second that's printed for a length outside the time allowed.
@@ -74,35 +132,15 @@ spec fn is_allowed(time: TimeAllowed, milliseconds: Int) -> Bool {
     <= (time.seconds + time.seconds_over) * 1_000
 }
 
-// With its line break. At the marked tempos there's no such line.
-fn tempo_line(sheet: CueSheet) -> Text {
-  if sheet.pace == marked_pace { return "" }
-  tempos = sheet.tempos.map(each => "{each.letter} {each.tempo}")
-  "Tempos: {tempos.join(", ")}\n"
-}
+// ## Times
 
-// With its line break, if there's a spare repeat.
-fn spare_repeat_line(sheet: CueSheet) -> Text {
-  spare = sheet.spare_repeat else return ""
-  added = clock_time(spare.milliseconds)
-  "If running late: repeat {spare.letter} at bar {spare.first_bar} (adds {added})\n"
-}
+fn clock_from_seconds(seconds: Int) -> Text { "{seconds / 60}:{(seconds % 60).zero_pad(2)}" }
 
-// With its line break, if the search for the endings with the passage gave up.
-fn slow_endings_line(sheet: CueSheet) -> Text {
-  if sheet.passage_endings_are_quickest { return "" }
-  "There may be quicker endings with the passage.\n"
+// To the nearest second.
+fn clock_from_milliseconds(milliseconds: Int) -> Text {
+  clock_from_seconds(to_seconds(milliseconds))
 }
-
-fn directions(ending: Ending) -> Text {
-  if ending.order.is_empty() { return "end here" }
-  "then {ending.order.join(" ")} ({clock_time(ending.milliseconds)})"
-}
-
-// Minutes and seconds, to the nearest second.
-fn clock_time(milliseconds: Int) -> Text { clock(to_seconds(milliseconds)) }
 
 fn to_seconds(milliseconds: Int) -> Int { (milliseconds + 500) / 1_000 }
-fn clock(seconds: Int) -> Text { "{seconds / 60}:{(seconds % 60).zero_pad(2)}" }
 
-expect clock_time(6_499) == "0:06" and clock_time(59_500) == "1:00"
+expect clock_from_milliseconds(6_499) == "0:06" and clock_from_milliseconds(59_500) == "1:00"

@@ -1,6 +1,5 @@
 import random
 import ./model
-import ./planning
 import ./positions { Piece }
 import ./score { Score }
 import ./search { Budget }
@@ -21,7 +20,7 @@ test "players are given the quickest endings with the passage, or else are warne
     routes = model.all_routes(sections).filter(route => route.has_passage(passage))
     for work in [0, rng.below(2_000), rng.below(20_000), 1_000_000] {
       sheet = CueSheet.of(piece, 100, order, time, Budget { work }) else panic("it's a route")
-      is_warned = of(sheet, edition).lines().has(warning)
+      is_warned = of("Bride", time, :route(sheet, is_closest: true), edition).lines().has(warning)
       for at, cue in sheet.cues {
         played = sheet.order[..at + 1]
         ways_on = model.ways_on(routes, played)

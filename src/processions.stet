@@ -12,7 +12,7 @@ import server/verbs { Verbs }
 import ./access { Arrangements, Planner, Processions }
 import ./arrangements { Arrangement, Title }
 import ./cue_sheet { CueSheet }
-import ./planning { Answer }
+import ./planning { Answer, Outcome }
 import ./positions { Piece }
 import ./printout { Edition }
 import ./refusals
@@ -61,13 +61,6 @@ SavedSearch is Row { arrangement_revision as "revision" }
 
 // ## Replies
 
-table Outcome | message: Literal {
-  route       | "This route fits the time allowed."
-  no_route    | "No route fits the time allowed."
-  undecided   | "There were too many routes to try, and none that was tried fits. Allow wider margins."
-  outdated    | "The arrangement has changed, so this procession has to be planned again."
-}
-
 data Procession is Json {
   id: Id<Processions>,
   revision: Int,
@@ -89,13 +82,7 @@ Procession is row_ids.Searchable {
 fn reply(id: Id<Processions>, revision: Int, question: Question, answer: Answer) -> Procession {
   claim tells(result, id, revision, question, answer)
 
-  outcome: Outcome = match answer {
-    :route(_, _) => :route
-    :no_route(_) => :no_route
-    :undecided(_) => :undecided
-    :outdated => :outdated
-  }
-
+  outcome = answer.outcome()
   bare = Procession {
     id,
     revision,
@@ -286,87 +273,72 @@ fn load(user: SignedIn<Text>, edit tx: Tx, id: Id<Processions>) -> ProcessionRow
   )
 }
 
+// A procession and its arrangement as they were read together, and the answer that they give now.
+data Standing { saved: ProcessionRow, arrangement: Arrangement, answer: Answer }
+
 fn show(user: SignedIn<Text>, request: http.Request, id: Id<Processions>) -> Procession {
-  (procession, _) = look_up(user, request, id)
-  procession
+  claim if succeeds {
+    any look_up(_, _, found_id) returned found {
+      found_id == id
+        and tells(
+          result, id, found.saved.procession_revision, found.saved.search.question, found.answer,
+        )
+    }
+  }
+
+  Standing { saved, answer, .. } = look_up(user, request, id)
+  reply(id, saved.procession_revision, saved.search.question, answer)
 }
 
-// Returns the procession as it stands, and the arrangement that this was worked out from.
-fn look_up(
-  user: SignedIn<Text>,
-  request: http.Request,
-  id: Id<Processions>,
-) -> (Procession, Arrangement) {
+fn print_sheet(user: SignedIn<Text>, request: http.Request, id: Id<Processions>) -> http.Response {
+  Standing { saved, arrangement, answer } = look_up(user, request, id)
+  edition = Edition {
+    procession_revision: saved.procession_revision,
+    arrangement_revision: arrangement.revision,
+    title: arrangement.title_on_one_line(),
+  }
+
+  question = saved.search.question
+  http.text(200, printout.of(question.name, question.time(), answer, edition))
+}
+
+fn look_up(user: SignedIn<Text>, request: http.Request, id: Id<Processions>) -> Standing {
   // A plan is judged by its own arrangement, as that was read for this request.
-  claim before reply_now(shown_id, stored, arrangement) {
-    shown_id == id
-      and (any load(_, _, loaded_id) returned loaded { loaded_id == id and loaded == stored })
+  claim before answer_now(saved, arrangement) {
+    (any load(_, _, loaded_id) returned loaded { loaded_id == id and loaded == saved })
       and any arrangements.load(_, loaded_id) returned loaded {
-        loaded_id == stored.search.question.arrangement_id and loaded == arrangement
+        loaded_id == saved.search.question.arrangement_id and loaded == arrangement
       }
   }
 
   claim if succeeds {
-    any reply_now(_, _, arrangement) returned shown {
-      result.0 == shown and result.1 == arrangement
+    any answer_now(saved, arrangement) returned answer {
+      result.saved == saved and result.arrangement == arrangement and result.answer == answer
     }
   }
 
-  (stored, arrangement) = db.snapshot(tx => {
+  (saved, arrangement) = db.snapshot(tx => {
     found = load(user, edit tx, id)
     arrangement = arrangements.load(edit tx, found.search.question.arrangement_id)
     (found, arrangement)
   })
 
-  procession = request.compute(() => reply_now(id, stored, arrangement))
-  (procession, arrangement)
+  answer = request.compute(() => answer_now(saved, arrangement))
+  Standing { saved, arrangement, answer }
 }
 
-fn reply_now(id: Id<Processions>, stored: ProcessionRow, arrangement: Arrangement) -> Procession {
+fn answer_now(saved: ProcessionRow, arrangement: Arrangement) -> Answer {
   spec music = arrangement.score()
-  spec passage = stored.search.question.passage
-  spec time = stored.search.question.time()
-  spec was_revised = stored.search.arrangement_revision != arrangement.revision
+  spec passage = saved.search.question.passage
+  spec time = saved.search.question.time()
+  spec was_revised = saved.search.arrangement_revision != arrangement.revision
 
   // Whatever was saved, a route that's shown keeps the rules of the music as it is now.
-  claim if result.route is some(sheet) { planning.keeps_the_rules(music, passage, time, sheet) }
+  claim if result is :route(sheet, _) { planning.keeps_the_rules(music, passage, time, sheet) }
 
-  claim tells(
-    result,
-    id,
-    stored.procession_revision,
-    stored.search.question,
-    planning.answer(music, passage, time, stored.search.plan, was_revised),
-  )
+  claim result == planning.answer(music, passage, time, saved.search.plan, was_revised)
 
-  SavedSearch { question, arrangement_revision, plan } = stored.search
+  SavedSearch { question, arrangement_revision, plan } = saved.search
   is_revised = arrangement_revision != arrangement.revision
-  answer = planning.answer(arrangement.score(), question.passage, question.time(), plan, is_revised)
-  reply(id, stored.procession_revision, question, answer)
-}
-
-fn print_sheet(user: SignedIn<Text>, request: http.Request, id: Id<Processions>) -> http.Response {
-  (procession, arrangement) = look_up(user, request, id)
-  var body = if procession.route is some(sheet) {
-    printout.of(sheet, Edition {
-      procession_revision: procession.revision,
-      arrangement_revision: arrangement.revision,
-      title: arrangement.title_on_one_line(),
-    })
-  } else {
-    "{procession.message}\n"
-  }
-
-  if procession.nearest_are_exact is some(are_exact) {
-    body.add(
-      printout.of_nearest(
-        procession.nearest_shorter_milliseconds,
-        procession.nearest_longer_milliseconds,
-        are_exact,
-        procession.question.value.time(),
-      )
-    )
-  }
-
-  http.text(200, "{procession.question.value.name}\n{body}")
+  planning.answer(arrangement.score(), question.passage, question.time(), plan, is_revised)
 }
