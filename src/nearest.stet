@@ -1,10 +1,11 @@
 // When no route is found to fit, finds the lengths that come nearest to the time allowed.
 import sql { Row }
+import ./allowance { Allowance }
 import ./paces
 import ./positions { Piece }
 import ./rules { TimeAllowed, includes, longest_route, playable, total_length, total_milliseconds }
 import ./score { Pace, millisecond, to_milliseconds }
-import ./search { Budget, Goal }
+import ./search { Goal }
 
 // A length is in milliseconds, and is none if no route was found on that side. The defaults say
 // that nothing is known.
@@ -23,7 +24,8 @@ pub Nearest is Row {
 
 type Side = shorter | longer
 
-pub fn lengths(piece: Piece, time: TimeAllowed, budget: Budget = Budget {}) -> Nearest {
+// `after_paces` is what the search for a route has left.
+pub fn lengths(piece: Piece, time: TimeAllowed, after_paces: Allowance) -> Nearest {
   claim are_true(piece, time, result)
 
   // If every route is too short, the nearest is at the slowest pace, and finding it first narrows
@@ -31,11 +33,9 @@ pub fn lengths(piece: Piece, time: TimeAllowed, budget: Budget = Budget {}) -> N
   slowest_first = paces.to_try(piece.score).sorted()
   fastest_first = slowest_first.reversed()
 
-  // Half of the budget is handed out in equal shares, so a hard search can't starve the later ones.
-  share = budget.work / 2 / (2 * slowest_first.size)
-  var budget_left = Budget { work: budget.work / 2 }
-  shorter = on_side(piece, time, :shorter, slowest_first, share, edit budget_left)
-  longer = on_side(piece, time, :longer, fastest_first, share, edit budget_left)
+  var allowance = after_paces.for_nearest(searches: slowest_first.size + fastest_first.size)
+  shorter = on_side(piece, time, :shorter, slowest_first, edit allowance)
+  longer = on_side(piece, time, :longer, fastest_first, edit allowance)
   Nearest {
     shorter: shorter.milliseconds,
     longer: longer.milliseconds,
@@ -50,8 +50,7 @@ fn on_side(
   time: TimeAllowed,
   side: Side,
   to_try: [Pace],
-  share: Int,
-  edit budget: Budget,
+  edit allowance: Allowance,
 ) -> Best {
   claim is_real(piece, time, side, result.milliseconds)
   claim if result.is_exact {
@@ -64,9 +63,10 @@ fn on_side(
       every done in to_try[..at] { none_is_nearer(piece, done, time, side, best.milliseconds) }
     }
 
-    budget.work += share
+    allowance.top_up()
     paced = piece.at_pace(pace)
-    found = search.closest(paced, [0], nearer_than(best.milliseconds, time, side), edit budget)
+    goal = nearer_than(best.milliseconds, time, side)
+    found = search.closest(paced, [0], goal, edit allowance.budget)
     prove every order: List<Size> {
       if is_route(piece, pace, order) { 0 <= total_length(paced.score, order) <= longest_route }
     } by {

@@ -1,5 +1,11 @@
 import ./samples { about, air, letters, section }
 import ./score { Score, Section }
+import ./search { Budget }
+
+// The search for a route has spent nothing, so these searches have the whole budget.
+fn lengths_for(piece: Piece, time: TimeAllowed, budget: Budget = Budget {}) -> Nearest {
+  lengths(piece, time, Allowance.for_paces(budget, paces: 1))
+}
 
 fn exact_lengths(shorter: Int?, longer: Int?) -> Nearest {
   Nearest { shorter, longer, are_exact: true }
@@ -7,16 +13,16 @@ fn exact_lengths(shorter: Int?, longer: Int?) -> Nearest {
 
 test "the nearest lengths are at any pace, and one that doesn't exist is left out" {
   piece = Piece(air(), letters("B C"))
-  expect lengths(piece, about(100)) == exact_lengths(91_896, 106_289)
-  expect lengths(piece, about(60)) == exact_lengths(none, 81_026)
-  expect lengths(piece, about(300)) == exact_lengths(150_078, none)
-  expect lengths(Piece(air(), letters("A A A")), about(100)) == exact_lengths(none, none)
+  expect lengths_for(piece, about(100)) == exact_lengths(91_896, 106_289)
+  expect lengths_for(piece, about(60)) == exact_lengths(none, 81_026)
+  expect lengths_for(piece, about(300)) == exact_lengths(150_078, none)
+  expect lengths_for(Piece(air(), letters("A A A")), about(100)) == exact_lengths(none, none)
 }
 
 test "with no ranges, they're at the marked tempos" {
   music =
     Score(air().sections.map(each => Section { ..each, slowest_tempo: none, fastest_tempo: none }))
-  expect lengths(Piece(music, letters("B C")), about(100)) == exact_lengths(85_333, 112_000)
+  expect lengths_for(Piece(music, letters("B C")), about(100)) == exact_lengths(85_333, 112_000)
 }
 
 test "a length may miss the time allowed by one millisecond" {
@@ -27,7 +33,7 @@ test "a length may miss the time allowed by one millisecond" {
     Section { ..beat, letter: "Over", bars: 3, tempo: 359, is_ending: true },
     Section { ..beat, letter: "Under", bars: 3, tempo: 361, is_ending: true },
   ])
-  expect lengths(Piece(music, []), about(1, margin: 0)) == exact_lengths(999, 1_001)
+  expect lengths_for(Piece(music, []), about(1, margin: 0)) == exact_lengths(999, 1_001)
 }
 
 test "a length is found however far it is from the time allowed" {
@@ -37,16 +43,16 @@ test "a length is found however far it is from the time allowed" {
     tempo: 10,
   }))
 
-  expect lengths(Piece(music, letters("S63 S0")), about(1))
+  expect lengths_for(Piece(music, letters("S63 S0")), about(1))
     == exact_lengths(none, 128 * 192_000_000)
 }
 
 test "wherever the budget runs out, a farther length isn't called exact" {
   (piece, time) = (Piece(air(), []), about(115, margin: 0))
-  best = lengths(piece, time)
+  best = lengths_for(piece, time)
   var farther = 0, exact = 0
   for work in 0..100_000 by 250 {
-    found = lengths(piece, time, Budget { work })
+    found = lengths_for(piece, time, Budget { work })
     if found.are_exact {
       expect found == best
       exact += 1

@@ -1,4 +1,5 @@
 // Turns a planner's question into a plan, which is saved, and a plan into the answer that's shown.
+import ./allowance { Allowance }
 import ./cue_sheet { CueSheet, has_approved_tempos, is_sheet_of }
 import ./nearest { Nearest }
 import ./paces { is_preferred }
@@ -57,19 +58,14 @@ pub fn plan(piece: Piece, time: TimeAllowed, budget: Budget = Budget {}) -> Plan
   }
 
   to_try = paces.to_try(piece.score)
-  var budget_left = budget, is_complete = true
+  var allowance = Allowance.for_paces(budget, to_try.size), is_complete = true
   for at, pace in to_try {
     invariant if is_complete {
       every done in to_try[..at] { none_fits(piece, done, time) }
     }
 
-    // The marked tempos have the whole budget. Each other pace has what's been left over, and an
-    // equal share of half as much again, so a hard one can't starve those after it.
-    if at > 0 {
-      budget_left.top_up(budget.work / 2 / (to_try.size - 1), budget)
-    }
-
-    found = closest_fit(piece.at_pace(pace), time, edit budget_left)
+    allowance.top_up()
+    found = closest_fit(piece.at_pace(pace), time, edit allowance.budget)
     is_complete = is_complete and found.is_complete
     order = found.order else continue
 
@@ -82,9 +78,7 @@ pub fn plan(piece: Piece, time: TimeAllowed, budget: Budget = Budget {}) -> Plan
     return Plan { route, is_complete, pace: preferred else pace }
   }
 
-  // That makes two budgets in all, at most.
-  budget_left.top_up(budget.work / 2, budget)
-  Plan { route: none, is_complete, nearest: nearest.lengths(piece, time, budget_left) }
+  Plan { route: none, is_complete, nearest: nearest.lengths(piece, time, allowance) }
 }
 
 fn closest_fit(piece: Piece, time: TimeAllowed, edit budget: Budget) -> search.Found {

@@ -30,11 +30,6 @@ pub data Found {
 // answer. The default takes about a second.
 pub data Budget { work: Int = 300_000_000 }
 
-// A search's memory grows with its work, so none may be given more than one whole budget.
-pub fn Budget.top_up(edit self, extra: Int, whole: Budget) {
-  @work = min(@work + extra, whole.work)
-}
-
 type Search {
   goal: Goal,
   // Only a route that misses the target by no more than this is wanted. It falls as they're found.
