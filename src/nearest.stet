@@ -68,7 +68,9 @@ fn on_side(
     goal = nearer_than(best.milliseconds, time, side)
     found = search.closest(paced, [0], goal, edit allowance.budget)
     prove every order: List<Size> {
-      if is_route(piece, pace, order) { 0 <= total_length(paced.score, order) <= longest_route }
+      if is_route_of_any_length(piece, pace, order) {
+        0 <= total_length(paced.score, order) <= longest_route
+      }
     } by {
       rules.no_route_is_longer(paced.score, order)
     }
@@ -124,7 +126,7 @@ spec fn is_real(piece: Piece, time: TimeAllowed, side: Side, told: Int?) -> Bool
   milliseconds = told else return true
   gap(time, side, milliseconds) > 0 and any pace: Pace {
     any order: List<Size> {
-      is_route(piece, pace, order)
+      is_route_of_any_length(piece, pace, order)
         and total_milliseconds(piece.score.at_pace(pace), order) == milliseconds
     }
   }
@@ -138,7 +140,7 @@ spec fn none_is_nearer(
   told: Int?,
 ) -> Bool {
   every order: List<Size> {
-    if is_route(piece, pace, order) {
+    if is_route_of_any_length(piece, pace, order) {
       is_no_nearer(time, side, total_milliseconds(piece.score.at_pace(pace), order), told)
     }
   }
@@ -150,7 +152,7 @@ spec fn is_no_nearer(time: TimeAllowed, side: Side, milliseconds: Int, told: Int
 }
 
 // It keeps every rule but the one about time.
-spec fn is_route(piece: Piece, pace: Pace, order: [Size]) -> Bool {
+spec fn is_route_of_any_length(piece: Piece, pace: Pace, order: [Size]) -> Bool {
   playable(piece.score.at_pace(pace), order) and includes(order, piece.passage)
 }
 

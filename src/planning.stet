@@ -101,27 +101,6 @@ fn closest_fit(piece: Piece, time: TimeAllowed, edit budget: Budget) -> search.F
   search.closest(piece, [0], goal, edit budget)
 }
 
-spec fn fits_at(piece: Piece, pace: Pace, order: [Size], time: TimeAllowed) -> Bool {
-  fitting(piece.score.at_pace(pace), order, piece.passage, time)
-}
-
-spec fn none_fits(piece: Piece, pace: Pace, time: TimeAllowed) -> Bool {
-  every order: List<Size> { not fits_at(piece, pace, order, time) }
-}
-
-// No route that fits is closer to the expected time, unless this one is within half a second.
-spec fn is_closest_route(piece: Piece, time: TimeAllowed, order: [Size]) -> Bool {
-  every other: List<Size> {
-    if fitting(piece.score, other, piece.passage, time) {
-      miss(piece, time, order) <= max(miss(piece, time, other), 500_000_000)
-    }
-  }
-}
-
-spec fn miss(piece: Piece, time: TimeAllowed, order: [Size]) -> Int {
-  (total_length(piece.score, order) - time.seconds * 1_000_000_000).abs()
-}
-
 // `music` is the arrangement as it is now, and `is_revised` says if the plan is from before that. A
 // route keeps its pace, and stands for as long as it keeps the rules.
 pub fn answer(
@@ -151,7 +130,7 @@ pub fn answer(
 
   // A saved route that still fits is shown.
   claim if plan.route is some(letters)
-      and is_route(music.at_pace(plan.pace), passage, time, letters) {
+      and spells_fitting_route(music.at_pace(plan.pace), passage, time, letters) {
     result is :route(_, _)
   }
 
@@ -171,13 +150,18 @@ pub fn answer(
   :route(sheet, is_closest: plan.is_complete and not is_revised)
 }
 
-// The letters are a route through this music, with this passage, that fits this time.
-pub spec fn is_route(music: Score, passage: [Letter], time: TimeAllowed, letters: [Text]) -> Bool {
-  any order: List<Size> {
-    any run: List<Size> {
-      spells(music, order, letters)
-        and spells(music, run, passage)
-        and fitting(music, order, run, time)
+// ## What plans and answers mean
+
+// All that an answer tells a planner is true of this music.
+pub spec fn is_true(music: Score, passage: [Letter], time: TimeAllowed, told: Answer) -> Bool {
+  any piece: Piece {
+    piece.score == music and spells(music, piece.passage, passage) and match told {
+      :route(sheet, is_closest) => keeps_the_rules(music, passage, time, sheet)
+        and is_choice(piece, time, sheet.order, sheet.pace, is_closest)
+      :no_route(lengths) => nearest.are_true(piece, time, lengths)
+        and every pace: Pace { none_fits(piece, pace, time) }
+      :undecided(lengths) => nearest.are_true(piece, time, lengths) and not lengths.are_exact
+      :outdated => false
     }
   }
 }
@@ -194,20 +178,6 @@ pub spec fn keeps_the_rules(
     piece.score == music and spells(music, piece.passage, passage) and any order: List<Size> {
       fits_at(piece, sheet.pace, order, time)
         and is_sheet_of(piece.at_pace(sheet.pace), order, sheet)
-    }
-  }
-}
-
-// All that an answer tells a planner is true of this music.
-pub spec fn is_true(music: Score, passage: [Letter], time: TimeAllowed, told: Answer) -> Bool {
-  any piece: Piece {
-    piece.score == music and spells(music, piece.passage, passage) and match told {
-      :route(sheet, is_closest) => keeps_the_rules(music, passage, time, sheet)
-        and is_choice(piece, time, sheet.order, sheet.pace, is_closest)
-      :no_route(lengths) => nearest.are_true(piece, time, lengths)
-        and every pace: Pace { none_fits(piece, pace, time) }
-      :undecided(lengths) => nearest.are_true(piece, time, lengths) and not lengths.are_exact
-      :outdated => false
     }
   }
 }
@@ -231,4 +201,41 @@ spec fn is_choice(
         }
       }
   }
+}
+
+// No route that fits is closer to the expected time, unless this one is within half a second.
+spec fn is_closest_route(piece: Piece, time: TimeAllowed, order: [Size]) -> Bool {
+  every other: List<Size> {
+    if fitting(piece.score, other, piece.passage, time) {
+      miss(piece, time, order) <= max(miss(piece, time, other), 500_000_000)
+    }
+  }
+}
+
+spec fn miss(piece: Piece, time: TimeAllowed, order: [Size]) -> Int {
+  (total_length(piece.score, order) - time.seconds * 1_000_000_000).abs()
+}
+
+// The letters are a route through this music, with this passage, that fits this time.
+pub spec fn spells_fitting_route(
+  music: Score,
+  passage: [Letter],
+  time: TimeAllowed,
+  letters: [Text],
+) -> Bool {
+  any order: List<Size> {
+    any run: List<Size> {
+      spells(music, order, letters)
+        and spells(music, run, passage)
+        and fitting(music, order, run, time)
+    }
+  }
+}
+
+spec fn fits_at(piece: Piece, pace: Pace, order: [Size], time: TimeAllowed) -> Bool {
+  fitting(piece.score.at_pace(pace), order, piece.passage, time)
+}
+
+spec fn none_fits(piece: Piece, pace: Pace, time: TimeAllowed) -> Bool {
+  every order: List<Size> { not fits_at(piece, pace, order, time) }
 }
