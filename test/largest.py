@@ -9,6 +9,9 @@ from fractions import Fraction
 TOKEN = "the-admins-token-for-this-script"
 
 
+# ## Calling the server
+
+
 def call(method, path, body=None):
     headers = {"authorization": f"Bearer {TOKEN}", "content-type": "application/json"}
     data = None if body is None else json.dumps(body).encode()
@@ -16,6 +19,11 @@ def call(method, path, body=None):
     with urllib.request.urlopen(request, timeout=60) as reply:
         text = reply.read().decode()
         return json.loads(text) if "json" in reply.headers.get("content-type", "") else text
+
+
+# Its title is as long as a title may be.
+def enter(music):
+    return call("POST", "/arrangements", {"title": "x" * 200, "sections": music})
 
 
 def wait_until_up():
@@ -27,22 +35,85 @@ def wait_until_up():
     raise SystemExit("the server didn't start")
 
 
+# ## Music
+
+
+# Music is a list of these, as the API takes them. `tempos` is the slowest and the fastest.
+def section(letter, bars, tempo, followed_by, max_plays=1, is_ending=False, beats_per_bar=4,
+            tempos=None):
+    fields = {"letter": letter, "bars": bars, "beats_per_bar": beats_per_bar, "tempo": tempo,
+              "max_plays": max_plays, "is_ending": is_ending, "followed_by": followed_by}
+    return fields if tempos is None else with_range(fields, *tempos)
+
+
+def with_range(section, slowest, fastest):
+    return {**section, "slowest_tempo": slowest, "fastest_tempo": fastest}
+
+
+# With these, every pace has tempos of its own.
+def with_widest_ranges(music):
+    return [with_range(each, 10, 400) for each in music]
+
+
 def letter(index):
     return f"Variation{index:03}"
 
 
-def sections(joins, is_ending, bars=lambda i: 1, tempo=lambda i: 400, max_plays=16):
+# The most sections that an arrangement may have. Each function is given a section's index.
+def variations(joins, is_ending, bars=lambda i: 1, tempo=lambda i: 400, max_plays=16):
+    return [section(letter(i), bars(i), tempo(i), [letter(j) for j in joins(i) if 0 <= j < 64],
+                    max_plays, is_ending(i))
+            for i in range(64)]
+
+
+# A route can use only one of the last two sections, which the search learns by trying.
+def forked():
+    return variations(lambda i: [i, i + 1, i + 2, 0] if i < 62 else [], lambda i: i >= 62,
+                    lambda i: 1 if i < 62 else 800, lambda i: 300 + i, max_plays=1)
+
+
+# Every way to the passage, which is section 61, goes through section 60. So does the short way on
+# from it, but 60 may only be played once, which the search for an ending learns by trying.
+def bottleneck():
+    last_joins = {59: [60], 60: [61, 62], 61: [60, 63], 62: [], 63: []}
+    return variations(lambda i: last_joins.get(i, [i + 1, i + 2]), lambda i: i >= 62,
+                    lambda i: 800 if i == 63 else 1, lambda i: 300 + i, max_plays=1)
+
+
+def air():
     return [
-        {"letter": letter(i), "bars": bars(i), "beats_per_bar": 4, "tempo": tempo(i),
-         "max_plays": max_plays, "is_ending": is_ending(i),
-         "followed_by": [letter(j) for j in joins(i) if 0 <= j < 64]}
-        for i in range(64)
+        section("A", 8, 72, "B A Coda".split(), max_plays=2, tempos=(66, 76)),
+        section("B", 8, 72, "C B".split(), max_plays=2, is_ending=True, tempos=(66, 76)),
+        section("C", 12, 90, "Coda A".split(), beats_per_bar=3, tempos=(84, 96)),
+        section("Coda", 2, 60, [], is_ending=True, tempos=(60, 60)),
     ]
 
 
-# With these, every pace has tempos of its own.
-def with_ranges(music):
-    return [{**section, "slowest_tempo": 10, "fastest_tempo": 400} for section in music]
+# For 495 s, the search takes seconds and gives up.
+def rondo():
+    return [
+        section("A", 4, 116, "B C D E F G H I J".split(), max_plays=6, tempos=(109, 121)),
+        section("B", 12, 120, "C D G A".split(), max_plays=2, tempos=(116, 125)),
+        section("C", 16, 120, "C D E I A".split(), max_plays=3, is_ending=True, tempos=(114, 128)),
+        section("D", 12, 120, "D E F H J A".split(), max_plays=2, is_ending=True, tempos=(113, 124)),
+        section("E", 4, 108, "E F A".split(), max_plays=2, tempos=(105, 111)),
+        section("F", 8, 116, "G J A".split(), max_plays=3, tempos=(113, 122)),
+        section("G", 12, 112, "G H I A".split(), max_plays=3, tempos=(110, 120)),
+        section("H", 8, 108, "I A".split(), is_ending=True, tempos=(102, 115)),
+        section("I", 8, 116, "J A".split(), max_plays=2, tempos=(114, 122)),
+        section("J", 8, 112, [], max_plays=3, is_ending=True, tempos=(107, 115)),
+    ]
+
+
+# ## What an answer has to say
+
+
+def exact_milliseconds(section):
+    return Fraction(section["bars"] * section["beats_per_bar"] * 60_000, section["tempo"])
+
+
+def has_passage(order, passage):
+    return not passage or f" {' '.join(passage)} " in f" {' '.join(order)} "
 
 
 def tempo_at(section, pace):
@@ -56,16 +127,16 @@ def check_route(music, asked, route):
     needed = set()
 
     def check_order(order):
-        assert order[0] == letter(0) and by_letter[order[-1]]["is_ending"]
+        assert order[0] == music[0]["letter"] and by_letter[order[-1]]["is_ending"]
         assert all(b in by_letter[a]["followed_by"] for a, b in zip(order, order[1:]))
         assert all(n <= by_letter[name]["max_plays"] for name, n in Counter(order).items())
         needed.update(order)
-        return " ".join(asked["passage"]) in " ".join(order)
+        return has_passage(order, asked["passage"])
 
     def check_totals(part):
         played = [by_letter[name] for name in part["order"]]
         assert part["bars"] == sum(section["bars"] for section in played)
-        exact = sum(Fraction(section["bars"] * 4 * 60_000, section["tempo"]) for section in played)
+        exact = sum(exact_milliseconds(section) for section in played)
         assert abs(part["milliseconds"] - exact) <= Fraction(53, 100)
 
     assert check_order(route["order"])
@@ -84,7 +155,7 @@ def check_route(music, asked, route):
 
 
 def spare_repeat(by_letter, passage, route):
-    order, run = route["order"], " ".join(passage)
+    order = route["order"]
     most_plays, with_passage = Counter(order), [order]
     for at, cue in reversed(list(enumerate(route["cues"]))):
         for ending in filter(None, (cue["quickest_ending"], cue.get("ending_with_passage"))):
@@ -95,11 +166,11 @@ def spare_repeat(by_letter, passage, route):
         name = cue["letter"]
         section = by_letter[name]
         if (name in section["followed_by"] and most_plays[name] < section["max_plays"]
-                and all(run in " ".join(way[: at + 1] + way[at:]) for way in reversed(with_passage))):
-            exact = Fraction(section["bars"] * 4 * 60_000, section["tempo"])
+                and all(has_passage(way[: at + 1] + way[at:], passage)
+                        for way in reversed(with_passage))):
             return {"letter": name, "bars": section["bars"],
                     "first_bar": 1 + sum(by_letter[before]["bars"] for before in order[:at]),
-                    "milliseconds": math.floor(exact + Fraction(1, 2))}
+                    "milliseconds": math.floor(exact_milliseconds(section) + Fraction(1, 2))}
     return None
 
 
@@ -149,7 +220,7 @@ def check_sheet(answer, arrangement, sheet):
 
 # With `again`, it plans that procession afresh, and doesn't add one.
 def plan(name, music, seconds, outcome, passage=(), margin=5, again=None):
-    arrangement = call("POST", "/arrangements", {"title": "x" * 200, "sections": music})
+    arrangement = enter(music)
     asked = {"name": name, "arrangement_id": arrangement["id"], "seconds": seconds,
              "seconds_under": margin, "seconds_over": margin,
              "passage": [letter(i) for i in passage]}
@@ -178,47 +249,33 @@ def plan(name, music, seconds, outcome, passage=(), margin=5, again=None):
 
 def try_largest():
     # A section lasts 0.6 s, so all 1,024 plays take 614 s.
-    everywhere = sections(lambda i: range(64), lambda i: True)
+    everywhere = variations(lambda i: range(64), lambda i: True)
     assert len(plan("every join", everywhere, 614, "route", range(64))["route"]["order"]) > 1000
     plan("too long", everywhere, 3600, "no_route")
 
-    chain = sections(lambda i: [i, i + 1], lambda i: i == 63)
+    chain = variations(lambda i: [i, i + 1], lambda i: i == 63)
     plan("far from an ending", chain, 614, "route", [62, 63])
 
     # The only way to the ending runs backward through the score, which is slowest to work out.
-    backward = sections(lambda i: [63] if i == 0 else range(i - 1, 64), lambda i: i == 1)
+    backward = variations(lambda i: [63] if i == 0 else range(i - 1, 64), lambda i: i == 1)
     plan("backward", backward, 600, "route", [2, 1])
 
     # Here it also has to choose between two long endings, and can't tell that both are too short.
-    for section in backward[1:3]:
-        section.update(bars=800, tempo=300, max_plays=1, is_ending=True, followed_by=[])
+    for each in backward[1:3]:
+        each.update(bars=800, tempo=300, max_plays=1, is_ending=True, followed_by=[])
     backward[3]["followed_by"].append(letter(1))
-    for index, section in enumerate(backward[3:]):
-        section.update(tempo=300 + index, max_plays=4)
+    for index, each in enumerate(backward[3:]):
+        each.update(tempo=300 + index, max_plays=4)
     plan("backward and hard", backward, 1200, "undecided")
 
-    plan("slowest", sections(lambda i: range(64), lambda i: True, lambda i: 1000, lambda i: 10),
+    plan("slowest", variations(lambda i: range(64), lambda i: True, lambda i: 1000, lambda i: 10),
          3600, "no_route")
-    varied = sections(lambda i: range(64), lambda i: i % 8 == 7, lambda i: 1 + i % 7, lambda i: 60 + i)
+    varied = variations(lambda i: range(64), lambda i: i % 8 == 7, lambda i: 1 + i % 7, lambda i: 60 + i)
     plan("an hour", varied, 3600, "route", range(63, -1, -1))
 
     # Those who ask at the same time each get their answer.
     with ThreadPoolExecutor(4) as pool:
         list(pool.map(lambda _: plan("hard", forked(), 1090, "undecided"), range(4)))
-
-
-# A route can use only one of the last two sections, which the search learns by trying.
-def forked():
-    return sections(lambda i: [i, i + 1, i + 2, 0] if i < 62 else [], lambda i: i >= 62,
-                    lambda i: 1 if i < 62 else 800, lambda i: 300 + i, max_plays=1)
-
-
-# Every way to the passage, which is section 61, goes through section 60. So does the short way on
-# from it, but 60 may only be played once, which the search for an ending learns by trying.
-def bottleneck():
-    last_joins = {59: [60], 60: [61, 62], 61: [60, 63], 62: [], 63: []}
-    return sections(lambda i: last_joins.get(i, [i + 1, i + 2]), lambda i: i >= 62,
-                    lambda i: 800 if i == 63 else 1, lambda i: 300 + i, max_plays=1)
 
 
 # A search that gave up is never passed off as one that finished, nor the other way round. Each
@@ -243,43 +300,43 @@ def nearest(answer):
 
 def try_every_pace():
     # All 1,024 plays take 768 s at pace 80, where a section lasts 0.75 s.
-    everywhere = with_ranges(sections(lambda i: range(64), lambda i: True))
+    everywhere = with_widest_ranges(variations(lambda i: range(64), lambda i: True))
     route = plan("only the slowest", everywhere, 768, "route", range(64), margin=0)["route"]
     assert route["pace"] == 80 and len(route["order"]) == 1024
     assert nearest(plan("too long at any pace", everywhere, 3600, "no_route")) == (768_000, None, True)
 
     # The shortest route is 64 plays of 160,000 s, which is more milliseconds than 32 bits hold.
-    ring = sections(lambda i: [(i + 1) % 64], lambda i: i == 63, lambda i: 1000, lambda i: 10)
-    for section in ring:
-        section.update(beats_per_bar=32)
-    assert nearest(plan("too short at any pace", with_ranges(ring), 1, "no_route")) == (
+    ring = variations(lambda i: [(i + 1) % 64], lambda i: i == 63, lambda i: 1000, lambda i: 10)
+    for each in ring:
+        each.update(beats_per_bar=32)
+    assert nearest(plan("too short at any pace", with_widest_ranges(ring), 1, "no_route")) == (
         None, 64 * 160_000_000, True)
 
     # The search gives up at every pace, since the two endings have no range.
-    plan("hard at any pace", with_ranges(forked()[:62]) + forked()[62:], 1090, "undecided")
+    plan("hard at any pace", with_widest_ranges(forked()[:62]) + forked()[62:], 1090, "undecided")
 
     # It gives up at pace 100, and the endings are long enough at a slower one.
     slow_endings = forked()
-    for section in slow_endings[62:]:
-        section.update(slowest_tempo=10)
+    for each in slow_endings[62:]:
+        each.update(slowest_tempo=10)
     unsure = plan("gave up on the marked tempos", slow_endings, 660, "route")
     assert unsure["route"]["pace"] < 100 and not unsure["is_closest"]
 
     # Ranges change nothing about a route that's found at the marked tempos, even by giving up.
     marked, ranged = (plan("gave up on a closer route", music, 1090, "route", margin=600)
-                      for music in (forked(), with_ranges(forked())))
+                      for music in (forked(), with_widest_ranges(forked())))
     assert ranged["route"] == marked["route"] and not ranged["is_closest"]
 
     # It's plain that nothing fits, and hard to be sure of the longest route.
-    shorter, longer, are_exact = nearest(plan("gave up on the nearest", with_ranges(forked()), 3600, "no_route"))
+    shorter, longer, are_exact = nearest(plan("gave up on the nearest", with_widest_ranges(forked()), 3600, "no_route"))
     assert shorter > 600_000 and longer is None and not are_exact
 
 
 # Plans a route, and then lets each section in `repeatable` follow itself and be played 16 times.
 def spare_after_revision(name, music, seconds, repeatable, passage=()):
     planned = plan(name, music, seconds, "route", passage, margin=1)
-    for section in (music[i] for i in repeatable):
-        section.update(max_plays=16, followed_by=section["followed_by"] + [section["letter"]])
+    for each in (music[i] for i in repeatable):
+        each.update(max_plays=16, followed_by=each["followed_by"] + [each["letter"]])
     arrangement = call("PUT", f"/arrangements/{planned['arrangement_id']}",
                        {"title": name, "revision": 1, "sections": music})
     began = time.monotonic()
@@ -294,38 +351,22 @@ def spare_after_revision(name, music, seconds, repeatable, passage=()):
 # Hundreds of places could be repeated in the route itself, and only an early ending rules them out.
 def try_spare_repeats():
     # The route goes round 15 times before it finishes the passage, and any lap might be the last.
-    laps = sections(lambda i: {62: [0, 63], 63: []}.get(i, [i + 1]), lambda i: i == 63, max_plays=15)
+    laps = variations(lambda i: {62: [0, 63], 63: []}.get(i, [i + 1]), lambda i: i == 63, max_plays=15)
     spare = spare_after_revision("inside the passage", laps, 568, range(2, 63), range(1, 64))
     assert spare is None
 
     # It goes 15 times round sections 0 to 30, and then 15 times round 32 to 62. Between the two, at
     # 31, the quickest ending takes one more lap of the first ring.
     joins = {30: [0, 31], 31: [32, 0], 62: [32, 63], 63: []}
-    rings = sections(lambda i: joins.get(i, [i + 1]), lambda i: i in (30, 63), max_plays=15)
+    rings = variations(lambda i: joins.get(i, [i + 1]), lambda i: i in (30, 63), max_plays=15)
     assert spare_after_revision("needed by an ending", rings, 559, range(31)) is None
-
-
-# Each row is a letter, its bars, its slowest, marked and fastest tempos, its plays and its joins.
-def add_arrangement(title, endings, rows, beats={}):
-    music = [{"letter": name, "bars": bars, "beats_per_bar": beats.get(name, 4), "tempo": tempo,
-              "slowest_tempo": slowest, "fastest_tempo": fastest, "max_plays": plays,
-              "followed_by": joins.split(), "is_ending": name in endings.split()}
-             for name, bars, slowest, tempo, fastest, plays, joins in rows]
-    return call("POST", "/arrangements", {"title": title, "sections": music})["id"]
 
 
 # A PUT whose search takes seconds is overtaken by another from the same revision.
 def try_overtaking():
-    air = add_arrangement("Air in D", "B Coda", [
-        ("A", 8, 66, 72, 76, 2, "B A Coda"), ("B", 8, 66, 72, 76, 2, "C B"),
-        ("C", 12, 84, 90, 96, 1, "Coda A"), ("Coda", 2, 60, 60, 60, 1, "")], beats={"C": 3})
-    rondo = add_arrangement("Rondo", "C D H J", [
-        ("A", 4, 109, 116, 121, 6, "B C D E F G H I J"), ("B", 12, 116, 120, 125, 2, "C D G A"),
-        ("C", 16, 114, 120, 128, 3, "C D E I A"), ("D", 12, 113, 120, 124, 2, "D E F H J A"),
-        ("E", 4, 105, 108, 111, 2, "E F A"), ("F", 8, 113, 116, 122, 3, "G J A"),
-        ("G", 12, 110, 112, 120, 3, "G H I A"), ("H", 8, 102, 108, 115, 1, "I A"),
-        ("I", 8, 114, 116, 122, 2, "J A"), ("J", 8, 107, 112, 115, 3, "")])
-    planned = call("POST", "/processions", {"name": "Bride", "arrangement_id": air, "seconds": 85})
+    air_id, rondo_id = enter(air())["id"], enter(rondo())["id"]
+    planned = call("POST", "/processions", {"name": "Bride", "arrangement_id": air_id, "seconds": 85})
+    check_route(air(), planned, planned["route"])
     path = f"/processions/{planned['id']}"
 
     def put(arrangement_id, seconds):
@@ -336,9 +377,9 @@ def try_overtaking():
             return refusal.code, json.load(refusal)
 
     with ThreadPoolExecutor(1) as pool:
-        slow = pool.submit(put, rondo, 495)
+        slow = pool.submit(put, rondo_id, 495)
         time.sleep(0.3)
-        replies = dict([put(air, 60), slow.result()])
+        replies = dict([put(air_id, 60), slow.result()])
     assert sorted(replies) == [200, 409] and replies[409]["code"] == "stale_revision"
     assert call("GET", path) == replies[200] and replies[200]["revision"] == 2
 
