@@ -1,6 +1,8 @@
 #!/usr/bin/env python3
-# Runs the built server on the largest and hardest requests that its limits allow, and checks each
-# answer against the arrangement in exact fractions.
+# Runs the built server on what the simulated tests can't show:
+# - the largest and hardest requests that its limits allow. Each is timed, and its answer is checked
+#   against the arrangement in exact fractions.
+# - a race between two PUTs, in which a quick search overtakes one that takes seconds.
 import json, math, os, re, subprocess, time, urllib.error, urllib.request
 from collections import Counter
 from concurrent.futures import ThreadPoolExecutor
@@ -21,9 +23,20 @@ def call(method, path, body=None):
         return json.loads(text) if "json" in reply.headers.get("content-type", "") else text
 
 
+def timed_call(label, method, path, body=None):
+    began = time.monotonic()
+    answer = call(method, path, body)
+    print(f"{label}: {method} gave {answer['outcome']} in {time.monotonic() - began:.2f} s", flush=True)
+    return answer
+
+
 # Its title is as long as a title may be.
 def enter(music):
     return call("POST", "/arrangements", {"title": "x" * 200, "sections": music})
+
+
+def path_of(procession):
+    return f"/processions/{procession['id']}"
 
 
 def wait_until_up():
@@ -39,8 +52,8 @@ def wait_until_up():
 
 
 # Music is a list of these, as the API takes them. `tempos` is the slowest and the fastest.
-def section(letter, bars, tempo, followed_by, max_plays=1, is_ending=False, beats_per_bar=4,
-            tempos=None):
+def new_section(letter, bars, tempo, followed_by, max_plays=1, is_ending=False, beats_per_bar=4,
+                tempos=None):
     fields = {"letter": letter, "bars": bars, "beats_per_bar": beats_per_bar, "tempo": tempo,
               "max_plays": max_plays, "is_ending": is_ending, "followed_by": followed_by}
     return fields if tempos is None else with_range(fields, *tempos)
@@ -61,15 +74,15 @@ def letter(index):
 
 # The most sections that an arrangement may have. Each function is given a section's index.
 def variations(joins, is_ending, bars=lambda i: 1, tempo=lambda i: 400, max_plays=16):
-    return [section(letter(i), bars(i), tempo(i), [letter(j) for j in joins(i) if 0 <= j < 64],
-                    max_plays, is_ending(i))
+    return [new_section(letter(i), bars(i), tempo(i), [letter(j) for j in joins(i) if 0 <= j < 64],
+                        max_plays, is_ending(i))
             for i in range(64)]
 
 
 # A route can use only one of the last two sections, which the search learns by trying.
 def forked():
     return variations(lambda i: [i, i + 1, i + 2, 0] if i < 62 else [], lambda i: i >= 62,
-                    lambda i: 1 if i < 62 else 800, lambda i: 300 + i, max_plays=1)
+                      lambda i: 1 if i < 62 else 800, lambda i: 300 + i, max_plays=1)
 
 
 # Every way to the passage, which is section 61, goes through section 60. So does the short way on
@@ -77,31 +90,31 @@ def forked():
 def bottleneck():
     last_joins = {59: [60], 60: [61, 62], 61: [60, 63], 62: [], 63: []}
     return variations(lambda i: last_joins.get(i, [i + 1, i + 2]), lambda i: i >= 62,
-                    lambda i: 800 if i == 63 else 1, lambda i: 300 + i, max_plays=1)
+                      lambda i: 800 if i == 63 else 1, lambda i: 300 + i, max_plays=1)
 
 
 def air():
     return [
-        section("A", 8, 72, "B A Coda".split(), max_plays=2, tempos=(66, 76)),
-        section("B", 8, 72, "C B".split(), max_plays=2, is_ending=True, tempos=(66, 76)),
-        section("C", 12, 90, "Coda A".split(), beats_per_bar=3, tempos=(84, 96)),
-        section("Coda", 2, 60, [], is_ending=True, tempos=(60, 60)),
+        new_section("A", 8, 72, "B A Coda".split(), max_plays=2, tempos=(66, 76)),
+        new_section("B", 8, 72, "C B".split(), max_plays=2, is_ending=True, tempos=(66, 76)),
+        new_section("C", 12, 90, "Coda A".split(), beats_per_bar=3, tempos=(84, 96)),
+        new_section("Coda", 2, 60, [], is_ending=True, tempos=(60, 60)),
     ]
 
 
 # For 495 s, the search takes seconds and gives up.
 def rondo():
     return [
-        section("A", 4, 116, "B C D E F G H I J".split(), max_plays=6, tempos=(109, 121)),
-        section("B", 12, 120, "C D G A".split(), max_plays=2, tempos=(116, 125)),
-        section("C", 16, 120, "C D E I A".split(), max_plays=3, is_ending=True, tempos=(114, 128)),
-        section("D", 12, 120, "D E F H J A".split(), max_plays=2, is_ending=True, tempos=(113, 124)),
-        section("E", 4, 108, "E F A".split(), max_plays=2, tempos=(105, 111)),
-        section("F", 8, 116, "G J A".split(), max_plays=3, tempos=(113, 122)),
-        section("G", 12, 112, "G H I A".split(), max_plays=3, tempos=(110, 120)),
-        section("H", 8, 108, "I A".split(), is_ending=True, tempos=(102, 115)),
-        section("I", 8, 116, "J A".split(), max_plays=2, tempos=(114, 122)),
-        section("J", 8, 112, [], max_plays=3, is_ending=True, tempos=(107, 115)),
+        new_section("A", 4, 116, "B C D E F G H I J".split(), max_plays=6, tempos=(109, 121)),
+        new_section("B", 12, 120, "C D G A".split(), max_plays=2, tempos=(116, 125)),
+        new_section("C", 16, 120, "C D E I A".split(), max_plays=3, is_ending=True, tempos=(114, 128)),
+        new_section("D", 12, 120, "D E F H J A".split(), max_plays=2, is_ending=True, tempos=(113, 124)),
+        new_section("E", 4, 108, "E F A".split(), max_plays=2, tempos=(105, 111)),
+        new_section("F", 8, 116, "G J A".split(), max_plays=3, tempos=(113, 122)),
+        new_section("G", 12, 112, "G H I A".split(), max_plays=3, tempos=(110, 120)),
+        new_section("H", 8, 108, "I A".split(), is_ending=True, tempos=(102, 115)),
+        new_section("I", 8, 116, "J A".split(), max_plays=2, tempos=(114, 122)),
+        new_section("J", 8, 112, [], max_plays=3, is_ending=True, tempos=(107, 115)),
     ]
 
 
@@ -218,47 +231,71 @@ def check_sheet(answer, arrangement, sheet):
     ]
 
 
-# With `again`, it plans that procession afresh, and doesn't add one.
-def plan(name, music, seconds, outcome, passage=(), margin=5, again=None):
-    arrangement = enter(music)
-    asked = {"name": name, "arrangement_id": arrangement["id"], "seconds": seconds,
-             "seconds_under": margin, "seconds_over": margin,
-             "passage": [letter(i) for i in passage]}
-    method, path = ("PUT", f"/processions/{again['id']}") if again else ("POST", "/processions")
-    if again:
-        asked["revision"] = call("GET", path)["revision"]
-    began = time.monotonic()
-    answer = call(method, path, asked)
-    print(f"{name}: {answer['outcome']} in {time.monotonic() - began:.2f} s", flush=True)
+def nearest(answer):
+    return (answer.get("nearest_shorter_milliseconds"), answer.get("nearest_longer_milliseconds"),
+            answer["nearest_are_exact"])
+
+
+def check_without_route(asked, answer, sheet):
+    lines = [asked["name"], answer["message"]] + nearest_lines(answer)
+    assert sheet == "".join(f"{line}\n" for line in lines)
+    assert ("No route fits" in sheet) == (answer["outcome"] == "no_route")
+    if answer["outcome"] == "undecided":
+        shorter, _, are_exact = nearest(answer)
+        assert 0 < shorter < (asked["seconds"] - asked["seconds_under"]) * 1000 and not are_exact
+
+
+# The answer has that outcome, is true of the music, and is what a later read and the sheet give.
+def check_answer(music, arrangement, asked, answer, outcome):
     assert answer["outcome"] == outcome
     assert any(field.startswith("nearest") for field in answer) == (outcome != "route")
-    assert call("GET", f"/processions/{answer['id']}") == answer
-    sheet = call("GET", f"/processions/{answer['id']}/sheet")
+    assert call("GET", path_of(answer)) == answer
+    sheet = call("GET", path_of(answer) + "/sheet")
     if outcome == "route":
         check_route(music, asked, answer["route"])
         check_sheet(answer, arrangement, sheet)
     else:
-        lines = [name, answer["message"]] + nearest_lines(answer)
-        assert sheet == "".join(f"{line}\n" for line in lines)
-        assert ("No route fits" in sheet) == (outcome == "no_route")
-    if outcome == "undecided":
-        shorter, _, are_exact = nearest(answer)
-        assert 0 < shorter < (seconds - margin) * 1000 and not are_exact
+        check_without_route(asked, answer, sheet)
+
+
+# ## The trials
+
+
+def question(name, arrangement, seconds, passage, margin):
+    return {"name": name, "arrangement_id": arrangement["id"], "seconds": seconds,
+            "seconds_under": margin, "seconds_over": margin,
+            "passage": [letter(i) for i in passage]}
+
+
+def try_plan(name, music, seconds, outcome, passage=(), margin=5):
+    arrangement = enter(music)
+    asked = question(name, arrangement, seconds, passage, margin)
+    answer = timed_call(name, "POST", "/processions", asked)
+    check_answer(music, arrangement, asked, answer, outcome)
+    return answer
+
+
+def try_replan(path, name, music, seconds, outcome, passage=(), margin=5):
+    arrangement = enter(music)
+    asked = question(name, arrangement, seconds, passage, margin)
+    answer = timed_call(name, "PUT", path, {**asked, "revision": call("GET", path)["revision"]})
+    check_answer(music, arrangement, asked, answer, outcome)
     return answer
 
 
 def try_largest():
     # A section lasts 0.6 s, so all 1,024 plays take 614 s.
     everywhere = variations(lambda i: range(64), lambda i: True)
-    assert len(plan("every join", everywhere, 614, "route", range(64))["route"]["order"]) > 1000
-    plan("too long", everywhere, 3600, "no_route")
+    longest = try_plan("every join", everywhere, 614, "route", range(64))
+    assert len(longest["route"]["order"]) > 1000
+    try_plan("too long", everywhere, 3600, "no_route")
 
     chain = variations(lambda i: [i, i + 1], lambda i: i == 63)
-    plan("far from an ending", chain, 614, "route", [62, 63])
+    try_plan("far from an ending", chain, 614, "route", [62, 63])
 
     # The only way to the ending runs backward through the score, which is slowest to work out.
     backward = variations(lambda i: [63] if i == 0 else range(i - 1, 64), lambda i: i == 1)
-    plan("backward", backward, 600, "route", [2, 1])
+    try_plan("backward", backward, 600, "route", [2, 1])
 
     # Here it also has to choose between two long endings, and can't tell that both are too short.
     for each in backward[1:3]:
@@ -266,85 +303,80 @@ def try_largest():
     backward[3]["followed_by"].append(letter(1))
     for index, each in enumerate(backward[3:]):
         each.update(tempo=300 + index, max_plays=4)
-    plan("backward and hard", backward, 1200, "undecided")
+    try_plan("backward and hard", backward, 1200, "undecided")
 
-    plan("slowest", variations(lambda i: range(64), lambda i: True, lambda i: 1000, lambda i: 10),
-         3600, "no_route")
+    slowest = variations(lambda i: range(64), lambda i: True, lambda i: 1000, lambda i: 10)
+    try_plan("slowest", slowest, 3600, "no_route")
     varied = variations(lambda i: range(64), lambda i: i % 8 == 7, lambda i: 1 + i % 7, lambda i: 60 + i)
-    plan("an hour", varied, 3600, "route", range(63, -1, -1))
+    try_plan("an hour", varied, 3600, "route", range(63, -1, -1))
 
     # Those who ask at the same time each get their answer.
     with ThreadPoolExecutor(4) as pool:
-        list(pool.map(lambda _: plan("hard", forked(), 1090, "undecided"), range(4)))
+        list(pool.map(lambda _: try_plan("hard", forked(), 1090, "undecided"), range(4)))
 
 
 # A search that gave up is never passed off as one that finished, nor the other way round. Each
-# answer replaces the last in one procession, and `plan` reads it back.
+# answer replaces the last in one procession, and is read back.
 def try_giving_up():
-    procession = plan("too short", forked(), 10, "no_route")
-    plan("gave up", forked(), 1090, "undecided", again=procession)
-    plan("too short again", forked(), 10, "no_route", again=procession)
+    path = path_of(try_plan("too short", forked(), 10, "no_route"))
+    try_replan(path, "gave up", forked(), 1090, "undecided")
+    try_replan(path, "too short again", forked(), 10, "no_route")
 
-    unsure = plan("gave up on a closer route", forked(), 1090, "route", margin=600, again=procession)
+    unsure = try_replan(path, "gave up on a closer route", forked(), 1090, "route", margin=600)
     assert not unsure["is_closest"] and unsure["route"]["passage_endings_are_quickest"]
 
     # The route that takes no cut lasts 574.08 s, and is the first that's tried.
-    unsure = plan("gave up on the endings", bottleneck(), 574, "route", [61], again=procession)
+    unsure = try_replan(path, "gave up on the endings", bottleneck(), 574, "route", [61])
     assert unsure["is_closest"] and not unsure["route"]["passage_endings_are_quickest"]
-
-
-def nearest(answer):
-    return (answer.get("nearest_shorter_milliseconds"), answer.get("nearest_longer_milliseconds"),
-            answer["nearest_are_exact"])
 
 
 def try_every_pace():
     # All 1,024 plays take 768 s at pace 80, where a section lasts 0.75 s.
     everywhere = with_widest_ranges(variations(lambda i: range(64), lambda i: True))
-    route = plan("only the slowest", everywhere, 768, "route", range(64), margin=0)["route"]
+    route = try_plan("only the slowest", everywhere, 768, "route", range(64), margin=0)["route"]
     assert route["pace"] == 80 and len(route["order"]) == 1024
-    assert nearest(plan("too long at any pace", everywhere, 3600, "no_route")) == (768_000, None, True)
+    too_long = try_plan("too long at any pace", everywhere, 3600, "no_route")
+    assert nearest(too_long) == (768_000, None, True)
 
     # The shortest route is 64 plays of 160,000 s, which is more milliseconds than 32 bits hold.
     ring = variations(lambda i: [(i + 1) % 64], lambda i: i == 63, lambda i: 1000, lambda i: 10)
     for each in ring:
         each.update(beats_per_bar=32)
-    assert nearest(plan("too short at any pace", with_widest_ranges(ring), 1, "no_route")) == (
-        None, 64 * 160_000_000, True)
+    too_short = try_plan("too short at any pace", with_widest_ranges(ring), 1, "no_route")
+    assert nearest(too_short) == (None, 64 * 160_000_000, True)
 
     # The search gives up at every pace, since the two endings have no range.
-    plan("hard at any pace", with_widest_ranges(forked()[:62]) + forked()[62:], 1090, "undecided")
+    try_plan("hard at any pace", with_widest_ranges(forked()[:62]) + forked()[62:], 1090, "undecided")
 
     # It gives up at pace 100, and the endings are long enough at a slower one.
     slow_endings = forked()
     for each in slow_endings[62:]:
         each.update(slowest_tempo=10)
-    unsure = plan("gave up on the marked tempos", slow_endings, 660, "route")
+    unsure = try_plan("gave up on the marked tempos", slow_endings, 660, "route")
     assert unsure["route"]["pace"] < 100 and not unsure["is_closest"]
 
     # Ranges change nothing about a route that's found at the marked tempos, even by giving up.
-    marked, ranged = (plan("gave up on a closer route", music, 1090, "route", margin=600)
+    marked, ranged = (try_plan("gave up on a closer route", music, 1090, "route", margin=600)
                       for music in (forked(), with_widest_ranges(forked())))
     assert ranged["route"] == marked["route"] and not ranged["is_closest"]
 
     # It's plain that nothing fits, and hard to be sure of the longest route.
-    shorter, longer, are_exact = nearest(plan("gave up on the nearest", with_widest_ranges(forked()), 3600, "no_route"))
+    unsure = try_plan("gave up on the nearest", with_widest_ranges(forked()), 3600, "no_route")
+    shorter, longer, are_exact = nearest(unsure)
     assert shorter > 600_000 and longer is None and not are_exact
 
 
 # Plans a route, and then lets each section in `repeatable` follow itself and be played 16 times.
 def spare_after_revision(name, music, seconds, repeatable, passage=()):
-    planned = plan(name, music, seconds, "route", passage, margin=1)
+    planned = try_plan(name, music, seconds, "route", passage, margin=1)
     for each in (music[i] for i in repeatable):
         each.update(max_plays=16, followed_by=each["followed_by"] + [each["letter"]])
     arrangement = call("PUT", f"/arrangements/{planned['arrangement_id']}",
                        {"title": name, "revision": 1, "sections": music})
-    began = time.monotonic()
-    answer = call("GET", f"/processions/{planned['id']}")
-    print(f"{name}: read in {time.monotonic() - began:.2f} s", flush=True)
+    answer = timed_call(name, "GET", path_of(planned))
     assert answer["route"]["order"] == planned["route"]["order"] and len(answer["route"]["order"]) > 900
     check_route(music, answer, answer["route"])
-    check_sheet(answer, arrangement, call("GET", f"/processions/{planned['id']}/sheet"))
+    check_sheet(answer, arrangement, call("GET", path_of(planned) + "/sheet"))
     return answer["route"].get("spare_repeat")
 
 
@@ -367,7 +399,7 @@ def try_overtaking():
     air_id, rondo_id = enter(air())["id"], enter(rondo())["id"]
     planned = call("POST", "/processions", {"name": "Bride", "arrangement_id": air_id, "seconds": 85})
     check_route(air(), planned, planned["route"])
-    path = f"/processions/{planned['id']}"
+    path = path_of(planned)
 
     def put(arrangement_id, seconds):
         asked = {"name": "Bride", "arrangement_id": arrangement_id, "seconds": seconds, "revision": 1}
